@@ -23,14 +23,17 @@ pub fn Tune.note_count(self) -> Size { @beats.count(note => note is not none) }
 
 pub data Disc { layout: Layout, studs: Map<Site, Note> }
 
-// What sounds if a groove is on `ring` at `beat`.
-pub fn Disc.note_at(self, beat: Int, ring: Int) -> Note? { @studs.get(@layout.site(beat, ring)) }
+// What sounds if a groove is on `ring` at `beat`. The hub is always silent.
+pub fn Disc.note_at(self, beat: Int, ring: Int) -> Note? {
+  if ring < @layout.hub() { @studs.get(@layout.site(beat, ring)) } else { none }
+}
 
 // The groove's own tune.
 pub fn Disc.play(self, groove: Groove) -> Tune {
   claim result.beats.size == groove.path.size
   claim every beat, ring in groove.path {
-    result.beats[beat] == @studs.get(Site { spoke: beat % @layout.spokes, ring })
+    site = Site { spoke: beat % @layout.spokes, ring }
+    result.beats[beat] == if ring < @layout.rings { @studs.get(site) } else { none }
   }
 
   Tune { beats: List.filled_by(groove.beats(), beat => @note_at(beat, groove.path[beat])) }
