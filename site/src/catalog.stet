@@ -8,10 +8,10 @@ import ./groove { Layout }
 // outermost right note a dead end.
 pub table Grade | title: Str | spokes: Int | rings: Int | laps: Int | bar: Int | snags: Int
     | beat_ms: Int {
-  lullaby  | "Lullaby"  | 8  | 6 | 2 | 4 | 1 | 380
-  waltz    | "Waltz"    | 12 | 7 | 2 | 6 | 3 | 300
-  reel     | "Reel"     | 8  | 8 | 3 | 4 | 4 | 270
-  carillon | "Carillon" | 12 | 9 | 3 | 6 | 7 | 280
+  lullaby  | "Lullaby"  | 12 | 6 | 2 | 6 | 1 | 320
+  reel     | "Reel"     | 16 | 7 | 2 | 4 | 3 | 240
+  waltz    | "Waltz"    | 12 | 8 | 3 | 6 | 5 | 280
+  carillon | "Carillon" | 12 | 9 | 4 | 6 | 7 | 250
 }
 
 pub fn Grade.layout(self) -> Layout { Layout { spokes: @spokes, rings: @rings } }
@@ -20,8 +20,8 @@ pub fn Grade.layout(self) -> Layout { Layout { spokes: @spokes, rings: @rings } 
 pub fn Grade.scale(self) -> List<Note> {
   match self {
     :lullaby => [:c, :d, :e, :g]
-    :waltz => [:c, :d, :e, :g, :a]
     :reel => [:d, :e, :f, :g, :a]
+    :waltz => [:c, :d, :e, :g, :a]
     :carillon => [:c, :d, :e, :f, :g, :a]
   }
 }

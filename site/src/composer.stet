@@ -1,5 +1,5 @@
-// Makes up short tunes. Each has an opening bar that comes back, moves mostly by step, and walks
-// down to its keynote at the end, which makes it easy to remember.
+// Makes up short tunes. To be easy to remember, a tune moves mostly by step, echoes an earlier bar
+// in every other one, and walks down to its keynote at the end.
 import random { Rng }
 import ./catalog { Grade }
 import ./disc { Tune }
@@ -26,13 +26,14 @@ pub fn compose(grade: Grade, edit rng: Rng) -> Tune {
   }
 
   opening = wander(pick(rhythms, edit rng), 2 * rng.below(2), top, edit rng)
-  var steps = copy opening
+  var steps = copy opening, latest = copy opening
   for bar in 1..grade.laps * grade.spokes / grade.bar - 1 {
     if bar % 2 == 0 {
-      steps.append(echo(opening, rng.below(2), top))
-    } else {
       first = move_on(steps.filter_map(step => step).last() else 0, top, edit rng)
-      steps.append(wander(pick(rhythms, edit rng), first, top, edit rng))
+      latest = wander(pick(rhythms, edit rng), first, top, edit rng)
+      steps.extend(latest)
+    } else {
+      steps.append(echo(if bar % 4 == 1 { opening } else { latest }, rng.below(2), top))
     }
   }
 

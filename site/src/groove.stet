@@ -21,6 +21,10 @@ pub fn Layout.site(self, beat: Int, ring: Int) -> Site {
   Site { spoke: beat.floor_mod(@spokes), ring }
 }
 
+pub fn Layout.sites(self) -> List<Site> {
+  List.filled_by(@spokes * @rings, i => Site { spoke: i % @spokes, ring: i / @spokes })
+}
+
 pub type Groove { pub readonly layout: Layout, pub readonly path: List<Int> }
   // It stays on the disc, and it stops when it reaches the hub.
   claim every ring in @path { 0 <= ring <= @layout.rings }
@@ -68,6 +72,10 @@ pub fn Groove.innermost(self) -> Int { min(@head() + reach, @layout.hub()) }
 
 pub fn Groove.can_cut(self, ring: Int) -> Bool {
   not @is_finished() and @outermost() <= ring <= @innermost()
+}
+
+pub fn Groove.open_rings(self) -> List<Int> {
+  List.filled_by(@layout.hub() + 1, ring => ring).filter(ring => @can_cut(ring))
 }
 
 // The ring nearest to `ring` on which the next beat can be cut. There always is one, so a player

@@ -1,0 +1,63 @@
+// The face of the disc: everything that turns with it.
+import ./disc { Note }
+import ./game
+import ./geometry { Point, Spot, along_spoke, hub_radius, rim_radius }
+import ./groove { Groove, Layout }
+
+pub view Face() {
+  <Engraving layout={game.layout}/>
+  <Cut outline={geometry.outline(game.groove)}/>
+  <Hub/>
+  for site, note in game.puzzle.disc.studs key site {
+    <g class="stud" transform={move_to(Spot.at(site.spoke, site.ring).point(game.layout))}>
+      <Stud note={note} radius={geometry.stud_radius(game.layout)}/>
+    </g>
+  }
+}
+
+pub fn move_to(point: Point) -> Text { "translate({point.text()})" }
+
+// The rings and the spokes, with a dimple wherever they meet.
+view Engraving(layout: Layout) {
+  <g class="engraving">
+    <circle class="border" r={rim_radius}/>
+    for ring in 0..layout.rings { <circle r={geometry.ring_radius(layout, F64(ring))}/> }
+    for spoke in 0..layout.spokes {
+      inner = along_spoke(layout, F64(spoke), hub_radius)
+      outer = along_spoke(layout, F64(spoke), rim_radius)
+      <path class.border={spoke == 0} d="M{inner.text()}L{outer.text()}"/>
+    }
+    for site in layout.sites() key site {
+      point = Spot.at(site.spoke, site.ring).point(layout)
+      <circle class="dimple" cx={point.x} cy={point.y} r="3.5"/>
+    }
+  </g>
+}
+
+// A groove is a dark trench, with freshly cut metal shining at the bottom of it.
+pub view Cut(outline: Str) {
+  <g class="cut">
+    <path class="trench" d={outline} stroke-width={geometry.groove_width}/>
+    <path class="gleam" d={outline}/>
+  </g>
+}
+
+view Hub() {
+  <g class="hub">
+    <circle class="boss" r={hub_radius}/>
+    for petal in 0..12 {
+      <ellipse cx="0" cy="-44" rx="17" ry="34" transform="rotate({petal * 30})"/>
+    }
+    <circle class="spindle" r="15"/>
+    <circle fill="url(#dome)" r="15"/>
+  </g>
+}
+
+view Stud(note: Note, radius: F64) {
+  <g class="note-{note.name}">
+    <circle class="setting" r={radius}/>
+    <circle class="enamel" r={radius - 2.0}/>
+    <circle fill="url(#dome)" r={radius - 2.0}/>
+    <text font-size={radius * 1.25}>{note.letter}</text>
+  </g>
+}

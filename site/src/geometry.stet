@@ -1,0 +1,89 @@
+// Where things lie in the picture of the disc, whose origin is the spindle. The first beat's spoke
+// points straight up, and the beats go clockwise from there.
+import math { tau }
+import ./groove { Groove, Layout, rim }
+
+pub const picture_size = 1000.0
+pub const disc_radius = 442.0
+pub const rim_radius = 428.0
+pub const hub_radius = 92.0
+pub const groove_width = 9.0
+
+pub data Point { x: F64, y: F64 }
+
+pub fn Point.text(self) -> Text { "{@x.to_fixed(1)} {@y.to_fixed(1)}" }
+pub fn Point.distance_to(self, other: Point) -> F64 { (@x - other.x).hypot(@y - other.y) }
+
+// A place in the disc's own terms, which may be between spokes and between rings.
+pub data Spot { beat: F64, ring: F64 }
+
+pub fn Spot.at(beat: Int, ring: Int) -> Spot { Spot { beat: F64(beat), ring: F64(ring) } }
+
+pub fn ring_gap(layout: Layout) -> F64 { (rim_radius - hub_radius) / F64(layout.hub() - rim) }
+pub fn stud_radius(layout: Layout) -> F64 { ring_gap(layout) * 0.42 }
+
+pub fn ring_radius(layout: Layout, ring: F64) -> F64 {
+  rim_radius - (ring - F64(rim)) * ring_gap(layout)
+}
+
+pub fn along_spoke(layout: Layout, beat: F64, radius: F64) -> Point {
+  angle = beat / F64(layout.spokes) * tau
+  Point { x: radius * angle.sin(), y: -radius * angle.cos() }
+}
+
+pub fn Spot.point(self, layout: Layout) -> Point {
+  along_spoke(layout, @beat, ring_radius(layout, @ring))
+}
+
+// The spot under a point, as a beat of the first lap.
+pub fn Point.spot(self, layout: Layout) -> Spot {
+  Spot {
+    beat: (@x.atan2(-@y) / tau).floor_mod(1.0) * F64(layout.spokes),
+    ring: (rim_radius - @x.hypot(@y)) / ring_gap(layout) + F64(rim),
+  }
+}
+
+// The stretch of groove that leads up to each beat is drawn as this many straight pieces.
+pub const pieces = 16
+const ring_units = pieces * pieces * pieces
+
+pub type Piece = Int where 0 <= it <= pieces
+
+// How much of a change of ring has been made after so many pieces, out of `ring_units`. It starts
+// and ends gently, so the groove crosses each spoke squarely and can't graze a stud's neighbors.
+fn eased(piece: Piece) -> Int {
+  claim 0 <= result <= ring_units
+
+  piece * piece * (3 * pieces - 2 * piece)
+}
+
+// How far in the groove is on its way to `beat`, in `ring_units` to a ring.
+fn depth(groove: Groove, beat: Int, piece: Piece) -> Int {
+  groove.ring_at(beat - 1) * (ring_units - eased(piece)) + groove.ring_at(beat) * eased(piece)
+}
+
+// Between the spokes too, a lap is always at least a whole ring inside the one before.
+pub proof fn laps_never_meet(groove: Groove, beat: Size, piece: Piece) {
+  require beat + groove.layout.spokes < groove.path.size
+  claim depth(groove, beat + groove.layout.spokes, piece) >= depth(groove, beat, piece) + ring_units
+}
+
+// Where the groove is after so many pieces of its way to `beat`.
+pub fn spot_on(groove: Groove, beat: Int, piece: Piece) -> Spot {
+  Spot {
+    beat: F64(beat - 1) + F64(piece) / F64(pieces),
+    ring: F64(depth(groove, beat, piece)) / F64(ring_units),
+  }
+}
+
+// The groove as SVG path data, from the rim to its head.
+pub fn outline(groove: Groove) -> Text {
+  var data = "M{Spot.at(-1, rim).point(groove.layout).text()}"
+  for beat in 0..groove.beats() {
+    for piece in 1..=pieces {
+      data.add("L{spot_on(groove, beat, piece).point(groove.layout).text()}")
+    }
+  }
+
+  data
+}

@@ -1,0 +1,27 @@
+import ./catalog { DiscId }
+import ./disc { Disc, Tune }
+import ./groove { Groove }
+
+// A disc and the tune to get out of it.
+pub type Puzzle {
+  pub readonly id: DiscId,
+  pub readonly disc: Disc,
+  pub readonly tune: Tune,
+  pub readonly answer: Groove,
+}
+  // It can be won, and most of its studs are decoys.
+  claim @disc.is_won_by(@answer, @tune)
+  claim @disc.studs.size > 2 * @tune.note_count()
+
+// The only way to make a Puzzle, so the foundry can propose whatever it likes.
+pub fn Puzzle.if_fair(
+  id: DiscId,
+  take disc: Disc,
+  take tune: Tune,
+  take answer: Groove,
+) -> Puzzle? {
+  if not disc.is_won_by(answer, tune) or disc.studs.size <= 2 * tune.note_count() { return none }
+  Puzzle { id, disc, tune, answer }
+}
+
+pub fn Puzzle.is_won_by(self, groove: Groove) -> Bool { @disc.is_won_by(groove, @tune) }
