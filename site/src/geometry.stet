@@ -1,7 +1,7 @@
 // Where things lie in the picture of the disc, whose origin is the spindle. The first beat's spoke
 // points straight up, and the beats go clockwise from there.
 import math { tau }
-import ./groove { Groove, Layout, rim }
+import ./groove { Groove, Layout, Site, rim }
 
 pub const picture_size = 1000.0
 pub const disc_radius = 442.0
@@ -18,6 +18,12 @@ pub fn Point.distance_to(self, other: Point) -> F64 { (@x - other.x).hypot(@y - 
 pub data Spot { beat: F64, ring: F64 }
 
 pub fn Spot.at(beat: Int, ring: Int) -> Spot { Spot { beat: F64(beat), ring: F64(ring) } }
+
+pub fn Spot.nearest_ring(self) -> Int { @ring.round().to_int_clamped() }
+
+pub fn Spot.nearest_site(self, layout: Layout) -> Site {
+  layout.site(@beat.round().to_int_clamped(), @nearest_ring())
+}
 
 pub fn ring_gap(layout: Layout) -> F64 { (rim_radius - hub_radius) / F64(layout.hub() - rim) }
 pub fn stud_radius(layout: Layout) -> F64 { ring_gap(layout) * 0.42 }

@@ -58,6 +58,15 @@ pub fn Groove.ring_at(self, beat: Int) -> Int {
   if beat < 0 or @path.is_empty() { rim } else { @path[min(beat, @path.size - 1)] }
 }
 
+// The beat on which the groove passes a site, if it does.
+pub fn Groove.beat_at(self, site: Site) -> Size? {
+  for beat, ring in @path {
+    if @layout.site(beat, ring) == site { return beat }
+  }
+
+  none
+}
+
 // The ring that the cutter has reached.
 pub fn Groove.head(self) -> Int { @ring_at(@beats() - 1) }
 

@@ -1,0 +1,77 @@
+import ./groove { Layout }
+
+const layout = Layout { spokes: 12, rings: 6 }
+
+// The path after a drag through these beats and rings, in one move from each to the next.
+fn dragged(path: [Int], spots: [(F64, F64)]) -> List<Int> {
+  var groove = Groove.along(layout, path)
+  var stroke = Stroke(Spot { beat: spots[0].0, ring: spots[0].1 })
+  for (beat, ring) in spots[1..] { stroke.move_to(Spot { beat, ring }, edit groove) }
+  expect stroke.is_drag and stroke.release(edit groove) is none
+  groove.path
+}
+
+fn tapped(path: [Int], spoke: Int, ring: Int) -> (List<Int>, Refusal?) {
+  var groove = Groove.along(layout, path)
+  refusal = Stroke(Spot.at(spoke, ring)).release(edit groove)
+  (groove.path, refusal)
+}
+
+const one_lap: List<Int> = [0, 1, 2, 2, 1, 1, 1, 1, 1, 1, 1, 1]
+
+test "a drag cuts each beat on the ring where it crosses that spoke" {
+  expect dragged([], [(11.0, -1.0), (0.1, 0.9), (1.1, 2.2), (2.1, 0.1)]) == [1, 2, 0]
+}
+
+test "a quick drag cuts the beats that it skipped over" {
+  expect dragged([0], [(0.0, 0.0), (4.2, 4.2)]) == [0, 1, 2, 3, 4]
+}
+
+test "a drag that ends just short of a spoke still cuts it, but one that has barely set out doesn't" {
+  expect dragged([0], [(0.0, 0.0), (0.8, 2.0)]) == [0, 2]
+  expect dragged([0], [(0.0, 0.0), (0.3, 2.0)]) == [0]
+}
+
+test "a drag is held back by the cutter's reach, and by the lap before" {
+  expect dragged([0], [(0.0, 0.0), (1.0, 5.0)]) == [0, 2]
+  expect dragged(one_lap, [(11.0, 1.0), (2.0, -1.0)]) == one_lap + [1, 2, 3]
+}
+
+test "dragging backward takes beats off, as far as the rim" {
+  expect dragged([0, 1, 2, 2], [(3.0, 2.0), (1.1, 1.0)]) == [0, 1]
+  expect dragged([0, 1], [(1.0, 1.0), (9.0, 0.0)]) == []
+}
+
+test "a drag that starts earlier on the groove carries on from there" {
+  expect dragged(one_lap, [(2.0, 2.0), (3.0, 4.0)]) == [0, 1, 2, 4]
+}
+
+test "a drag far from the cutter cuts nothing" {
+  expect dragged([0, 1], [(5.0, 3.0), (6.0, 3.0), (8.0, 3.0)]) == [0, 1]
+}
+
+test "a drag into the hub finishes the groove, if it's in reach" {
+  expect dragged([1, 3, 4], [(2.0, 4.0), (2.0, 5.0), (2.0, 7.0), (9.0, 7.5)]) == [1, 3, 4, 6]
+  expect dragged([1, 3], [(1.0, 3.0), (1.0, 7.0), (4.0, 7.5), (7.0, 3.0)]) == [1, 3]
+}
+
+test "a tap cuts the next beat, moves the last one, or goes back along the groove" {
+  expect tapped([0, 1], 2, 3) == ([0, 1, 3], none)
+  expect tapped([0, 1], 1, 2) == ([0, 2], none)
+  expect tapped(one_lap, 3, 2) == ([0, 1, 2, 2], none)
+  expect tapped([1, 3, 4], 8, 7) == ([1, 3, 4, 6], none)
+}
+
+test "a tap that can't cut says why, and changes nothing" {
+  expect tapped([0, 1], 2, 4) == ([0, 1], :too_far)
+  expect tapped([0, 1], 1, 3) == ([0, 1], :too_far)
+  expect tapped(one_lap, 0, 0) == (one_lap, :would_cross)
+  expect tapped([0, 1], 5, 1) == ([0, 1], :wrong_spoke)
+  expect tapped([0, 1], 2, 6) == ([0, 1], :hub_too_far)
+}
+
+test "a tap with a slight wobble is still a tap" {
+  var groove = Groove(layout), stroke = Stroke(Spot.at(0, 1))
+  stroke.move_to(Spot { beat: 0.02, ring: 1.1 }, edit groove)
+  expect not stroke.is_drag and stroke.release(edit groove) is none and groove.path == [1]
+}
