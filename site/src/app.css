@@ -16,6 +16,8 @@ main {
 
 .stage { grid-area: stage; justify-self: center; width: min(100%, max(100dvh - 5rem, 20rem)) }
 
+.panel { grid-area: panel; display: flex; flex-direction: column; gap: 0.8rem }
+
 hgroup { grid-area: title; margin: 0 }
 hgroup p { margin: 0; color: var(--faint-ink); font-size: 0.8rem; letter-spacing: 0.14em; text-transform: uppercase }
 h2 { margin: 0; font-size: 2.1rem; font-weight: 500; line-height: 1.15 }

@@ -1,4 +1,5 @@
 import site
+import ./controls { Tools }
 import ./game
 import ./turntable { Turntable }
 
@@ -13,6 +14,7 @@ view Page() {
         <h2>{game.puzzle.id.title()}</h2>
       </hgroup>
       <div class="stage"><Turntable/></div>
+      <div class="panel"><Tools/></div>
     </main>
   </div>
 }

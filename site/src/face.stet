@@ -2,17 +2,31 @@
 import ./disc { Note }
 import ./game
 import ./geometry { Point, Spot, along_spoke, hub_radius, rim_radius }
-import ./groove { Groove, Layout }
+import ./groove { Layout, Site }
 
 pub view Face() {
   <Engraving layout={game.layout}/>
-  <Cut outline={geometry.outline(game.groove)}/>
+  <path class="used-room" d={geometry.used_room(game.groove)}/>
+  <g class="groove"><Cut outline={geometry.outline(game.groove)}/></g>
   <Hub/>
   for site, note in game.puzzle.disc.studs key site {
-    <g class="stud" transform={move_to(Spot.at(site.spoke, site.ring).point(game.layout))}>
+    <g
+      class="stud"
+      class.passed={is_passed(site)}
+      transform={move_to(Spot.at(site.spoke, site.ring).point(game.layout))}
+    >
       <Stud note={note} radius={geometry.stud_radius(game.layout)}/>
     </g>
   }
+}
+
+// Whether the groove has gone by inside a site without touching it, so that it never can.
+fn is_passed(site: Site) -> Bool {
+  groove = game.groove
+  groove.beat_at(site) is none
+    and (groove.is_finished() or any beat in site.spoke..groove.beats() by groove.layout.spokes {
+      groove.path[beat] > site.ring
+    })
 }
 
 pub fn move_to(point: Point) -> Text { "translate({point.text()})" }

@@ -1,9 +1,107 @@
 // The disc that's on the turntable, and the groove that's being cut in it.
+import extra/undo
 import ./catalog { DiscId }
 import ./foundry
+import ./geometry { Spot }
+import ./gestures { Refusal, Stroke }
 import ./groove { Groove }
 
-pub var puzzle = foundry.cast(DiscId { grade: :lullaby, number: 1 })
-pub var groove = Groove(DiscId { grade: :lullaby, number: 1 }.grade.layout())
+// The pointer that's down, and the groove as it was before it came down.
+data Press { pointer: Int, stroke: Stroke, before: Groove }
+
+const first_disc = DiscId { grade: :lullaby, number: 1 }
+
+pub var puzzle = foundry.cast(first_disc)
+pub var groove = Groove(first_disc.grade.layout())
+pub var history = undo.History<Groove>.new()
+pub var refusal: Refusal? = none
+
+// The ring that the pointer or the keys are pointing to on the next spoke.
+var aim: Int? = none
+var press: Press? = none
 
 pub live layout = @puzzle.disc.layout
+
+pub live aimed_ring = if @groove.is_finished() {
+  none
+} else {
+  @aim.map(ring => @groove.nearest_open(ring))
+}
+
+// Where a drag is pulling the cutter.
+pub live pull: Spot? = if @press is some(held) and held.stroke.is_cutting(@groove) {
+  held.stroke.last
+} else {
+  none
+}
+
+pub fn pointer_down(pointer: Int, spot: Spot) {
+  if @press is some(held) and held.pointer != pointer { return }
+  let_go()
+  @press = Press { pointer, stroke: Stroke(spot), before: @groove }
+}
+
+pub fn pointer_move(pointer: Int, spot: Spot) {
+  if edit @press is some(held) {
+    if held.pointer != pointer { return }
+    var moved = copy @groove
+    held.stroke.move_to(spot, edit moved)
+    set_groove(moved)
+  }
+
+  is_ahead = gestures.is_in_grip(@groove, spot) and gestures.lead(@groove, spot) > 0.5
+  @aim = if is_ahead { spot.nearest_ring() } else { none }
+}
+
+pub fn pointer_up(pointer: Int) {
+  held = @press else return
+  if held.pointer != pointer { return }
+  var released = copy @groove
+  @refusal = held.stroke.release(edit released)
+  set_groove(released)
+  let_go()
+}
+
+pub fn pointer_cancel(pointer: Int) {
+  if @press?.pointer == pointer { let_go() }
+}
+
+pub fn pointer_leave() { @aim = none }
+
+// Ends the press, if there is one. What it has cut so far stays, as one step to undo.
+pub fn let_go() {
+  held = @press.take() else return
+  if held.before != @groove { @history.record(held.before) }
+}
+
+pub fn step_back() { change(groove => groove.rewind(max(0, groove.beats() - 1))) }
+pub fn clear() { change(groove => groove.rewind(0)) }
+
+pub fn undo_change() {
+  let_go()
+  var earlier = copy @groove
+  @history.undo(edit earlier)
+  set_groove(earlier)
+}
+
+pub fn redo_change() {
+  let_go()
+  var later = copy @groove
+  @history.redo(edit later)
+  set_groove(later)
+}
+
+fn change(make_change: fn(edit Groove)) {
+  let_go()
+  var changed = copy @groove
+  @history.change(edit changed, make_change)
+  set_groove(changed)
+}
+
+// Every change to the groove comes through here.
+fn set_groove(take changed: Groove) {
+  if changed == @groove { return }
+  @groove = changed
+  @refusal = none
+  @aim = none
+}

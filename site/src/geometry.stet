@@ -82,14 +82,45 @@ pub fn spot_on(groove: Groove, beat: Int, piece: Piece) -> Spot {
   }
 }
 
-// The groove as SVG path data, from the rim to its head.
-pub fn outline(groove: Groove) -> Text {
-  var data = "M{Spot.at(-1, rim).point(groove.layout).text()}"
-  for beat in 0..groove.beats() {
-    for piece in 1..=pieces {
-      data.add("L{spot_on(groove, beat, piece).point(groove.layout).text()}")
-    }
+// The groove from the beat `first` to its head. It's at the rim at beat -1.
+fn spots_from(groove: Groove, first: Int) -> List<Spot> {
+  var spots: List<Spot> = [Spot.at(first, groove.ring_at(first))]
+  for beat in first + 1..groove.beats() {
+    for piece in 1..=pieces { spots.push(spot_on(groove, beat, piece)) }
   }
 
-  data
+  spots
+}
+
+// The part of the next beat that's cut when the cutter is `lead` of the way there, and as near to
+// `ring` as it can get. It's the start of a curve that the rules allow, so it crosses nothing.
+pub fn toward(groove: Groove, lead: F64, ring: F64) -> List<Spot> {
+  head = Spot.at(groove.beats() - 1, groove.head())
+  if lead < 0.01 { return [head] }
+  way = min(lead, 1.0)
+  swerve = ((ring - head.ring) / smooth(way)).clamp(
+    F64(groove.outermost()) - head.ring,
+    F64(groove.innermost()) - head.ring,
+  )
+  List.filled_by(pieces + 1, piece => {
+    part = way * F64(piece) / F64(pieces)
+    Spot { beat: head.beat + part, ring: head.ring + swerve * smooth(part) }
+  })
+}
+
+// The same curve as `eased`, from 0 to 1.
+pub fn smooth(part: F64) -> F64 { part * part * (3.0 - 2.0 * part) }
+
+// These three give SVG path data.
+pub fn line_through(layout: Layout, spots: [Spot]) -> Text {
+  "M" + spots.map(spot => spot.point(layout).text()).join("L")
+}
+
+pub fn outline(groove: Groove) -> Text { line_through(groove.layout, spots_from(groove, -1)) }
+
+// The room that has been used up, which is all that lies between the latest lap and the rim.
+pub fn used_room(groove: Groove) -> Text {
+  lap = spots_from(groove, max(-1, groove.beats() - 1 - groove.layout.spokes))
+  line_through(groove.layout, lap + lap.reversed().map(spot => Spot { ..spot, ring: F64(rim) }))
+    + "Z"
 }

@@ -12,6 +12,8 @@
 .turntable > * { grid-area: 1 / 1 }
 .turntable > svg { width: 100% }
 
+.overlay { position: relative; border-radius: 50%; cursor: crosshair; touch-action: none }
+
 .bronze {
   aspect-ratio: 1;
   border-radius: 50%;

@@ -1,6 +1,8 @@
 // The disc on its turntable.
 import ./face { Face }
-import ./geometry { picture_size }
+import ./cutter { Cutter }
+import ./game
+import ./geometry { Point, Spot, picture_size }
 
 pub const view_box = "{-picture_size / 2.0} {-picture_size / 2.0} {picture_size} {picture_size}"
 
@@ -18,5 +20,25 @@ pub view Turntable() {
       </defs>
       <Face/>
     </svg>
+    <svg
+      class="overlay"
+      viewBox={view_box}
+      role="img"
+      aria-label="The disc"
+      on.pointerdown={if event.button == 0 { game.pointer_down(event.id, spot_of(event)) }}
+      on.pointermove={game.pointer_move(event.id, spot_of(event))}
+      on.pointerup={game.pointer_up(event.id)}
+      on.pointercancel={game.pointer_cancel(event.id)}
+      on.pointerleave={game.pointer_leave()}
+    >
+      <Cutter/>
+    </svg>
   </div>
+}
+
+fn spot_of(event: PointerEvent) -> Spot {
+  Point {
+    x: (event.x / event.width - 0.5) * picture_size,
+    y: (event.y / event.height - 0.5) * picture_size,
+  }.spot(game.layout)
 }

@@ -1,0 +1,47 @@
+// The cutter, and the marks that show where it can go next.
+import ./face { Cut, move_to }
+import ./game
+import ./geometry { Spot, hub_radius }
+import ./gestures
+
+pub view Cutter() {
+  live next_beat = game.groove.beats()
+  live trail = match game.pull {
+    some(spot) => geometry.toward(game.groove, gestures.lead(game.groove, spot), spot.ring)
+    none => [Spot.at(@next_beat - 1, game.groove.head())]
+  }
+
+  for ring in game.groove.open_rings() { <Opening beat={@next_beat} ring={ring}/> }
+  if game.pull is none and game.aimed_ring is some(ring) {
+    <path
+      class="plan"
+      d={geometry.line_through(game.layout, geometry.toward(game.groove, 1.0, F64(ring)))}
+    />
+  }
+  <Cut outline={geometry.line_through(game.layout, @trail)}/>
+  if @trail.last() is some(tip) {
+    <g
+      class="cutter"
+      class.waiting={@next_beat == 0 and game.pull is none}
+      transform={move_to(tip.point(game.layout))}
+    >
+      <circle class="halo" r={geometry.stud_radius(game.layout) + 5.0}/>
+      if game.pull is not none
+          or game.puzzle.disc.note_at(@next_beat - 1, game.groove.head()) is none {
+        <path class="diamond" d="M0 -14L11 0L0 14L-11 0Z"/>
+      }
+    </g>
+  }
+}
+
+// A place where the next beat can be cut.
+view Opening(beat: Int, ring: Int) {
+  live is_hub = ring == game.layout.hub()
+
+  <circle
+    class="opening"
+    class.aimed={game.aimed_ring == ring}
+    transform={if not @is_hub { move_to(Spot.at(beat, ring).point(game.layout)) }}
+    r={if @is_hub { hub_radius - 8.0 } else { geometry.ring_gap(game.layout) / 2.0 }}
+  />
+}
