@@ -1,5 +1,7 @@
 import site
 import ./controls { Tools }
+import ./score { Score }
+import ./status { Status }
 import ./game
 import ./turntable { Turntable }
 
@@ -14,7 +16,11 @@ view Page() {
         <h2>{game.puzzle.id.title()}</h2>
       </hgroup>
       <div class="stage"><Turntable/></div>
-      <div class="panel"><Tools/></div>
+      <div class="panel">
+        <Status/>
+        <Tools/>
+        <Score/>
+      </div>
     </main>
   </div>
 }

@@ -21,6 +21,7 @@ var aim: Int? = none
 var press: Press? = none
 
 pub live layout = @puzzle.disc.layout
+pub live played = @puzzle.disc.play(@groove)
 
 pub live aimed_ring = if @groove.is_finished() {
   none

@@ -53,3 +53,11 @@ pub fn drawn_rings(tab: BrowserTab) -> List<Int> {
 
   rings
 }
+
+// The rings of a groove that wins the first lullaby, whose tune is E––GEGE––GEG E–GDG–GEDC.
+pub const answer: List<Int> = [0, 1, 1, 2, 0, 0, 2, 0, 2, 2, 1, 3, 1, 3, 2, 3, 5, 4, 5, 5, 3, 5, 6]
+
+pub fn status(tab: BrowserTab) -> Text { tab.texts(css(".advice")).join(" ") }
+
+// The texts of all that a selector matches, run together.
+pub fn letters(tab: BrowserTab, selector: Str) -> Text { tab.texts(css(selector)).join("") }

@@ -1,5 +1,6 @@
 // The disc on its turntable.
 import ./face { Face }
+import ./bezel { Bezel }
 import ./cutter { Cutter }
 import ./game
 import ./geometry { Point, Spot, picture_size }
@@ -31,6 +32,7 @@ pub view Turntable() {
       on.pointercancel={game.pointer_cancel(event.id)}
       on.pointerleave={game.pointer_leave()}
     >
+      <Bezel/>
       <Cutter/>
     </svg>
   </div>

@@ -1,0 +1,32 @@
+// The ring round the disc. At the end of each spoke, it shows what the tune needs there next.
+import ./face { move_to }
+import ./game
+import ./geometry { along_spoke }
+
+const cue_radius = 471.0
+
+pub view Bezel() {
+  live first = game.groove.beats()
+
+  if not game.groove.is_finished() {
+    for beat in @first..min(@first + game.layout.spokes, game.puzzle.tune.beats.size) {
+      <g
+        class="cue"
+        class.next={beat == @first}
+        opacity={1.0 - 0.5 * F64(beat - @first) / F64(game.layout.spokes)}
+        transform={move_to(along_spoke(game.layout, F64(beat), cue_radius))}
+      >
+        <Cue beat={beat}/>
+      </g>
+    }
+  }
+}
+
+view Cue(beat: Int) {
+  live note = game.puzzle.tune.note_on(beat)
+
+  <g class="note-{@note?.name else "rest"}">
+    <circle r="21"/>
+    <text>{@note?.letter else "–"}</text>
+  </g>
+}

@@ -1,0 +1,30 @@
+.score { border: 1px solid var(--line); border-radius: 0.75rem; background: rgb(0 0 0 / 0.25) }
+
+.lap { display: flex; padding: 0.35rem 0.5rem }
+.lap + .lap { border-top: 1px solid var(--line) }
+
+.legend {
+  display: grid;
+  grid-template: 1fr 1fr / 0.95rem 2.15rem;
+  align-items: center;
+  color: var(--faint-ink);
+  font-size: 0.7rem;
+}
+
+.legend b { grid-row: span 2; color: var(--brass); font: italic 1.1rem var(--font-heading) }
+
+.beat { flex: 1; min-width: 0; display: grid; gap: 3px; padding: 3px 1px; border-radius: 0.4rem }
+.downbeat { margin-left: 0.25rem }
+.next { box-shadow: inset 0 0 0 1px var(--brass) }
+.wrong { background: rgb(255 90 70 / 0.3); box-shadow: inset 0 -2px 0 var(--wrong) }
+
+.wanted, .played { display: grid; justify-self: center; width: min(100%, 1.5rem); aspect-ratio: 1; container-type: inline-size }
+.played:empty { border-radius: 50%; background: rgb(255 255 255 / 0.05) }
+
+.chip, .rest { display: grid; place-items: center; padding: 0; font-size: 60cqi; font-weight: 700; line-height: 1 }
+.chip { border-radius: 50% }
+.rest { color: var(--faint-ink) }
+
+/* The tune's notes are outlines, for the groove's to fill in. */
+.wanted .chip { background: none; color: var(--note); box-shadow: inset 0 0 0 1.5px var(--note) }
+.played .chip { background: var(--note); color: var(--on-note) }

@@ -1,0 +1,53 @@
+// The tune written out a lap at a time, with the groove's own tune under it.
+import ./disc { Note }
+import ./game
+import ./wording { beat_name, sound_name }
+
+pub view Score() {
+  // A stud that's touched after the tune is over may need a lap of its own.
+  live last_stray = game.played.beats.find_last_where(sound => sound is not none) else 0
+  live laps = max(game.puzzle.tune.beats.size, @last_stray + 1).ceil_div(game.layout.spokes)
+
+  <section class="score" aria-label="The score">
+    for lap in 0..@laps {
+      <div class="lap">
+        <div class="legend" aria-hidden="true">
+          <b>{lap + 1}</b>
+          <span>"Tune"</span>
+          <span>"Yours"</span>
+        </div>
+        for spoke in 0..game.layout.spokes { <Beat beat={lap * game.layout.spokes + spoke}/> }
+      </div>
+    }
+  </section>
+}
+
+view Beat(beat: Int) {
+  live wanted = game.puzzle.tune.note_on(beat)
+  live played = game.played.note_on(beat)
+  live is_cut = beat < game.groove.beats()
+  live is_wrong = (@is_cut or game.groove.is_finished()) and @played != @wanted
+  live yours = if @is_cut { sound_name(@played) } else { "not cut" }
+
+  <div
+    class="beat"
+    class.downbeat={beat % game.puzzle.id.grade.bar == 0}
+    class.next={beat == game.groove.beats() and not game.groove.is_finished()}
+    class.wrong={@is_wrong}
+    role="img"
+    aria-label="{beat_name(game.layout, beat)}: tune {sound_name(@wanted)}, yours {@yours}"
+  >
+    <span class="wanted"><Chip sound={@wanted}/></span>
+    <span class="played">
+      if @is_cut { <Chip sound={@played}/> }
+    </span>
+  </div>
+}
+
+view Chip(sound: Note?) {
+  if sound is some(note) {
+    <span class="chip note-{note.name}">{note.letter}</span>
+  } else {
+    <span class="rest">"–"</span>
+  }
+}

@@ -1,0 +1,33 @@
+// The sentences that tell the player how the groove is getting on.
+import ./disc { Note, Tune, differences }
+import ./groove { Groove, Layout }
+import ./puzzle { Puzzle }
+
+pub fn beat_name(layout: Layout, beat: Int) -> Text {
+  "lap {beat / layout.spokes + 1}, beat {beat % layout.spokes + 1}"
+}
+
+pub fn sound_name(sound: Note?) -> Text { sound?.letter else "a rest" }
+
+// What to do next, or what has already gone wrong.
+pub fn guidance(puzzle: Puzzle, groove: Groove) -> Text {
+  played = puzzle.disc.play(groove)
+  if groove.beats() == 0 {
+    "Listen to the tune. Then drag the diamond clockwise, through the studs that play it."
+  } else if differences(played, puzzle.tune).first() is some(beat) and beat < groove.beats() {
+    mistake(groove.layout, played, puzzle.tune, beat)
+  } else if groove.is_finished() {
+    "The groove has reached the hub. Spin the disc to hear it."
+  } else if groove.beats() >= puzzle.tune.beats.size {
+    "The tune is over. Run in to the hub without touching another stud."
+  } else if puzzle.tune.note_on(groove.beats()) is some(note) {
+    "Next is {note.letter}, on {beat_name(groove.layout, groove.beats())}."
+  } else {
+    "Next is a rest, on {beat_name(groove.layout, groove.beats())}. Slip between the studs."
+  }
+}
+
+fn mistake(layout: Layout, played: Tune, tune: Tune, beat: Int) -> Text {
+  "On {beat_name(layout, beat)}, your groove has {sound_name(played.note_on(beat))} "
+    + "where the tune has {sound_name(tune.note_on(beat))}."
+}
