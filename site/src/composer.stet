@@ -13,10 +13,27 @@ const rhythms_in_six: List<Text> = ["x.xx.x", "x.xx..", "xxxx..", "x..xxx", "x.x
 const endings_in_four: List<Text> = ["xxx", "x.x"]
 const endings_in_six: List<Text> = ["x.xx", "xxxx"]
 
-// How far a tune moves from one note to the next. The likelier moves are listed more often.
-const moves: List<Int> = [-2, -1, -1, -1, -1, 0, 1, 1, 1, 1, 2, 2]
+// How many steps a tune moves from one note to the next. The likelier moves are listed more often.
+const strides: List<Int> = [0, 1, 1, 1, 1, 1, 2]
+
+// Where a melody has got to on a scale whose highest step is `top`, and whether it's rising.
+data Melody { step: Int, top: Int, direction: Int = 1 }
+
+// Each tune is the most varied of this many.
+const drafts = 5
 
 pub fn compose(grade: Grade, edit rng: Rng) -> Tune {
+  tunes = List.filled_by(drafts, _ => draft(grade, edit rng))
+  tunes.min_by(tune => sameness(tune, grade)) else panic("nothing was composed")
+}
+
+// The chance that two of a tune's notes, picked at random, are the same, in thousandths.
+fn sameness(tune: Tune, grade: Grade) -> Int {
+  pairs = grade.scale().sum(note => tune.beats.count(sound => sound == note).pow(2))
+  1000 * pairs / tune.note_count().pow(2)
+}
+
+fn draft(grade: Grade, edit rng: Rng) -> Tune {
   scale = grade.scale()
   top = scale.size - 1
   (rhythms, endings) = if grade.bar == 4 {
@@ -25,12 +42,12 @@ pub fn compose(grade: Grade, edit rng: Rng) -> Tune {
     (rhythms_in_six, endings_in_six)
   }
 
-  opening = wander(pick(rhythms, edit rng), 2 * rng.below(2), top, edit rng)
+  var melody = Melody { step: 2 * rng.below(2), top }
+  opening = melody.wander(pick(rhythms, edit rng), edit rng)
   var steps = copy opening, latest = copy opening
   for bar in 1..grade.laps * grade.spokes / grade.bar - 1 {
     if bar % 2 == 0 {
-      first = move_on(steps.filter_map(step => step).last() else 0, top, edit rng)
-      latest = wander(pick(rhythms, edit rng), first, top, edit rng)
+      latest = melody.wander(pick(rhythms, edit rng), edit rng)
       steps.extend(latest)
     } else {
       steps.append(echo(if bar % 4 == 1 { opening } else { latest }, rng.below(2), top))
@@ -43,17 +60,19 @@ pub fn compose(grade: Grade, edit rng: Rng) -> Tune {
 
 fn pick<T: Copy>(choices: [T], edit rng: Rng) -> T { choices[rng.below(choices.size)] }
 
-// A move that would leave the scale goes the other way.
-fn move_on(step: Int, top: Int, edit rng: Rng) -> Int {
-  move = pick(moves, edit rng)
-  if 0 <= step + move <= top { step + move } else { step - move }
+// A melody tends to keep going the way that it was, and turns back at the ends of the scale.
+fn Melody.move_on(edit self, edit rng: Rng) {
+  stride = pick(strides, edit rng)
+  if rng.chance(0.2) { @direction = -@direction }
+  if not (0 <= @step + @direction * stride <= @top) { @direction = -@direction }
+  @step += @direction * stride
 }
 
-fn wander(rhythm: Str, first: Int, top: Int, edit rng: Rng) -> Bar {
-  var bar = Bar(), step = first
+fn Melody.wander(edit self, rhythm: Str, edit rng: Rng) -> Bar {
+  var bar = Bar()
   for mark in rhythm.bytes {
-    bar.push(if mark == 'x' { step } else { none })
-    if mark == 'x' { step = move_on(step, top, edit rng) }
+    bar.push(if mark == 'x' { @step } else { none })
+    if mark == 'x' { @move_on(edit rng) }
   }
 
   bar

@@ -50,11 +50,12 @@ fn try_casting(id: DiscId, tune: Tune, edit rng: Rng) -> Puzzle? {
 
 // A groove that strays to either side of an even spiral, and runs to the hub once the tune is over.
 fn lay_answer(layout: Layout, beats: Int, edit rng: Rng) -> Groove {
-  var groove = Groove(layout)
+  var groove = Groove(layout), stray = 0
   for beat in 0..beats {
+    stray = (stray + rng.between(-1, 1)).clamp(-2, 1)
     on_even_spiral = (beat * layout.rings + beats / 2) / beats
     laps_to_come = (beats - 1 - beat) / layout.spokes
-    ring = min(on_even_spiral + rng.between(-2, 1), layout.rings - 1 - laps_to_come)
+    ring = min(on_even_spiral + stray, layout.rings - 1 - laps_to_come)
     groove.cut(groove.nearest_open(ring))
   }
 

@@ -54,8 +54,19 @@ pub fn drawn_rings(tab: BrowserTab) -> List<Int> {
   rings
 }
 
-// The rings of a groove that wins the first lullaby, whose tune is E––GEGE––GEG E–GDG–GEDC.
-pub const answer: List<Int> = [0, 1, 1, 2, 0, 0, 2, 0, 2, 2, 1, 3, 1, 3, 2, 3, 5, 4, 5, 5, 3, 5, 6]
+// The tests play the first lullaby. Here are its studs, with a column for each spoke and a row for
+// each ring, and then its tune.
+//
+//     E C D G . . . D E . G E
+//     . . . . E . E . . . . .
+//     C . G . . E . C . G E G
+//     . G . E C . G . D G . .
+//     E . D . . E G E D . . .
+//     . . . G D . . E . C D C
+pub const tune = "ECDG––ECDG––E–DG–EGEDC"
+
+// The rings of a groove that wins it.
+pub const answer: List<Int> = [0, 0, 0, 0, 0, 0, 1, 2, 3, 3, 3, 4, 4, 5, 4, 5, 4, 4, 4, 4, 4, 5, 6]
 
 pub fn status(tab: BrowserTab) -> Text { tab.texts(css(".advice")).join(" ") }
 

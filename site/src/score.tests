@@ -1,25 +1,25 @@
 import test_tabs { css, open_tab }
-import ./helpers { answer, drag_through, letters, status, tap_site }
+import ./helpers { answer, drag_through, letters, status, tap_site, tune }
 
 with test_tabs
 
 test "the score shows the tune, and the bezel shows the lap to come" {
   tab = open_tab("/")
-  expect letters(tab, ".wanted") == "E––GEGE––GEGE–GDG–GEDC––"
-  expect letters(tab, ".cue") == "E––GEGE––GEG"
+  expect letters(tab, ".wanted") == tune + "––"
+  expect letters(tab, ".cue") == "ECDG––ECDG––"
   drag_through(tab, answer[..4])
-  expect letters(tab, ".cue") == "EGE––GEGE–GD"
+  expect letters(tab, ".cue") == "––ECDG––E–DG"
   expect tab.attribute(css(".cue.next"), "transform") == "translate(407.9 235.5)"
-  expect tab.name_of(css(".beat.next")) == "lap 1, beat 5: tune E, yours not cut"
+  expect tab.name_of(css(".beat.next")) == "lap 1, beat 5: tune a rest, yours not cut"
 }
 
 test "the score and the advice follow a groove that's right" {
   tab = open_tab("/")
   drag_through(tab, answer[..13])
-  expect letters(tab, ".played") == "E––GEGE––GEGE" and tab.count(css(".wrong")) == 0
+  expect letters(tab, ".played") == "ECDG––ECDG––E" and tab.count(css(".wrong")) == 0
   expect status(tab) == "Next is a rest, on lap 2, beat 2. Slip between the studs."
   for beat in 13..15 { tap_site(tab, beat, answer[beat]) }
-  expect status(tab) == "Next is D, on lap 2, beat 4."
+  expect status(tab) == "Next is G, on lap 2, beat 4."
   for beat in 15..22 { tap_site(tab, beat, answer[beat]) }
   expect status(tab) == "The tune is over. Run in to the hub without touching another stud."
   tap_site(tab, 22, 6)
@@ -28,7 +28,7 @@ test "the score and the advice follow a groove that's right" {
 
 test "a wrong beat is marked and named" {
   tab = open_tab("/")
-  drag_through(tab, [0, 1, 1, 1, 0])
+  drag_through(tab, [0, 0, 0, 1, 0])
   expect tab.name_of(css(".wrong")) == "lap 1, beat 4: tune G, yours a rest"
   expect status(tab) == "On lap 1, beat 4, your groove has a rest where the tune has G."
 }
@@ -38,5 +38,5 @@ test "a tap that's refused says why, until the groove changes" {
   tap_site(tab, 0, 3)
   expect status(tab) == "That’s too far to swerve. The cutter moves two rings a beat at most."
   tap_site(tab, 0, 0)
-  expect status(tab) == "Next is a rest, on lap 1, beat 2. Slip between the studs."
+  expect status(tab) == "Next is C, on lap 1, beat 2."
 }
