@@ -1,11 +1,15 @@
 import site
-import ./controls { Tools }
+import ./controls { Tools, Transport }
 import ./score { Score }
 import ./status { Status }
 import ./game
+import ./speaker { Speaker }
+import ./synthesizer { Synthesizer }
 import ./turntable { Turntable }
 
 const config = site.Config { base: "./" }
+
+with Speaker = Synthesizer {}
 
 view Page() {
   <div class="page dark">
@@ -18,6 +22,7 @@ view Page() {
       <div class="stage"><Turntable/></div>
       <div class="panel">
         <Status/>
+        <Transport/>
         <Tools/>
         <Score/>
       </div>

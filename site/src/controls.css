@@ -1,2 +1,5 @@
 .tools { display: flex; justify-content: space-between }
 .tools button { flex: 1; gap: 0.35rem; padding-inline: 0.25rem }
+
+.transport { display: flex; gap: 0.6rem }
+.transport button { flex: 1; min-height: 2.9rem; border-radius: 2rem; font-size: 1.05rem }

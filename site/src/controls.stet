@@ -1,5 +1,28 @@
 import icons { Icon }
 import ./game
+import ./playback
+
+pub view Transport() {
+  live is_new = game.groove.beats() == 0
+  live is_ready = game.groove.is_finished() and not game.is_judged
+
+  <div class="transport">
+    <button class.primary={@is_new} on.click={playback.toggle_listening()}>
+      if playback.is_listening {
+        <Icon name={icons.square}/>"Stop"
+      } else {
+        <Icon name={icons.ear}/>"Listen"
+      }
+    </button>
+    <button class.primary={@is_ready} disabled={@is_new} on.click={playback.toggle_spinning()}>
+      if playback.is_spinning {
+        <Icon name={icons.square}/>"Stop"
+      } else {
+        <Icon name={icons.disc_3}/>"Spin"
+      }
+    </button>
+  </div>
+}
 
 pub view Tools() {
   live is_blank = game.groove.beats() == 0

@@ -5,6 +5,7 @@ import ./foundry
 import ./geometry { Spot }
 import ./gestures { Refusal, Stroke }
 import ./groove { Groove }
+import ./speaker { Cue, Speaker }
 
 // The pointer that's down, and the groove as it was before it came down.
 data Press { pointer: Int, stroke: Stroke, before: Groove }
@@ -20,8 +21,14 @@ pub var refusal: Refusal? = none
 var aim: Int? = none
 var press: Press? = none
 
+// The groove that was last spun right through.
+var judged: Groove? = none
+
 pub live layout = @puzzle.disc.layout
 pub live played = @puzzle.disc.play(@groove)
+
+pub live is_judged = @judged == @groove
+pub live is_won = @is_judged and @puzzle.is_won_by(@groove)
 
 pub live aimed_ring = if @groove.is_finished() {
   none
@@ -59,6 +66,7 @@ pub fn pointer_up(pointer: Int) {
   if held.pointer != pointer { return }
   var released = copy @groove
   @refusal = held.stroke.release(edit released)
+  if released == @groove and not held.stroke.is_drag { audition(held.stroke.last) }
   set_groove(released)
   let_go()
 }
@@ -73,6 +81,11 @@ pub fn pointer_leave() { @aim = none }
 pub fn let_go() {
   held = @press.take() else return
   if held.before != @groove { @history.record(held.before) }
+}
+
+pub fn judge() {
+  @judged = @groove
+  @refusal = none
 }
 
 pub fn step_back() { change(groove => groove.rewind(max(0, groove.beats() - 1))) }
@@ -102,7 +115,22 @@ fn change(make_change: fn(edit Groove)) {
 // Every change to the groove comes through here.
 fn set_groove(take changed: Groove) {
   if changed == @groove { return }
+  if changed.beats() >= @groove.beats() { sound_site(changed.beats() - 1, changed.head()) }
   @groove = changed
   @refusal = none
   @aim = none
+}
+
+fn sound_site(beat: Int, ring: Int) {
+  Speaker.play([
+    Cue {
+      sound: if @puzzle.disc.note_at(beat, ring) is some(note) { :chime(note) } else { :scratch },
+    },
+  ])
+}
+
+// Any stud can be tapped to hear it.
+fn audition(spot: Spot) {
+  site = spot.nearest_site(@layout)
+  if @puzzle.disc.studs.has(site) { sound_site(site.spoke, site.ring) }
 }

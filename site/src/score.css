@@ -5,18 +5,33 @@
 
 .legend {
   display: grid;
-  grid-template: 1fr 1fr / 0.95rem 2.15rem;
+  grid-template: 1fr 1fr / 1.6rem 2rem;
   align-items: center;
   color: var(--faint-ink);
   font-size: 0.7rem;
 }
 
-.legend b { grid-row: span 2; color: var(--brass); font: italic 1.1rem var(--font-heading) }
+.legend button {
+  grid-row: span 2;
+  display: grid;
+  place-items: center;
+  align-content: center;
+  gap: 0.15rem;
+  height: 100%;
+  margin-right: 0.25rem;
+  border-radius: 0.4rem;
+  color: var(--brass);
+  font: italic 1.1rem / 1 var(--font-heading);
+}
+
+.legend button:hover { background: var(--line) }
+.legend :global(svg) { width: 0.7rem; height: 0.7rem; fill: currentColor }
 
 .beat { flex: 1; min-width: 0; display: grid; gap: 3px; padding: 3px 1px; border-radius: 0.4rem }
 .downbeat { margin-left: 0.25rem }
 .next { box-shadow: inset 0 0 0 1px var(--brass) }
 .wrong { background: rgb(255 90 70 / 0.3); box-shadow: inset 0 -2px 0 var(--wrong) }
+.sounding { background: rgb(255 233 184 / 0.3) }
 
 .wanted, .played { display: grid; justify-self: center; width: min(100%, 1.5rem); aspect-ratio: 1; container-type: inline-size }
 .played:empty { border-radius: 50%; background: rgb(255 255 255 / 0.05) }

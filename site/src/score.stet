@@ -1,6 +1,8 @@
 // The tune written out a lap at a time, with the groove's own tune under it.
+import icons { Icon }
 import ./disc { Note }
 import ./game
+import ./playback
 import ./wording { beat_name, sound_name }
 
 pub view Score() {
@@ -11,10 +13,16 @@ pub view Score() {
   <section class="score" aria-label="The score">
     for lap in 0..@laps {
       <div class="lap">
-        <div class="legend" aria-hidden="true">
-          <b>{lap + 1}</b>
-          <span>"Tune"</span>
-          <span>"Yours"</span>
+        <div class="legend">
+          <button
+            class="plain"
+            aria-label="Listen to lap {lap + 1}"
+            on.click={playback.listen_to_lap(lap)}
+          >
+            {lap + 1}<Icon name={icons.play}/>
+          </button>
+          <span aria-hidden="true">"Tune"</span>
+          <span aria-hidden="true">"Yours"</span>
         </div>
         for spoke in 0..game.layout.spokes { <Beat beat={lap * game.layout.spokes + spoke}/> }
       </div>
@@ -33,6 +41,7 @@ view Beat(beat: Int) {
     class="beat"
     class.downbeat={beat % game.puzzle.id.grade.bar == 0}
     class.next={beat == game.groove.beats() and not game.groove.is_finished()}
+    class.sounding={beat == playback.sounding_beat}
     class.wrong={@is_wrong}
     role="img"
     aria-label="{beat_name(game.layout, beat)}: tune {sound_name(@wanted)}, yours {@yours}"

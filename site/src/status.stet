@@ -1,13 +1,24 @@
 // The one thing that the player most needs to be told just now.
 import ./game
+import ./playback
 import ./wording
 
-live advice: Text = if game.refusal is some(refusal) {
+live advice: Text = if playback.is_spinning {
+  "Your groove is the chimes, and the original is the flute beside them."
+} else if game.refusal is some(refusal) {
   refusal.advice
+} else if game.is_judged {
+  wording.verdict(game.puzzle, game.groove)
 } else {
   wording.guidance(game.puzzle, game.groove)
 }
 
 pub view Status() {
-  <p class="advice" class.refused={game.refusal is not none} role="status">{@advice}</p>
+  <p
+    class="advice"
+    class.refused={game.refusal is not none and not playback.is_spinning}
+    role="status"
+  >
+    {@advice}
+  </p>
 }

@@ -27,6 +27,20 @@ pub fn guidance(puzzle: Puzzle, groove: Groove) -> Text {
   }
 }
 
+// What a spin has shown.
+pub fn verdict(puzzle: Puzzle, groove: Groove) -> Text {
+  played = puzzle.disc.play(groove)
+  wrong =
+    differences(played, puzzle.tune).filter(beat => groove.is_finished() or beat < groove.beats())
+  if wrong.first() is some(beat) {
+    "{wrong.size.with_noun("beat is", "beats are")} off. {mistake(groove.layout, played, puzzle.tune, beat)}"
+  } else if groove.is_finished() {
+    "It rings true! Every note is on its beat."
+  } else {
+    "So far it plays the tune. Carry on to the hub."
+  }
+}
+
 fn mistake(layout: Layout, played: Tune, tune: Tune, beat: Int) -> Text {
   "On {beat_name(layout, beat)}, your groove has {sound_name(played.note_on(beat))} "
     + "where the tune has {sound_name(tune.note_on(beat))}."

@@ -1,0 +1,117 @@
+import test_tabs { css, open_tab, wait }
+import ./helpers { answer, drag_through, status, tap_site, tune }
+import ./speaker { Sound }
+
+type Listener {}
+
+Listener is Speaker {
+  fn play(self, _cues: [Cue]) {}
+  fn hush(self) {}
+}
+
+with test_tabs, Speaker = Listener {}
+
+// One voice of the latest thing to be played, as a letter or a dash for each beat of a lullaby.
+fn heard(voice: fn(Sound) -> Str?, after_ms: Int = 0) -> Text {
+  call = Speaker.play.calls.last() else panic("nothing was played")
+  var beats = List<Text>()
+  for cue in call.args.cues {
+    letter = voice(cue.sound) else continue
+    expect (cue.delay_ms - after_ms) % 320 == 0
+    while beats.size < (cue.delay_ms - after_ms) / 320 { beats.push("–") }
+    beats.push(letter)
+  }
+
+  beats.join("")
+}
+
+fn flute(sound: Sound) -> Str? {
+  if sound is :flute(note) { note.letter } else { none }
+}
+
+fn chime(sound: Sound) -> Str? {
+  if sound is :chime(note) { note.letter } else { none }
+}
+
+test "Listen plays the tune, and the score follows it" {
+  tab = open_tab("/")
+  tab.click("Listen")
+  expect heard(flute) == tune and heard(chime) == ""
+  wait(1100ms)
+  expect tab.name_of(css(".sounding")) == "lap 1, beat 4: tune G, yours not cut"
+  wait(6s)
+  expect tab.is_visible("Listen") and tab.count(css(".sounding")) == 0
+}
+
+test "one lap can be heard by itself, and Stop cuts it short" {
+  tab = open_tab("/")
+  tab.click("Listen to lap 2")
+  expect heard(flute) == "E–DG–EGEDC"
+  tab.click("Stop")
+  expect Speaker.hush.calls.size == 1 and tab.count(css(".sounding")) == 0
+}
+
+test "a stud rings when it's cut, and when it's tapped from afar" {
+  tab = open_tab("/")
+  tap_site(tab, 0, 0)
+  expect heard(chime) == "E"
+  tap_site(tab, 4, 3)
+  expect heard(chime) == "C"
+}
+
+test "a spin plays the groove beside the original, and wins only once it's over" {
+  tab = open_tab("/")
+  expect tab.is_disabled("Spin")
+  drag_through(tab, answer)
+  tab.set_frame_rate(5)
+  tab.click("Spin")
+  expect heard(chime, after_ms: 960) == tune and heard(flute, after_ms: 960) == tune
+  wait(7s)
+  expect status(tab) == "Your groove is the chimes, and the original is the flute beside them."
+  wait(2s)
+  expect status(tab) == "It rings true! Every note is on its beat."
+}
+
+test "a groove that dives for the hub is heard against the whole tune, and loses" {
+  tab = open_tab("/")
+  drag_through(tab, [0, 0, 2, 4, 6])
+  tab.set_frame_rate(5)
+  tab.click("Spin")
+  expect heard(chime, after_ms: 960) == "ECG" and heard(flute, after_ms: 960) == tune
+  wait(9s)
+  expect status(tab)
+    == "14 beats are off. On lap 1, beat 3, your groove has G where the tune has D."
+}
+
+test "an unfinished groove is heard as far as it goes" {
+  tab = open_tab("/")
+  drag_through(tab, answer[..3])
+  tab.click("Spin")
+  expect heard(chime, after_ms: 960) == "ECD" and heard(flute, after_ms: 960) == "ECD"
+  wait(2100ms)
+  expect status(tab) == "So far it plays the tune. Carry on to the hub."
+}
+
+test "a spin that's interrupted falls silent, and gives no verdict" {
+  tab = open_tab("/")
+  drag_through(tab, answer[..3])
+  tab.set_frame_rate(5)
+  tab.click("Spin")
+  wait(1s)
+  tab.click(each("Stop", "Back", "Listen"))
+  expect Speaker.hush.calls.size == 1
+  wait(3s)
+  expect status(tab).starts_with("Next is")
+}
+
+test "a spin that ends while the tab is hidden is judged when it's shown" {
+  tab = open_tab("/")
+  drag_through(tab, answer)
+  tab.click("Spin")
+  wait(100ms)
+  tab.hide()
+  wait(20s)
+  tab.show()
+  wait(100ms)
+  expect status(tab) == "It rings true! Every note is on its beat."
+}

@@ -1,0 +1,36 @@
+// What the page asks to be heard. The synthesizer is behind a port, so that tests can listen in.
+import ./disc { Note, Tune }
+
+pub type Sound =
+  | chime(Note)    // A stud, as the groove strikes it.
+  | flute(Note)    // The original tune.
+  | sparkle(Note)  // A chime an octave up.
+  | scratch        // The cutter, on bare bronze.
+
+pub data Cue { sound: Sound, delay_ms: Int = 0 }
+
+pub port Speaker {
+  play(cues: [Cue])
+
+  // Fades out all that's sounding, and drops all that's still to come.
+  hush()
+}
+
+// The cues for the beats of a tune from `first` up to `end`, the first of them after `delay_ms`.
+pub fn cues_for(
+  tune: Tune,
+  voice: fn(Note) -> Sound,
+  first: Int,
+  end: Int,
+  beat_ms: Int,
+  delay_ms: Int,
+) -> List<Cue> {
+  var cues = List<Cue>()
+  for beat in first..end {
+    if tune.note_on(beat) is some(note) {
+      cues.push(Cue { sound: voice(note), delay_ms: delay_ms + (beat - first) * beat_ms })
+    }
+  }
+
+  cues
+}
