@@ -2,13 +2,15 @@
 import ./face { move_to }
 import ./game
 import ./geometry { along_spoke }
+import ./playback
 
 const cue_radius = 471.0
 
 pub view Bezel() {
-  live first = game.groove.beats()
+  // While the tune plays, the cues follow that and not the cutter.
+  live first = playback.sounding_beat else game.groove.beats()
 
-  if not game.groove.is_finished() {
+  if playback.is_listening or not game.groove.is_finished() {
     for beat in @first..min(@first + game.layout.spokes, game.puzzle.tune.beats.size) {
       <g
         class="cue"

@@ -1,15 +1,10 @@
 // The cutter, and the marks that show where it can go next.
-import ./face { Cut, move_to }
+import ./face { move_to }
 import ./game
 import ./geometry { Spot, hub_radius }
-import ./gestures
 
 pub view Cutter() {
   live next_beat = game.groove.beats()
-  live trail = match game.pull {
-    some(spot) => geometry.toward(game.groove, gestures.lead(game.groove, spot), spot.ring)
-    none => [Spot.at(@next_beat - 1, game.groove.head())]
-  }
 
   for ring in game.groove.open_rings() { <Opening beat={@next_beat} ring={ring}/> }
   if game.pull is none and game.aimed_ring is some(ring) {
@@ -18,8 +13,7 @@ pub view Cutter() {
       d={geometry.line_through(game.layout, geometry.toward(game.groove, 1.0, F64(ring)))}
     />
   }
-  <Cut outline={geometry.line_through(game.layout, @trail)}/>
-  if @trail.last() is some(tip) {
+  if game.trail.last() is some(tip) {
     <g
       class="cutter"
       class.waiting={@next_beat == 0 and game.pull is none}

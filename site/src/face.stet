@@ -5,9 +5,19 @@ import ./geometry { Point, Spot, along_spoke, hub_radius, rim_radius }
 import ./groove { Layout, Site }
 
 pub view Face() {
+  <defs>
+    <radialGradient id="dome" cx="0.36" cy="0.28" r="0.8">
+      <stop offset="0" stop-color="white" stop-opacity="0.65"/>
+      <stop offset="0.4" stop-color="white" stop-opacity="0"/>
+      <stop offset="1" stop-color="black" stop-opacity="0.3"/>
+    </radialGradient>
+  </defs>
   <Engraving layout={game.layout}/>
-  <path class="used-room" d={geometry.used_room(game.groove)}/>
+  if not game.groove.is_finished() {
+    <path class="used-room" d={geometry.used_room(game.groove)}/>
+  }
   <g class="groove"><Cut outline={geometry.outline(game.groove)}/></g>
+  <Cut outline={geometry.line_through(game.layout, game.trail)}/>
   <Hub/>
   for site, note in game.puzzle.disc.studs key site {
     <g

@@ -43,6 +43,13 @@ pub live pull: Spot? = if @press is some(held) and held.stroke.is_cutting(@groov
   none
 }
 
+// From the groove's head to the cutter, which a drag may have taken part of the way to the next
+// beat.
+pub live trail: List<Spot> = match @pull {
+  some(spot) => geometry.toward(@groove, gestures.lead(@groove, spot), spot.ring)
+  none => [Spot.at(@groove.beats() - 1, @groove.head())]
+}
+
 pub fn pointer_down(pointer: Int, spot: Spot) {
   if @press is some(held) and held.pointer != pointer { return }
   let_go()

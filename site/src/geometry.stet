@@ -111,6 +111,13 @@ pub fn toward(groove: Groove, lead: F64, ring: F64) -> List<Spot> {
 // The same curve as `eased`, from 0 to 1.
 pub fn smooth(part: F64) -> F64 { part * part * (3.0 - 2.0 * part) }
 
+// How far in the groove is at any moment of a spin.
+pub fn ring_between_beats(groove: Groove, position: F64) -> F64 {
+  beat = position.floor().to_int_clamped()
+  (from, to) = (F64(groove.ring_at(beat)), F64(groove.ring_at(beat + 1)))
+  from + (to - from) * smooth(position - position.floor())
+}
+
 // These three give SVG path data.
 pub fn line_through(layout: Layout, spots: [Spot]) -> Text {
   "M" + spots.map(spot => spot.point(layout).text()).join("L")

@@ -1,9 +1,10 @@
 // Listening to the tune, and spinning the disc.
 import ./game
+import ./geometry
 import ./speaker { Cue, Speaker, cues_for }
 
 // Before a spin's first beat, the disc winds back and the needle runs in from the rim.
-pub const run_up_beats = 3
+const run_up_beats = 3
 
 pub type Show = listening | spinning
 
@@ -11,6 +12,9 @@ pub var show: Show? = none
 
 // How far the show has got, in beats. A beat sounds as this reaches its number.
 pub var position = 0.0
+
+// How many laps the disc has been turned by. At rest it's a whole number.
+pub var turned = 0.0
 
 pub live is_listening = @show == :listening
 pub live is_spinning = @show == :spinning
@@ -60,7 +64,20 @@ pub fn stop() {
   if @show is none { return }
   perform.stop()
   Speaker.hush()
+  end_show()
+}
+
+// The disc coasts on until it's upright.
+fn end_show() {
+  @turned = @turned.ceil()
   @show = none
+}
+
+// In beats. The disc is eased back to where the groove leaves the rim, and from there it turns
+// steadily.
+fn turn_at(position: F64) -> F64 {
+  if position >= -1.0 { return position }
+  -geometry.smooth((position + F64(run_up_beats)) / F64(run_up_beats - 1))
 }
 
 // The sound has all been scheduled, and goes on in a hidden tab, which gets no frames. So the
@@ -70,13 +87,17 @@ action perform(kind: Show, first: Int, end: Int) {
 
   @show = kind
   @position = F64(first)
+  if kind == :spinning { @turned = 0.0 }
   start = await Window.next_frame()
   while @position < F64(end) {
     now = await Window.next_frame()
     @position = F64(first) + (now - start) / F64(@beat_ms)
+    if kind == :spinning {
+      @turned = turn_at(min(@position, F64(end))) / F64(game.layout.spokes)
+    }
   }
 
-  @show = none
+  end_show()
   if kind == :spinning {
     game.judge()
     if game.is_won { celebrate() }

@@ -1,5 +1,5 @@
 import test_tabs { css, open_tab, wait }
-import ./helpers { answer, drag_through, status, tap_site, tune }
+import ./helpers { answer, drag_through, drawn_rings, status, tap_site, tune }
 import ./speaker { Sound }
 
 type Listener {}
@@ -114,4 +114,29 @@ test "a spin that ends while the tab is hidden is judged when it's shown" {
   tab.show()
   wait(100ms)
   expect status(tab) == "It rings true! Every note is on its beat."
+}
+
+test "as a stud sounds, the disc has turned it to the top, and the needle is on it" {
+  tab = open_tab("/")
+  drag_through(tab, answer[..11])
+  tab.click("Spin")
+
+  // This is just after the tenth beat, which is a G on the fourth ring.
+  wait(960ms + 9 * 320ms + 35ms)
+  expect tab.name_of(css(".sounding")) == "lap 1, beat 10: tune G, yours G"
+  stylus = tab.bounding_box(css(".stylus"))
+  (x, y) = (stylus.x + stylus.width / 2.0, stylus.y + stylus.height)
+  nearest = tab.bounding_boxes(css(".stud:not(.passed) .note-g"))
+    .map(stud => (stud.x + stud.width / 2.0 - x).hypot(stud.y + stud.height / 2.0 - y))
+  expect nearest.count(distance => distance < 15.0) == 1
+  expect not tab.overflows_horizontally(css("html"))
+}
+
+test "a hand on the spinning disc stops it, and cuts nothing" {
+  tab = open_tab("/")
+  drag_through(tab, answer[..3])
+  tab.click("Spin")
+  expect tab.count(css(".needle")) == 1
+  tap_site(tab, 3, 0)
+  expect tab.count(css(".needle")) == 0 and drawn_rings(tab) == answer[..3]
 }

@@ -4,38 +4,42 @@ import ./bezel { Bezel }
 import ./cutter { Cutter }
 import ./game
 import ./geometry { Point, Spot, picture_size }
+import ./needle { Needle, Ripples }
+import ./playback
 
-pub const view_box = "{-picture_size / 2.0} {-picture_size / 2.0} {picture_size} {picture_size}"
+const view_box = "{-picture_size / 2.0} {-picture_size / 2.0} {picture_size} {picture_size}"
 
 pub view Turntable() {
-  <div class="turntable">
+  <div class="turntable" class.spinning={playback.is_spinning} class.won={game.is_won}>
     // The light on the bronze stays where it is while the disc turns, so it's a layer of its own.
     <div class="bronze" style.width="{200.0 * geometry.disc_radius / picture_size}%"></div>
-    <svg class="platter" viewBox={view_box} aria-hidden="true">
-      <defs>
-        <radialGradient id="dome" cx="0.36" cy="0.28" r="0.8">
-          <stop offset="0" stop-color="white" stop-opacity="0.65"/>
-          <stop offset="0.4" stop-color="white" stop-opacity="0"/>
-          <stop offset="1" stop-color="black" stop-opacity="0.3"/>
-        </radialGradient>
-      </defs>
-      <Face/>
-    </svg>
+    <div class="platter" style.rotate="{-360.0 * playback.turned}deg" aria-hidden="true">
+      <svg viewBox={view_box}><Face/></svg>
+      <svg viewBox={view_box}>
+        <Ripples/>
+        if not playback.is_spinning and not game.is_won { <Cutter/> }
+      </svg>
+    </div>
     <svg
       class="overlay"
       viewBox={view_box}
       role="img"
       aria-label="The disc"
-      on.pointerdown={if event.button == 0 { game.pointer_down(event.id, spot_of(event)) }}
+      on.pointerdown={press(event)}
       on.pointermove={game.pointer_move(event.id, spot_of(event))}
       on.pointerup={game.pointer_up(event.id)}
       on.pointercancel={game.pointer_cancel(event.id)}
       on.pointerleave={game.pointer_leave()}
     >
-      <Bezel/>
-      <Cutter/>
+      if playback.is_spinning { <Needle/> } else { <Bezel/> }
     </svg>
   </div>
+}
+
+// A hand on a spinning disc stops it, and cuts nothing.
+fn press(event: PointerEvent) {
+  if event.button != 0 { return }
+  if playback.is_spinning { playback.stop() } else { game.pointer_down(event.id, spot_of(event)) }
 }
 
 fn spot_of(event: PointerEvent) -> Spot {
