@@ -40,5 +40,8 @@ pub view Tools() {
     <button class="ghost" disabled={@is_blank} on.click={game.clear()}>
       <Icon name={icons.eraser}/>"Clear"
     </button>
+    <button class="ghost" disabled={game.is_won} on.click={game.ask_for_hint()}>
+      <Icon name={icons.lightbulb}/>"Hint"
+    </button>
   </div>
 }

@@ -6,8 +6,11 @@
 .halo { fill: none; stroke: white; stroke-width: 3.5; filter: drop-shadow(0 0 6px #ffd98a) }
 .diamond { fill: white; stroke: #241204; stroke-width: 2.5; stroke-linejoin: round }
 
+.pointer { fill: none; stroke: var(--right); stroke-width: 7; filter: drop-shadow(0 0 4px black) }
+.pointer.astray { stroke: var(--wrong) }
+
 @media (prefers-reduced-motion: no-preference) {
-  .waiting .halo { animation: beckon 1.1s ease-in-out infinite alternate }
+  .waiting .halo, .pointer circle { animation: beckon 1.1s ease-in-out infinite alternate }
 }
 
 @keyframes beckon { to { scale: 1.35; opacity: 0.5 } }

@@ -13,6 +13,15 @@ pub view Cutter() {
       d={geometry.line_through(game.layout, geometry.toward(game.groove, 1.0, F64(ring)))}
     />
   }
+  match game.shown_hint {
+    some(:take_ring(ring)) => <Pointer beat={@next_beat} ring={ring} is_warning={false}/>
+    some(:went_wrong(beat)) => <Pointer
+      beat={beat}
+      ring={game.groove.ring_at(beat)}
+      is_warning={true}
+    />
+    else => {}
+  }
   if game.trail.last() is some(tip) {
     <g
       class="cutter"
@@ -38,4 +47,15 @@ view Opening(beat: Int, ring: Int) {
     transform={if not @is_hub { move_to(Spot.at(beat, ring).point(game.layout)) }}
     r={if @is_hub { hub_radius - 8.0 } else { geometry.ring_gap(game.layout) / 2.0 }}
   />
+}
+
+// The place that a hint is about.
+view Pointer(beat: Int, ring: Int, is_warning: Bool) {
+  <g
+    class="pointer"
+    class.astray={is_warning}
+    transform={move_to(Spot.at(beat, ring).point(game.layout))}
+  >
+    <circle r={geometry.ring_gap(game.layout) * 0.7}/>
+  </g>
 }

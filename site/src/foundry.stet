@@ -67,7 +67,7 @@ fn lay_answer(layout: Layout, beats: Int, edit rng: Rng) -> Groove {
 fn lay_snags(edit mold: Mold, answer: Groove, tune: Tune, beats: [Int], wanted: Int) {
   var laid = 0
   for beat in beats {
-    ring = Groove.along(answer.layout, answer.path[..beat]).outermost()
+    ring = answer.first_beats(beat).outermost()
     site = answer.layout.site(beat, ring)
     if laid < wanted and ring + reach < answer.ring_at(beat + 1) and not mold.has(site) {
       mold[site] = tune.note_on(beat)
@@ -78,7 +78,7 @@ fn lay_snags(edit mold: Mold, answer: Groove, tune: Tune, beats: [Int], wanted: 
 
 // Branches off the answer at the beat `fork`, and plays the tune on other rings for a few beats.
 fn lay_false_trail(edit mold: Mold, answer: Groove, tune: Tune, fork: Int, edit rng: Rng) {
-  var trail = Groove.along(answer.layout, answer.path[..fork])
+  var trail = answer.first_beats(fork)
   for beat in fork..min(fork + rng.between(1, 3), tune.beats.size) {
     open = trail.open_rings().filter(ring => {
       ring < answer.layout.hub() and not mold.has(answer.layout.site(beat, ring))

@@ -5,6 +5,7 @@ import ./foundry
 import ./geometry { Spot }
 import ./gestures { Refusal, Stroke }
 import ./groove { Groove }
+import ./hint { Hint, hint_for }
 import ./speaker { Cue, Speaker }
 
 // The pointer that's down, and the groove as it was before it came down.
@@ -16,6 +17,7 @@ pub var puzzle = foundry.cast(first_disc)
 pub var groove = Groove(first_disc.grade.layout())
 pub var history = undo.History<Groove>.new()
 pub var refusal: Refusal? = none
+pub var shown_hint: Hint? = none
 
 // The ring that the pointer or the keys are pointing to on the next spoke.
 var aim: Int? = none
@@ -92,11 +94,19 @@ pub fn let_go() {
 
 pub fn judge() {
   @judged = @groove
+  @shown_hint = none
   @refusal = none
 }
 
-pub fn step_back() { change(groove => groove.rewind(max(0, groove.beats() - 1))) }
-pub fn clear() { change(groove => groove.rewind(0)) }
+pub fn ask_for_hint() {
+  let_go()
+  @refusal = none
+  @shown_hint = hint_for(@puzzle, @groove)
+}
+
+pub fn rewind(beats: Size) { change(groove => groove.rewind(beats)) }
+pub fn step_back() { rewind(max(0, @groove.beats() - 1)) }
+pub fn clear() { rewind(0) }
 
 pub fn undo_change() {
   let_go()
@@ -125,6 +135,7 @@ fn set_groove(take changed: Groove) {
   if changed.beats() >= @groove.beats() { sound_site(changed.beats() - 1, changed.head()) }
   @groove = changed
   @refusal = none
+  @shown_hint = none
   @aim = none
 }
 

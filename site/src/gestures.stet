@@ -112,8 +112,7 @@ fn cut_or_refuse(edit groove: Groove, ring: Int) -> Refusal? {
 
 // Cuts the last beat again, on another ring.
 fn move_head(edit groove: Groove, ring: Int) -> Refusal? {
-  var moved = copy groove
-  moved.rewind(groove.beats() - 1)
+  var moved = groove.first_beats(groove.beats() - 1)
   refusal = cut_or_refuse(edit moved, ring)
   if refusal is none { groove = moved }
   refusal

@@ -115,6 +115,12 @@ pub fn Groove.rewind(edit self, beats: Size) {
   @path.truncate(min(beats, @path.size))
 }
 
+pub fn Groove.first_beats(self, beats: Size) -> Groove {
+  var shorter = copy self
+  shorter.rewind(beats)
+  shorter
+}
+
 // However many laps apart, the groove never comes back to a ring that it has used on a spoke.
 pub proof fn later_laps_lie_inside(groove: Groove, beat: Size, laps: Size) {
   require beat + laps * groove.layout.spokes < groove.path.size

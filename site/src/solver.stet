@@ -21,7 +21,7 @@ pub fn finish(disc: Disc, tune: Tune, start: Groove) -> Groove? {
 }
 
 // Whether `groove` begins as `start` does, and wins.
-pub fn is_way_on(disc: Disc, tune: Tune, start: Groove, groove: Groove) -> Bool {
+fn is_way_on(disc: Disc, tune: Tune, start: Groove, groove: Groove) -> Bool {
   start.beats() <= groove.beats()
     and groove.path[..start.beats()] == start.path
     and disc.is_won_by(groove, tune)

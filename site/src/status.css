@@ -1,3 +1,6 @@
 /* It keeps room for its longest message, so that the buttons below it stay put. */
-.advice { min-height: 4.2em; margin: 0; font-size: 1.02rem; line-height: 1.4 }
+.status-line { display: flex; align-items: center; gap: 0.75rem; min-height: 4.3rem }
+.status-line button { flex: none }
+
+.advice { flex: 1; margin: 0; font-size: 1.02rem; line-height: 1.4 }
 .refused { color: var(--wrong) }

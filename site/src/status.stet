@@ -7,6 +7,8 @@ live advice: Text = if playback.is_spinning {
   "Your groove is the chimes, and the original is the flute beside them."
 } else if game.refusal is some(refusal) {
   refusal.advice
+} else if game.shown_hint is some(hint) {
+  wording.hint_text(game.puzzle, game.groove, hint)
 } else if game.is_judged {
   wording.verdict(game.puzzle, game.groove)
 } else {
@@ -14,11 +16,16 @@ live advice: Text = if playback.is_spinning {
 }
 
 pub view Status() {
-  <p
-    class="advice"
-    class.refused={game.refusal is not none and not playback.is_spinning}
-    role="status"
-  >
-    {@advice}
-  </p>
+  <div class="status-line">
+    <p
+      class="advice"
+      class.refused={game.refusal is not none and not playback.is_spinning}
+      role="status"
+    >
+      {@advice}
+    </p>
+    if game.shown_hint is some(:went_wrong(beat)) {
+      <button class="small" on.click={game.rewind(beat)}>"Go back there"</button>
+    }
+  </div>
 }

@@ -1,6 +1,7 @@
 // The sentences that tell the player how the groove is getting on.
 import ./disc { Note, Tune, differences }
 import ./groove { Groove, Layout }
+import ./hint { Hint }
 import ./puzzle { Puzzle }
 
 pub fn beat_name(layout: Layout, beat: Int) -> Text {
@@ -39,6 +40,22 @@ pub fn verdict(puzzle: Puzzle, groove: Groove) -> Text {
   } else {
     "So far it plays the tune. Carry on to the hub."
   }
+}
+
+pub fn hint_text(puzzle: Puzzle, groove: Groove, hint: Hint) -> Text {
+  match hint {
+    :take_ring(ring) =>
+      "You can still win from here. Go to {place_name(puzzle, groove.beats(), ring)}."
+    :went_wrong(beat) => "There’s no way to win once {beat_name(groove.layout, beat)} goes to "
+      + "{place_name(puzzle, beat, groove.path[beat])}."
+    :spin => "There’s nothing left to cut. Spin the disc."
+  }
+}
+
+// Rings are numbered from 1 at the rim.
+pub fn place_name(puzzle: Puzzle, beat: Int, ring: Int) -> Text {
+  if ring == puzzle.disc.layout.hub() { return "the hub" }
+  "the {puzzle.disc.note_at(beat, ring)?.letter else "gap"} on ring {ring + 1}"
 }
 
 fn mistake(layout: Layout, played: Tune, tune: Tune, beat: Int) -> Text {
