@@ -1,5 +1,6 @@
 import site
-import ./controls { Tools, Transport }
+import ./commands
+import ./controls { Steering, Tools, Transport }
 import ./score { Score }
 import ./status { Status }
 import ./game
@@ -12,7 +13,7 @@ const config = site.Config { base: "./" }
 with Speaker = Synthesizer {}
 
 view Page() {
-  <div class="page dark">
+  <div class="page dark" on.keydown={commands.press_key(event)}>
     <header class="masthead"><h1>"Cut the Spiral Groove"</h1></header>
     <main>
       <hgroup>
@@ -21,6 +22,7 @@ view Page() {
       </hgroup>
       <div class="stage"><Turntable/></div>
       <div class="panel">
+        <Steering/>
         <Status/>
         <Transport/>
         <Tools/>

@@ -45,3 +45,20 @@ pub view Tools() {
     </button>
   </div>
 }
+
+// The rings of a small disc are narrower than a fingertip, so a touch screen gets these too.
+pub view Steering() {
+  live is_finished = game.groove.is_finished()
+
+  <div class="steering">
+    <button disabled={@is_finished} on.click={game.steer(-1)}>
+      <Icon name={icons.maximize_2}/>"Outward"
+    </button>
+    <button disabled={@is_finished} on.click={game.steer(1)}>
+      <Icon name={icons.minimize_2}/>"Inward"
+    </button>
+    <button disabled={@is_finished} on.click={game.cut_as_aimed()}>
+      <Icon name={icons.redo}/>"Cut"
+    </button>
+  </div>
+}

@@ -38,6 +38,9 @@ pub live aimed_ring = if @groove.is_finished() {
   @aim.map(ring => @groove.nearest_open(ring))
 }
 
+// With no aim, the cutter goes straight on if it can.
+live course = @aimed_ring else @groove.nearest_open(@groove.head())
+
 // Where a drag is pulling the cutter.
 pub live pull: Spot? = if @press is some(held) and held.stroke.is_cutting(@groove) {
   held.stroke.last
@@ -96,6 +99,20 @@ pub fn judge() {
   @judged = @groove
   @shown_hint = none
   @refusal = none
+}
+
+// Moves the aim by a number of rings, inward if that's positive, and sounds what's there.
+pub fn steer(rings: Int) {
+  if @groove.is_finished() { return }
+  ring = @groove.nearest_open(@course + rings)
+  @aim = ring
+  sound_site(@groove.beats(), ring)
+}
+
+pub fn cut_as_aimed() {
+  ring = @course
+  change(groove => _ = groove.cut(ring))
+  @aim = @groove.head()
 }
 
 pub fn ask_for_hint() {

@@ -1,6 +1,6 @@
 // Steps that the page tests share.
 import math { tau }
-import test_tabs { BrowserTab, css }
+import test_tabs { BrowserTab, css, wait }
 
 pub fn disc() -> Text { css(".turntable .overlay") }
 
@@ -72,3 +72,22 @@ pub fn status(tab: BrowserTab) -> Text { tab.texts(css(".advice")).join(" ") }
 
 // The texts of all that a selector matches, run together.
 pub fn letters(tab: BrowserTab, selector: Str) -> Text { tab.texts(css(selector)).join("") }
+
+// Cuts a ring for each beat with the arrow keys, from an empty groove.
+pub fn cut_by_keys(tab: BrowserTab, rings: [Int]) {
+  for beat, ring in rings {
+    inside_last_lap = if beat < 12 { 0 } else { rings[beat - 12] + 1 }
+    straight_on = max(if beat == 0 { 0 } else { rings[beat - 1] }, inside_last_lap)
+    for _ in 0..(ring - straight_on).abs() {
+      tab.press(if ring < straight_on { "up" } else { "down" })
+    }
+
+    tab.press("right")
+  }
+}
+
+pub fn spin_through(tab: BrowserTab) {
+  tab.set_frame_rate(2)
+  tab.press("s")
+  wait(10s)
+}

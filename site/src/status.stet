@@ -28,4 +28,9 @@ pub view Status() {
       <button class="small" on.click={game.rewind(beat)}>"Go back there"</button>
     }
   </div>
+  <p class="aim sr-only" role="status">
+    if game.aimed_ring is some(ring) {
+      "Aiming at {wording.place_name(game.puzzle, game.groove.beats(), ring)}."
+    }
+  </p>
 }

@@ -1,0 +1,54 @@
+import test_tabs { css, open_blank_tab, open_tab }
+import ./helpers {
+  answer, cut_by_keys, drawn_rings, point_to, spin_through, start_dragging, status,
+}
+
+with test_tabs
+
+test "a disc can be won with the keyboard alone" {
+  tab = open_tab("/")
+  cut_by_keys(tab, answer)
+  expect drawn_rings(tab) == answer
+  spin_through(tab)
+  expect status(tab) == "It rings true! Every note is on its beat."
+}
+
+test "the aim stops at the cutter's reach, and is read out" {
+  tab = open_tab("/")
+  for _ in 0..4 { tab.press("down") }
+  expect tab.texts(css(".aim")) == ["Aiming at the gap on ring 2."]
+  tab.press("up")
+  expect tab.texts(css(".aim")) == ["Aiming at the E on ring 1."]
+  tab.press("right")
+  tab.press("right")
+  tab.press("left")
+  expect drawn_rings(tab) == [0]
+  tab.press("ctrl+z")
+  expect drawn_rings(tab) == [0, 0]
+}
+
+test "keys that have nothing to act on do nothing" {
+  tab = open_tab("/")
+  tab.press(each("left", "s", "ctrl+z", "ctrl+shift+z"))
+  expect drawn_rings(tab) == [] and tab.is_disabled("Undo") and tab.count(css(".needle")) == 0
+}
+
+test "Undo in the middle of a drag takes back the drag, and ends it" {
+  tab = open_tab("/")
+  start_dragging(tab, [0, 1])
+  tab.press("ctrl+z")
+  point_to(tab, 0, 0)
+  point_to(tab, 1, 0)
+  tab.pointer_up()
+  expect drawn_rings(tab) == []
+  tab.click("Redo")
+  expect drawn_rings(tab) == [0, 1]
+}
+
+test "a touch screen has buttons to steer by" {
+  tab = open_blank_tab()
+  tab.add_touch_screen()
+  tab.visit("/")
+  for label in ["Cut", "Inward", "Inward", "Cut", "Outward", "Cut"] { tab.tap(label) }
+  expect drawn_rings(tab) == [0, 2, 1]
+}
