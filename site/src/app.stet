@@ -13,6 +13,7 @@ const config = site.Config { base: "./" }
 with Speaker = Synthesizer {}
 
 view Page() {
+  <title>"{game.puzzle.id.title()} · Cut the Spiral Groove"</title>
   <div class="page dark" on.keydown={commands.press_key(event)}>
     <header class="masthead"><h1>"Cut the Spiral Groove"</h1></header>
     <main>

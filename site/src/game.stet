@@ -1,4 +1,5 @@
 // The disc that's on the turntable, and the groove that's being cut in it.
+import router
 import extra/undo
 import ./catalog { DiscId }
 import ./foundry
@@ -6,15 +7,14 @@ import ./geometry { Spot }
 import ./gestures { Refusal, Stroke }
 import ./groove { Groove }
 import ./hint { Hint, hint_for }
+import ./saves
 import ./speaker { Cue, Speaker }
 
 // The pointer that's down, and the groove as it was before it came down.
 data Press { pointer: Int, stroke: Stroke, before: Groove }
 
-const first_disc = DiscId { grade: :lullaby, number: 1 }
-
-pub var puzzle = foundry.cast(first_disc)
-pub var groove = Groove(first_disc.grade.layout())
+pub var puzzle = foundry.cast(wanted_disc())
+pub var groove = saved_groove(wanted_disc())
 pub var history = undo.History<Groove>.new()
 pub var refusal: Refusal? = none
 pub var shown_hint: Hint? = none
@@ -53,6 +53,36 @@ pub live pull: Spot? = if @press is some(held) and held.stroke.is_cutting(@groov
 pub live trail: List<Spot> = match @pull {
   some(spot) => geometry.toward(@groove, gestures.lead(@groove, spot), spot.ring)
   none => [Spot.at(@groove.beats() - 1, @groove.head())]
+}
+
+// The address says which disc to play. Without one, it's the disc that was played last.
+fn wanted_disc() -> DiscId {
+  DiscId.parse(router.query("disc") else saves.saved.last_disc)
+    else DiscId { grade: :lullaby, number: 1 }
+}
+
+fn saved_groove(id: DiscId) -> Groove { Groove.along(id.grade.layout(), saves.record_of(id).draft) }
+
+task follow_address {
+  restart on router.url
+
+  id = wanted_disc()
+  if id != @puzzle.id { put_on(id) }
+  if @puzzle.is_won_by(@groove) and saves.record_of(id).winning == @groove.path {
+    @judged = @groove
+  }
+
+  saves.remember_disc(id)
+  if router.query("disc") != id.key() { router.replace("?disc={id.key()}") }
+}
+
+fn put_on(id: DiscId) {
+  @puzzle = foundry.cast(id)
+  @groove = saved_groove(id)
+  @history.clear()
+  @press = none
+  @judged = none
+  forget_advice()
 }
 
 pub fn pointer_down(pointer: Int, spot: Spot) {
@@ -97,8 +127,8 @@ pub fn let_go() {
 
 pub fn judge() {
   @judged = @groove
-  @shown_hint = none
-  @refusal = none
+  forget_advice()
+  if @is_won { saves.note(@puzzle.id, :won(@groove.path)) }
 }
 
 // Moves the aim by a number of rings, inward if that's positive, and sounds what's there.
@@ -116,9 +146,11 @@ pub fn cut_as_aimed() {
 }
 
 pub fn ask_for_hint() {
+  if @is_won { return }
   let_go()
   @refusal = none
   @shown_hint = hint_for(@puzzle, @groove)
+  if @shown_hint != :spin { saves.note(@puzzle.id, :took_hint) }
 }
 
 pub fn rewind(beats: Size) { change(groove => groove.rewind(beats)) }
@@ -151,6 +183,11 @@ fn set_groove(take changed: Groove) {
   if changed == @groove { return }
   if changed.beats() >= @groove.beats() { sound_site(changed.beats() - 1, changed.head()) }
   @groove = changed
+  saves.note(@puzzle.id, :drew(@groove.path))
+  forget_advice()
+}
+
+fn forget_advice() {
   @refusal = none
   @shown_hint = none
   @aim = none

@@ -118,3 +118,9 @@ task stop_stale_spin {
 
   if @is_spinning { stop() }
 }
+
+task stop_for_new_disc {
+  restart on game.puzzle.id
+
+  stop()
+}

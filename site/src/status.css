@@ -4,3 +4,6 @@
 
 .advice { flex: 1; margin: 0; font-size: 1.02rem; line-height: 1.4 }
 .refused { color: var(--wrong) }
+.won { color: var(--brass); font: italic 1.3rem / 1.2 var(--font-heading) }
+
+nav { flex: none; display: grid; gap: 0.25rem }

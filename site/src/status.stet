@@ -1,6 +1,8 @@
 // The one thing that the player most needs to be told just now.
+import ./catalog { Grade }
 import ./game
 import ./playback
+import ./saves
 import ./wording
 
 live advice: Text = if playback.is_spinning {
@@ -19,6 +21,7 @@ pub view Status() {
   <div class="status-line">
     <p
       class="advice"
+      class.won={game.is_won and not playback.is_spinning}
       class.refused={game.refusal is not none and not playback.is_spinning}
       role="status"
     >
@@ -27,10 +30,26 @@ pub view Status() {
     if game.shown_hint is some(:went_wrong(beat)) {
       <button class="small" on.click={game.rewind(beat)}>"Go back there"</button>
     }
+    if game.is_won and not playback.is_spinning { <Onward/> }
   </div>
   <p class="aim sr-only" role="status">
     if game.aimed_ring is some(ring) {
       "Aiming at {wording.place_name(game.puzzle, game.groove.beats(), ring)}."
     }
   </p>
+}
+
+view Onward() {
+  live grade = game.puzzle.id.grade
+
+  <nav aria-label="More discs">
+    <a class="button primary small" href="?disc={saves.saved.first_unsolved(@grade).key()}">
+      "Next disc"
+    </a>
+    if Grade.all.get(Int(@grade) + 1) is some(harder) {
+      <a class="button small" href="?disc={saves.saved.first_unsolved(harder).key()}">
+        "Try a {harder.name}"
+      </a>
+    }
+  </nav>
 }

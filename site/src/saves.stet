@@ -1,0 +1,14 @@
+// The player's progress, kept in the browser.
+import storage
+import ./catalog { DiscId }
+import ./progress { Event, Progress, Record }
+
+live slot = storage.slot("spiral-groove", Progress {})
+
+pub live saved: Progress = @slot.value
+
+pub fn record_of(id: DiscId) -> Record { @saved.record(id.key()) }
+
+pub fn note(id: DiscId, event: Event) { @slot.change(it => it.note(id.key(), event)) }
+
+pub fn remember_disc(id: DiscId) { @slot.change(it => it.last_disc = id.key()) }

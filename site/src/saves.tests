@@ -1,0 +1,64 @@
+import test_tabs { open_blank_tab, open_tab }
+import ./helpers { answer, cut_by_keys, drawn_rings, letters, spin_through, status }
+
+with test_tabs
+
+test "a half-cut groove is still there after a reload" {
+  tab = open_tab("/")
+  cut_by_keys(tab, [1, 3, 2])
+  tab.reload()
+  expect drawn_rings(tab) == [1, 3, 2]
+}
+
+test "a win lasts, and leads on to the next disc or a harder one" {
+  tab = open_tab("/")
+  cut_by_keys(tab, answer)
+  expect not tab.is_visible("Next disc")
+  spin_through(tab)
+  tab.reload()
+  tab.click("Next disc")
+  expect tab.address() == "/?disc=lullaby-2" and tab.is_visible("Lullaby No. 2")
+  expect drawn_rings(tab) == [] and tab.is_disabled("Undo")
+  tab.back()
+  expect drawn_rings(tab) == answer and status(tab) == "It rings true! Every note is on its beat."
+  tab.click("Try a reel")
+  expect tab.is_visible("Reel No. 1")
+}
+
+// If this changes, links and saved grooves that people already have will stop making sense.
+test "an address always brings the same disc, which is then the one to come back to" {
+  tab = open_tab("/?disc=waltz-2")
+  expect letters(tab, ".wanted") == "C–DEG–D–EGA–A–GE––A–GE––D–CE–GGEDC––"
+  tab.visit("/")
+  expect tab.address() == "/?disc=waltz-2"
+}
+
+test "an address that names no disc brings the first" {
+  tab = open_tab(each("/?disc=polka-1", "/?disc=reel-0", "/?disc="))
+  expect tab.is_visible("Lullaby No. 1")
+}
+
+test "a saved groove is kept only as far as it obeys the rules, and a saved win is checked" {
+  tab = open_blank_tab()
+  text = `{"records": {"lullaby-1": {"draft": [0, 2, 9, 2], "winning": [0, 2]}}}`
+  tab.store(:local, "spiral-groove", text)
+  tab.visit("/")
+  expect drawn_rings(tab) == [0, 2] and status(tab).starts_with("On lap 1, beat 2")
+}
+
+test "two tabs keep each other's grooves" {
+  (one, other) = (open_tab("/?disc=lullaby-1"), open_tab("/?disc=lullaby-2"))
+  for tab in [one, other, one] { tab.press("right") }
+  one.reload()
+  other.reload()
+  expect drawn_rings(one) == [0, 0] and drawn_rings(other) == [0]
+}
+
+test "the game goes on when nothing can be saved" {
+  tab = open_tab("/")
+  tab.set_storage_full(true)
+  cut_by_keys(tab, answer)
+  spin_through(tab)
+  tab.click("Next disc")
+  expect tab.is_visible("Lullaby No. 2")
+}
