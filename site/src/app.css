@@ -5,9 +5,6 @@
   color: var(--ink);
 }
 
-.masthead { display: flex; align-items: center; gap: 0.25rem; height: 3.75rem }
-h1 { margin: 0 auto 0 0; color: var(--brass); font-size: 1.35rem; font-style: italic; font-weight: 500 }
-
 main {
   display: grid;
   grid-template: "stage title" auto "stage panel" 1fr / minmax(0, 1fr) minmax(22rem, 28rem);
@@ -24,7 +21,6 @@ h2 { margin: 0; font-size: 2.1rem; font-weight: 500; line-height: 1.15 }
 
 @media (max-width: 52rem) {
   .page { padding-inline: 0.75rem }
-  h1 { font-size: 1.15rem }
   h2 { font-size: 1.4rem }
   main { grid-template: "title" "stage" "panel" / minmax(0, 1fr); gap: 0.7rem }
   .stage { width: min(100%, max(100dvh - 9rem, 18rem)) }

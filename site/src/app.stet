@@ -4,6 +4,7 @@ import ./controls { Steering, Tools, Transport }
 import ./score { Score }
 import ./status { Status }
 import ./game
+import ./masthead { Masthead }
 import ./speaker { Speaker }
 import ./synthesizer { Synthesizer }
 import ./turntable { Turntable }
@@ -15,7 +16,7 @@ with Speaker = Synthesizer {}
 view Page() {
   <title>"{game.puzzle.id.title()} · Cut the Spiral Groove"</title>
   <div class="page dark" on.keydown={commands.press_key(event)}>
-    <header class="masthead"><h1>"Cut the Spiral Groove"</h1></header>
+    <Masthead/>
     <main>
       <hgroup>
         <p>{game.puzzle.id.label()}</p>

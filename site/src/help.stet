@@ -1,0 +1,38 @@
+import widgets/shortcuts
+import ./commands { commands }
+import ./sheet { Sheet }
+
+pub view Help(on.close) {
+  <Sheet title="How to play" on.close={on.close()}>
+    <div class="halves">
+      <div>
+        <ol>
+          <li>
+            <b>"Listen."</b> " The notes round the edge show what the tune needs on each spoke."
+          </li>
+          <li>
+            <b>"Cut."</b>
+            " Drag the diamond clockwise, or tap a marked spot on the next spoke. Every stud that you"
+            " touch sounds, so for a rest, slip through a gap."
+          </li>
+          <li>
+            <b>"Spin."</b> " Reach the hub with exactly the tune’s notes and beats, and you win."
+          </li>
+        </ol>
+        <h3>"The catch"</h3>
+        <p>
+          "The cutter moves at most two rings a beat, and each lap has to stay inside the last. So"
+          " the right note can be the wrong stud: it may leave the next one out of reach, or take"
+          " the room that a later lap needs."
+        </p>
+        <p>
+          "To change your mind, drag backward, or tap the groove where you’d like to go on from."
+        </p>
+      </div>
+      <div>
+        <h3>"Keys"</h3>
+        <shortcuts.Sheet commands={commands}/>
+      </div>
+    </div>
+  </Sheet>
+}
