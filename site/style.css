@@ -23,3 +23,4 @@ h1, h2, h3 { font-family: var(--font-heading) }
 .note-f { --note: #6fdc8c }
 .note-g { --note: #62c8ff }
 .note-a { --note: #c9a2ff }
+.note-hidden { --note: var(--brass) }

@@ -1,6 +1,6 @@
 import site
 import ./commands
-import ./controls { Steering, Tools, Transport }
+import ./controls { EarSwitch, Steering, Tools, Transport }
 import ./score { Score }
 import ./status { Status }
 import ./game
@@ -29,6 +29,7 @@ view Page() {
         <Transport/>
         <Tools/>
         <Score/>
+        <EarSwitch/>
       </div>
     </main>
   </div>

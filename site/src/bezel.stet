@@ -25,10 +25,9 @@ pub view Bezel() {
 }
 
 view Cue(beat: Int) {
-  live note = game.puzzle.tune.note_on(beat)
-
-  <g class="note-{@note?.name else "rest"}">
-    <circle r="21"/>
-    <text>{@note?.letter else "–"}</text>
-  </g>
+  match game.puzzle.tune.note_on(beat) {
+    none => <g class="note-rest"><circle r="21"/><text>"–"</text></g>
+    some(_) if game.is_tune_hidden => <g class="note-hidden"><circle r="21"/><text>"?"</text></g>
+    some(note) => <g class="note-{note.name}"><circle r="21"/><text>{note.letter}</text></g>
+  }
 }

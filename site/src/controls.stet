@@ -1,6 +1,7 @@
 import icons { Icon }
 import ./game
 import ./playback
+import ./saves
 
 pub view Transport() {
   live is_new = game.groove.beats() == 0
@@ -61,4 +62,16 @@ pub view Steering() {
       <Icon name={icons.redo}/>"Cut"
     </button>
   </div>
+}
+
+pub view EarSwitch() {
+  <label class="ear">
+    <input
+      type="checkbox"
+      role="switch"
+      checked={saves.saved.is_by_ear}
+      on.change={saves.set_by_ear(checked)}
+    />
+    <span>"Play by ear"</span>
+  </label>
 }

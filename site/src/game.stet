@@ -29,8 +29,12 @@ var judged: Groove? = none
 pub live layout = @puzzle.disc.layout
 pub live played = @puzzle.disc.play(@groove)
 
+pub live wrong_beats = @puzzle.wrong_beats(@groove)
 pub live is_judged = @judged == @groove
 pub live is_won = @is_judged and @puzzle.is_won_by(@groove)
+
+// By ear, the page shows the tune's rhythm, but keeps its notes to itself until the disc is won.
+pub live is_tune_hidden = saves.saved.is_by_ear and not @is_won
 
 pub live aimed_ring = if @groove.is_finished() {
   none

@@ -28,6 +28,9 @@ pub view Help(on.close) {
         <p>
           "To change your mind, drag backward, or tap the groove where you’d like to go on from."
         </p>
+        <p>
+          "For a harder game, play by ear, which hides the tune’s notes. Tap a stud to hear it."
+        </p>
       </div>
       <div>
         <h3>"Keys"</h3>

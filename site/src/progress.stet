@@ -12,7 +12,12 @@ pub fn Record.has_star(self) -> Bool { @is_solved() and not @needed_hint }
 pub type Event = drew(List<Int>) | took_hint | won(List<Int>)
 
 // The records are by their discs' keys.
-pub data Progress { records: Map<Text, Record> = Map(), last_disc: Text = "" }
+pub data Progress {
+  records: Map<Text, Record> = Map(),
+  last_disc: Text = "",
+  is_by_ear: Bool = false,
+}
+
 pub Progress is Json
 
 pub fn Progress.record(self, key: Str) -> Record { @records.get(key) else Record {} }

@@ -1,5 +1,5 @@
 import ./catalog { DiscId }
-import ./disc { Disc, Tune }
+import ./disc { Disc, Tune, differences }
 import ./groove { Groove }
 
 // A disc and the tune to get out of it.
@@ -25,3 +25,13 @@ pub fn Puzzle.if_fair(
 }
 
 pub fn Puzzle.is_won_by(self, groove: Groove) -> Bool { @disc.is_won_by(groove, @tune) }
+
+// The beats that are wrong so far. Once the groove is finished, those include any notes left over.
+pub fn Puzzle.wrong_beats(self, groove: Groove) -> List<Int> {
+  claim if groove.is_finished() and groove.layout == @disc.layout {
+    result.is_empty() == @is_won_by(groove)
+  }
+
+  differences(@disc.play(groove), @tune)
+    .filter(beat => groove.is_finished() or beat < groove.beats())
+}

@@ -12,3 +12,5 @@ pub fn record_of(id: DiscId) -> Record { @saved.record(id.key()) }
 pub fn note(id: DiscId, event: Event) { @slot.change(it => it.note(id.key(), event)) }
 
 pub fn remember_disc(id: DiscId) { @slot.change(it => it.last_disc = id.key()) }
+
+pub fn set_by_ear(is_by_ear: Bool) { @slot.change(it => it.is_by_ear = is_by_ear) }

@@ -34,7 +34,9 @@ view Beat(beat: Int) {
   live wanted = game.puzzle.tune.note_on(beat)
   live played = game.played.note_on(beat)
   live is_cut = beat < game.groove.beats()
-  live is_wrong = (@is_cut or game.groove.is_finished()) and @played != @wanted
+  live was_heard = game.is_judged or (playback.is_spinning and F64(beat) <= playback.position)
+  live is_wrong = game.wrong_beats.has(beat) and (@was_heard or not game.is_tune_hidden)
+  live theirs = sound_name(@wanted, is_hidden: game.is_tune_hidden)
   live yours = if @is_cut { sound_name(@played) } else { "not cut" }
 
   <div
@@ -44,19 +46,19 @@ view Beat(beat: Int) {
     class.sounding={beat == playback.sounding_beat}
     class.wrong={@is_wrong}
     role="img"
-    aria-label="{beat_name(game.layout, beat)}: tune {sound_name(@wanted)}, yours {@yours}"
+    aria-label="{beat_name(game.layout, beat)}: tune {@theirs}, yours {@yours}"
   >
-    <span class="wanted"><Chip sound={@wanted}/></span>
+    <span class="wanted"><Chip sound={@wanted} is_hidden={game.is_tune_hidden}/></span>
     <span class="played">
       if @is_cut { <Chip sound={@played}/> }
     </span>
   </div>
 }
 
-view Chip(sound: Note?) {
-  if sound is some(note) {
-    <span class="chip note-{note.name}">{note.letter}</span>
-  } else {
-    <span class="rest">"–"</span>
+view Chip(sound: Note?, is_hidden: Bool = false) {
+  match sound {
+    none => <span class="rest">"–"</span>
+    some(_) if is_hidden => <span class="chip note-hidden">"?"</span>
+    some(note) => <span class="chip note-{note.name}">{note.letter}</span>
   }
 }

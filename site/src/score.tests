@@ -1,5 +1,5 @@
 import test_tabs { css, open_tab }
-import ./helpers { answer, drag_through, letters, status, tap_site, tune }
+import ./helpers { answer, drag_through, letters, spin_through, status, tap_site, tune }
 
 with test_tabs
 
@@ -39,4 +39,35 @@ test "a tap that's refused says why, until the groove changes" {
   expect status(tab) == "That’s too far to swerve. The cutter moves two rings a beat at most."
   tap_site(tab, 0, 0)
   expect status(tab) == "Next is C, on lap 1, beat 2."
+}
+
+test "by ear, only the rhythm shows, and a mistake takes a spin to find" {
+  tab = open_tab("/")
+  tab.click("Play by ear")
+  tab.reload()
+  expect letters(tab, ".wanted") == "????––????––?–??–?????––"
+  expect letters(tab, ".cue") == "????––????––" and tab.count(css(".cue .note-e")) == 0
+  drag_through(tab, [0, 0, 2])
+  expect tab.count(css(".wrong")) == 0 and status(tab) == "Next is a note, on lap 1, beat 4."
+  spin_through(tab)
+  expect tab.name_of(css(".wrong")) == "lap 1, beat 3: tune a note, yours G"
+  expect status(tab)
+    == "1 beat is off. On lap 1, beat 3, your groove has G where the tune has another note."
+}
+
+test "a win by ear reveals the tune" {
+  tab = open_tab("/")
+  tab.click("Play by ear")
+  drag_through(tab, answer)
+  spin_through(tab)
+  expect letters(tab, ".wanted") == tune + "––"
+}
+
+test "a stud that's touched after the tune is over gets a lap of the score to itself" {
+  tab = open_tab("/")
+  drag_through(tab, answer[..22] + [5, 5, 5])
+  expect tab.count(css(".lap")) == 2 and tab.count(css(".wrong")) == 2
+  tab.click("Clear")
+  drag_through(tab, [0, 0, 0, 0, 0, 0, 0, 0, 0, 0, 0, 0, 1, 1, 1, 1, 1, 1, 1, 1, 1, 1, 1, 1, 2])
+  expect letters(tab, ".lap:nth-child(3) .played") == "C"
 }

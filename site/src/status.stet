@@ -12,9 +12,9 @@ live advice: Text = if playback.is_spinning {
 } else if game.shown_hint is some(hint) {
   wording.hint_text(game.puzzle, game.groove, hint)
 } else if game.is_judged {
-  wording.verdict(game.puzzle, game.groove)
+  wording.verdict(game.puzzle, game.groove, game.is_tune_hidden)
 } else {
-  wording.guidance(game.puzzle, game.groove)
+  wording.guidance(game.puzzle, game.groove, game.is_tune_hidden)
 }
 
 pub view Status() {

@@ -1,5 +1,5 @@
 // The sentences that tell the player how the groove is getting on.
-import ./disc { Note, Tune, differences }
+import ./disc { Note }
 import ./groove { Groove, Layout }
 import ./hint { Hint }
 import ./puzzle { Puzzle }
@@ -8,35 +8,37 @@ pub fn beat_name(layout: Layout, beat: Int) -> Text {
   "lap {beat / layout.spokes + 1}, beat {beat % layout.spokes + 1}"
 }
 
-pub fn sound_name(sound: Note?) -> Text { sound?.letter else "a rest" }
+pub fn sound_name(sound: Note?, is_hidden: Bool = false) -> Text {
+  note = sound else return "a rest"
+  if is_hidden { "a note" } else { note.letter }
+}
 
-// What to do next, or what has already gone wrong.
-pub fn guidance(puzzle: Puzzle, groove: Groove) -> Text {
-  played = puzzle.disc.play(groove)
+// What to do next, or what has already gone wrong. By ear, it takes a spin to find that out.
+pub fn guidance(puzzle: Puzzle, groove: Groove, is_hidden: Bool) -> Text {
+  next = puzzle.tune.note_on(groove.beats())
+  where_next = beat_name(groove.layout, groove.beats())
   if groove.beats() == 0 {
     "Listen to the tune. Then drag the diamond clockwise, through the studs that play it."
-  } else if differences(played, puzzle.tune).first() is some(beat) and beat < groove.beats() {
-    mistake(groove.layout, played, puzzle.tune, beat)
+  } else if not is_hidden and puzzle.wrong_beats(groove).first() is some(beat) {
+    mistake(puzzle, groove, beat, is_hidden)
   } else if groove.is_finished() {
     "The groove has reached the hub. Spin the disc to hear it."
   } else if groove.beats() >= puzzle.tune.beats.size {
     "The tune is over. Run in to the hub without touching another stud."
-  } else if puzzle.tune.note_on(groove.beats()) is some(note) {
-    "Next is {note.letter}, on {beat_name(groove.layout, groove.beats())}."
+  } else if next is none {
+    "Next is a rest, on {where_next}. Slip between the studs."
   } else {
-    "Next is a rest, on {beat_name(groove.layout, groove.beats())}. Slip between the studs."
+    "Next is {sound_name(next, is_hidden: is_hidden)}, on {where_next}."
   }
 }
 
 // What a spin has shown.
-pub fn verdict(puzzle: Puzzle, groove: Groove) -> Text {
-  played = puzzle.disc.play(groove)
-  wrong =
-    differences(played, puzzle.tune).filter(beat => groove.is_finished() or beat < groove.beats())
-  if wrong.first() is some(beat) {
-    "{wrong.size.with_noun("beat is", "beats are")} off. {mistake(groove.layout, played, puzzle.tune, beat)}"
-  } else if groove.is_finished() {
+pub fn verdict(puzzle: Puzzle, groove: Groove, is_hidden: Bool) -> Text {
+  wrong = puzzle.wrong_beats(groove)
+  if puzzle.is_won_by(groove) {
     "It rings true! Every note is on its beat."
+  } else if wrong.first() is some(beat) {
+    "{wrong.size.with_noun("beat is", "beats are")} off. {mistake(puzzle, groove, beat, is_hidden)}"
   } else {
     "So far it plays the tune. Carry on to the hub."
   }
@@ -58,7 +60,13 @@ pub fn place_name(puzzle: Puzzle, beat: Int, ring: Int) -> Text {
   "the {puzzle.disc.note_at(beat, ring)?.letter else "gap"} on ring {ring + 1}"
 }
 
-fn mistake(layout: Layout, played: Tune, tune: Tune, beat: Int) -> Text {
-  "On {beat_name(layout, beat)}, your groove has {sound_name(played.note_on(beat))} "
-    + "where the tune has {sound_name(tune.note_on(beat))}."
+fn mistake(puzzle: Puzzle, groove: Groove, beat: Int, is_hidden: Bool) -> Text {
+  (played, wanted) = (puzzle.disc.play(groove).note_on(beat), puzzle.tune.note_on(beat))
+  instead = if is_hidden and played is not none and wanted is not none {
+    "another note"
+  } else {
+    sound_name(wanted, is_hidden: is_hidden)
+  }
+
+  "On {beat_name(groove.layout, beat)}, your groove has {sound_name(played)} where the tune has {instead}."
 }
