@@ -33,3 +33,12 @@ test "after the tune, a hint leads to the hub and then to a spin" {
   tab.click("Hint")
   expect status(tab) == "There’s nothing left to cut. Spin the disc."
 }
+
+test "the advice says when the next note is out of reach, but not by ear" {
+  tab = open_tab("/")
+  drag_through(tab, answer[..10] + [1, 1])
+  expect status(tab)
+    == "The tune needs E on lap 2, beat 1, and the cutter can’t reach one. Go back, and try another way."
+  tab.click("Play by ear")
+  expect status(tab) == "Next is a note, on lap 2, beat 1."
+}

@@ -23,6 +23,8 @@ pub fn guidance(puzzle: Puzzle, groove: Groove, is_hidden: Bool) -> Text {
     mistake(puzzle, groove, beat, is_hidden)
   } else if groove.is_finished() {
     "The groove has reached the hub. Spin the disc to hear it."
+  } else if not is_hidden and is_cornered(puzzle, groove) {
+    "The tune needs {sound_name(next)} on {where_next}, and the cutter can’t reach one. Go back, and try another way."
   } else if groove.beats() >= puzzle.tune.beats.size {
     "The tune is over. Run in to the hub without touching another stud."
   } else if next is none {
@@ -30,6 +32,11 @@ pub fn guidance(puzzle: Puzzle, groove: Groove, is_hidden: Bool) -> Text {
   } else {
     "Next is {sound_name(next, is_hidden: is_hidden)}, on {where_next}."
   }
+}
+
+fn is_cornered(puzzle: Puzzle, groove: Groove) -> Bool {
+  beat = groove.beats()
+  groove.open_rings().all(ring => puzzle.disc.note_at(beat, ring) != puzzle.tune.note_on(beat))
 }
 
 // What a spin has shown.
