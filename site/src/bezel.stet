@@ -10,12 +10,15 @@ pub view Bezel() {
   // While the tune plays, the cues follow that and not the cutter.
   live first = playback.sounding_beat else game.groove.beats()
 
+  // The spoke just behind has no cue, which would look like the note for the beat just cut.
+  live end = min(@first + game.layout.spokes - 1, game.puzzle.tune.beats.size)
+
   if playback.is_listening or not game.groove.is_finished() {
-    for beat in @first..min(@first + game.layout.spokes, game.puzzle.tune.beats.size) {
+    for beat in @first..@end {
       <g
         class="cue"
         class.next={beat == @first}
-        opacity={1.0 - 0.5 * F64(beat - @first) / F64(game.layout.spokes)}
+        opacity={1.0 - 0.4 * F64(beat - @first) / F64(game.layout.spokes)}
         transform={move_to(along_spoke(game.layout, F64(beat), cue_radius))}
       >
         <Cue beat={beat}/>

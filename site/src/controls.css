@@ -1,6 +1,10 @@
 .tools { display: flex; justify-content: space-between }
 .tools button { flex: 1; gap: 0.35rem; padding-inline: 0.25rem }
 
+@media (max-width: 30rem) {
+  .tools button { gap: 0.2rem; font-size: 0.85rem }
+}
+
 .transport { display: flex; gap: 0.6rem }
 .transport button { flex: 1; min-height: 2.9rem; border-radius: 2rem; font-size: 1.05rem }
 

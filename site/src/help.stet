@@ -26,7 +26,7 @@ pub view Help(on.close) {
           " the room that a later lap needs."
         </p>
         <p>
-          "To change your mind, drag backward, or tap the groove where you’d like to go on from."
+          "To change your mind, drag backward, or tap the groove on the spoke that you’d like to go on from."
         </p>
         <p>
           "For a harder game, play by ear, which hides the tune’s notes. Tap a stud to hear it."

@@ -6,9 +6,9 @@ with test_tabs
 test "the score shows the tune, and the bezel shows the lap to come" {
   tab = open_tab("/")
   expect letters(tab, ".wanted") == tune + "––"
-  expect letters(tab, ".cue") == "ECDG––ECDG––"
+  expect letters(tab, ".cue") == "ECDG––ECDG–"
   drag_through(tab, answer[..4])
-  expect letters(tab, ".cue") == "––ECDG––E–DG"
+  expect letters(tab, ".cue") == "––ECDG––E–D"
   expect tab.attribute(css(".cue.next"), "transform") == "translate(407.9 235.5)"
   expect tab.name_of(css(".beat.next")) == "lap 1, beat 5: tune a rest, yours not cut"
 }
@@ -46,7 +46,7 @@ test "by ear, only the rhythm shows, and a mistake takes a spin to find" {
   tab.click("Play by ear")
   tab.reload()
   expect letters(tab, ".wanted") == "????––????––?–??–?????––"
-  expect letters(tab, ".cue") == "????––????––" and tab.count(css(".cue .note-e")) == 0
+  expect letters(tab, ".cue") == "????––????–" and tab.count(css(".cue .note-e")) == 0
   drag_through(tab, [0, 0, 2])
   expect tab.count(css(".wrong")) == 0 and status(tab) == "Next is a note, on lap 1, beat 4."
   spin_through(tab)

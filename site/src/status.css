@@ -3,7 +3,8 @@
 .status-line button { flex: none }
 
 .advice { flex: 1; margin: 0; font-size: 1.02rem; line-height: 1.4 }
-.refused { color: var(--wrong) }
+.refused { color: #ffc4a3 }
 .won { color: var(--brass); font: italic 1.3rem / 1.2 var(--font-heading) }
 
 nav { flex: none; display: grid; gap: 0.25rem }
+nav a { min-width: 7rem; min-height: 2rem }
