@@ -10,9 +10,7 @@
 .pointer.astray { stroke: var(--wrong) }
 
 @media (prefers-reduced-motion: no-preference) {
-  .plan { animation: march 0.6s linear infinite }
   .waiting .halo, .pointer circle { animation: beckon 1.1s ease-in-out infinite alternate }
 }
 
 @keyframes beckon { to { scale: 1.35; opacity: 0.5 } }
-@keyframes march { to { stroke-dashoffset: -11 } }

@@ -112,9 +112,9 @@ fn celebrate() {
   }))
 }
 
-// A spin is of one groove, so it can't go on once that has changed.
+// A spin is of one groove, so it can't go on once that has changed. It would also hide a hint.
 task stop_stale_spin {
-  restart on game.groove
+  restart on game.groove, game.shown_hint
 
   if @is_spinning { stop() }
 }

@@ -140,3 +140,12 @@ test "a hand on the spinning disc stops it, and cuts nothing" {
   tap_site(tab, 3, 0)
   expect tab.count(css(".needle")) == 0 and drawn_rings(tab) == answer[..3]
 }
+
+test "a hint that's asked for during a spin stops it, and is shown" {
+  tab = open_tab("/")
+  drag_through(tab, answer[..3])
+  tab.click("Spin")
+  tab.click("Hint")
+  wait(3s)
+  expect status(tab) == "You can still win from here. Go to the G on ring 1."
+}

@@ -1,4 +1,4 @@
-import test_tabs { open_blank_tab, open_tab }
+import test_tabs { css, open_blank_tab, open_tab }
 import ./helpers { answer, cut_by_keys, drawn_rings, letters, spin_through, status }
 
 with test_tabs
@@ -61,4 +61,11 @@ test "the game goes on when nothing can be saved" {
   spin_through(tab)
   tab.click("Next disc")
   expect tab.is_visible("Lullaby No. 2")
+}
+
+test "the highest disc number is as good as any" {
+  tab = open_tab("/?disc=lullaby-9223372036854775807")
+  tab.press("right")
+  tab.click("Discs")
+  expect tab.count(css("dialog li")) == 25
 }

@@ -29,6 +29,7 @@ pub view Turntable() {
       on.pointermove={game.pointer_move(event.id, spot_of(event))}
       on.pointerup={game.pointer_up(event.id)}
       on.pointercancel={game.pointer_cancel(event.id)}
+      on.contextmenu.prevent={}
       on.pointerleave={game.pointer_leave()}
     >
       if playback.is_spinning { <Needle/> } else { <Bezel/> }
