@@ -70,7 +70,11 @@ pub fn Groove.beat_at(self, site: Site) -> Size? {
 // The ring that the cutter has reached.
 pub fn Groove.head(self) -> Int { @ring_at(@beats() - 1) }
 
-pub fn Groove.is_finished(self) -> Bool { @head() == @layout.hub() }
+pub fn Groove.is_finished(self) -> Bool {
+  claim result == (@path.last() == @layout.rings)
+
+  @head() == @layout.hub()
+}
 
 // The ring that the lap before took on the next beat's spoke.
 pub fn Groove.wall(self) -> Int { @ring_at(@beats() - @layout.spokes) }
@@ -80,6 +84,14 @@ pub fn Groove.outermost(self) -> Int { max(@head() - reach, @wall() + 1) }
 pub fn Groove.innermost(self) -> Int { min(@head() + reach, @layout.hub()) }
 
 pub fn Groove.can_cut(self, ring: Int) -> Bool {
+  spec beat = @path.size
+  spec from = @path.last() else rim
+  claim result
+    == (from < @layout.rings
+      and 0 <= ring <= @layout.rings
+      and from - reach <= ring <= from + reach
+      and (beat < @layout.spokes or ring > @path[beat - @layout.spokes]))
+
   not @is_finished() and @outermost() <= ring <= @innermost()
 }
 

@@ -18,8 +18,6 @@ pub fn hint_for(puzzle: Puzzle, groove: Groove) -> Hint {
   }
 
   for beat in 0..groove.beats() {
-    invariant leads_to_a_win(puzzle, groove.path[..beat])
-
     if not can_win(puzzle, groove.first_beats(beat + 1)) { return :went_wrong(beat) }
   }
 

@@ -38,16 +38,13 @@ fn outermost_rings(disc: Disc, tune: Tune, start: Groove) -> List<Int>? {
   var rings = List.filled(max(longest, tune.beats.size), 0)
   var is_settled = false
   while not is_settled {
+    // No beat is ever pushed further in than a winning groove has it.
     invariant every other: Groove {
       if is_way_on(disc, tune, start, other) { lies_outside(rings, other) }
     }
 
     is_settled = true
     for beat in 0..rings.size {
-      invariant every other: Groove {
-        if is_way_on(disc, tune, start, other) { lies_outside(rings, other) }
-      }
-
       ring = try first_fit(disc, tune, start, beat, forced_ring(disc.layout, rings, beat))
       if ring > rings[beat] { is_settled = false }
       rings[beat] = ring
