@@ -14,16 +14,22 @@ const grip_ahead = 1.4
 // A drag that ends this many beats ahead of the head was meant for the next spoke.
 const nearly_there = 0.55
 
-// Why a tap cut nothing.
+// Why a press cut nothing.
 pub table Refusal | advice: Str {
   would_cross     | "The groove can’t cross itself. Stay inside the last lap."
   too_far         | "That’s too far to swerve. The cutter moves two rings a beat at most."
   hub_too_far     | "The hub is out of reach. Keep circling inward."
   wrong_spoke     | "The groove goes clockwise, a beat at a time. Pick a marked spot on the next spoke."
+  missed_cutter   | "To cut, drag from the end of the groove, where the cutter is."
 }
 
 // One press of a pointer, from when it goes down until it's let go.
-pub type Stroke { start: Spot, pub readonly last: Spot, pub readonly is_drag: Bool = false }
+pub type Stroke {
+  start: Spot,
+  pub readonly last: Spot,
+  pub readonly is_drag: Bool = false,
+  found_groove: Bool = false,
+}
 
 pub fn Stroke.new(start: Spot) -> Stroke { Stroke { start, last: start } }
 
@@ -31,12 +37,13 @@ pub fn Stroke.move_to(edit self, spot: Spot, edit groove: Groove) {
   if not @is_drag {
     if spot.point(groove.layout).distance_to(@start.point(groove.layout)) < tap_slop { return }
     @is_drag = true
-    if not is_in_grip(groove, @start) { _ = rewind_to(edit groove, @start) }
+    @found_groove = is_in_grip(groove, @start) or rewind_to(edit groove, @start)
   }
 
   if is_deep_in_hub(groove, spot) {
-    groove.cut(groove.layout.hub())
+    if groove.cut(groove.layout.hub()) { @found_groove = true }
   } else if is_in_grip(groove, @last) {
+    @found_groove = true
     follow(edit groove, @last, spot)
   }
 
@@ -45,6 +52,7 @@ pub fn Stroke.move_to(edit self, spot: Spot, edit groove: Groove) {
 
 pub fn Stroke.release(self, edit groove: Groove) -> Refusal? {
   if not @is_drag { return tap(edit groove, @start) }
+  if not @found_groove and not groove.is_finished() { return :missed_cutter }
   if @is_cutting(groove) and lead(groove, @last) >= nearly_there {
     groove.cut(groove.nearest_open(@last.nearest_ring()))
   }

@@ -46,8 +46,10 @@ test "a drag that starts earlier on the groove carries on from there" {
   expect dragged(one_lap, [(2.0, 2.0), (3.0, 4.0)]) == [0, 1, 2, 4]
 }
 
-test "a drag far from the cutter cuts nothing" {
-  expect dragged([0, 1], [(5.0, 3.0), (6.0, 3.0), (8.0, 3.0)]) == [0, 1]
+test "a drag far from the cutter cuts nothing, and says why" {
+  var groove = Groove.along(layout, [0, 1]), stroke = Stroke(Spot.at(5, 3))
+  for spoke in [6, 8] { stroke.move_to(Spot.at(spoke, 3), edit groove) }
+  expect stroke.release(edit groove) == :missed_cutter and groove.path == [0, 1]
 }
 
 test "a drag into the hub finishes the groove, if it's in reach" {
