@@ -69,3 +69,11 @@ test "the highest disc number is as good as any" {
   tab.click("Discs")
   expect tab.count(css("dialog li")) == 25
 }
+
+test "Undo can't bring a groove from one disc to another" {
+  tab = open_tab("/")
+  cut_by_keys(tab, [1, 3])
+  tab.click("Discs")
+  tab.click(css(`a[href="?disc=lullaby-2"]`))
+  expect tab.is_visible("Lullaby No. 2") and tab.is_disabled("Undo")
+}

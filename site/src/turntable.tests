@@ -1,5 +1,7 @@
 import test_tabs { css, open_tab }
-import ./helpers { disc, drag_through, drawn_rings, place, point_to, start_dragging, tap_site }
+import ./helpers {
+  answer, disc, drag_through, drawn_rings, place, point_to, start_dragging, tap_site,
+}
 
 with test_tabs
 
@@ -65,4 +67,14 @@ test "a drag that goes out and comes back leaves nothing to undo" {
   point_to(tab, -1, -1)
   tab.pointer_up()
   expect drawn_rings(tab) == [] and tab.is_disabled("Undo")
+}
+
+test "the room that's used up is shaded, from a lap behind the cutter out to the rim" {
+  tab = open_tab("/")
+  drag_through(tab, answer[..16])
+  shade = (tab.attribute(css(".used-room"), "d") else "").replace("-0.0", "0.0")
+
+  // It runs from the first ring to the sixth, both at three o'clock, and goes back along the rim.
+  expect shade.starts_with("M380.0 0.0L") and shade.ends_with("L428.0 0.0Z")
+  expect shade.contains("L140.0 0.0L428.0 0.0L")
 }
