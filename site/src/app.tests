@@ -1,5 +1,5 @@
 import test_tabs { css, open_blank_tab, open_tab }
-import ./helpers { answer, drag_through, letters, place }
+import ./helpers { answer, drag_through, letters, pinned_discs, place }
 
 with test_tabs
 
@@ -9,15 +9,19 @@ test "the page opens on the first lullaby" {
   expect tab.title() == "Herons at Dusk · Cut the Spiral Groove"
 }
 
-test "each stud is drawn at its site, with its letter" {
-  rows = [
-    "ECDG...DE.GE", "....E.E.....", "C.G..E.C.GEG", ".G.EC.G.DG..", "E.D..EGED...", "...GD..E.CDC",
-  ]
-  tab = open_tab("/")
-  expect tab.count(css(".stud")) == 35
-  for ring, row in rows {
-    for spoke in 0..12 {
-      (x, y) = place(F64(spoke), ring)
+// The foundry's own tests run as native code, so this also shows that a browser casts the same
+// discs.
+test "an address brings its pinned disc, with each stud drawn at its site" {
+  pinned = each(pinned_discs())
+  tab = open_tab("/?disc={pinned.key}")
+  expect tab.texts(css("hgroup h2")) == [pinned.title]
+  rests = pinned.tune.char_count().ceil_div(pinned.dial().spokes) * pinned.dial().spokes
+    - pinned.tune.char_count()
+  expect letters(tab, ".wanted") == pinned.tune + "–".repeat(rests)
+  expect tab.count(css(".stud")) == pinned.rows.join("").replace(".", "").size
+  for ring, row in pinned.rows {
+    for spoke in 0..row.size {
+      (x, y) = place(F64(spoke), ring, dial: pinned.dial())
       stud = `.stud[transform="translate(` + "{x.to_fixed(1)} {y.to_fixed(1)}" + `)"]`
       expect letters(tab, stud) == row[spoke..spoke + 1].replace(".", "")
     }

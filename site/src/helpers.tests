@@ -4,11 +4,32 @@ import test_tabs { BrowserTab, css, wait }
 
 pub fn disc() -> Text { css(".turntable .overlay") }
 
-// Where a site of a lullaby is, worked out here from the picture's measurements: twelve spokes, and
-// rings 48 apart from a radius of 380 inward.
-pub fn place(beat: F64, ring: Int) -> (F64, F64) {
-  radius = 380.0 - 48.0 * F64(ring)
-  (radius * (beat / 12.0 * tau).sin(), -radius * (beat / 12.0 * tau).cos())
+// The spokes and rings of a disc. Unless a step is given one, it's a lullaby's.
+pub data Dial { spokes: Int = 12, rings: Int = 6 }
+
+// These are worked out here from the picture's measurements. The rim has a radius of 428 and the
+// hub of 92, and the rings are evenly spaced between them.
+fn Dial.gap(self) -> F64 { (428.0 - 92.0) / F64(@rings + 1) }
+pub fn Dial.radius(self, ring: Int) -> F64 { 428.0 - @gap() * F64(ring + 1) }
+
+pub fn place(beat: F64, ring: Int, dial: Dial = Dial {}) -> (F64, F64) {
+  angle = beat / F64(dial.spokes) * tau
+  (dial.radius(ring) * angle.sin(), -dial.radius(ring) * angle.cos())
+}
+
+// `rows` has a row of studs for each ring, with a column for each spoke.
+pub data PinnedDisc { key: Text, title: Text, tune: Text, rows: List<Text> }
+
+pub fn PinnedDisc.dial(self) -> Dial { Dial { spokes: @rows[0].size, rings: @rows.size } }
+
+const pinned_text: [u8] = embed "pinned_discs.txt"
+
+// The first and the last disc of each grade, as they were first published.
+pub fn pinned_discs() -> List<PinnedDisc> {
+  pinned_text.utf8_lossy().trim().split_text("\n\n").list().map(block => {
+    lines = block.lines().map(line => Text(line))
+    PinnedDisc { key: lines[0], title: lines[1], tune: lines[2], rows: lines[3..] }
+  })
 }
 
 pub fn point_to(tab: BrowserTab, beat: Int, ring: Int) {
