@@ -32,8 +32,8 @@ pub fn pinned_discs() -> List<PinnedDisc> {
   })
 }
 
-pub fn point_to(tab: BrowserTab, beat: Int, ring: Int) {
-  (x, y) = place(F64(beat), ring)
+pub fn point_to(tab: BrowserTab, beat: Int, ring: Int, dial: Dial = Dial {}) {
+  (x, y) = place(F64(beat), ring, dial: dial)
   tab.point_at(disc(), x, y)
 }
 
@@ -44,30 +44,30 @@ pub fn tap_site(tab: BrowserTab, beat: Int, ring: Int) {
 }
 
 // Takes the cutter at the rim and drags it through a ring for each beat, without letting go.
-pub fn start_dragging(tab: BrowserTab, rings: [Int]) {
-  point_to(tab, -1, -1)
+pub fn start_dragging(tab: BrowserTab, rings: [Int], dial: Dial = Dial {}) {
+  point_to(tab, -1, -1, dial: dial)
   tab.pointer_down()
   for beat, ring in rings {
-    (x, y) = place(F64(beat) + 0.05, ring)
+    (x, y) = place(F64(beat) + 0.05, ring, dial: dial)
     tab.point_at(disc(), x, y)
   }
 }
 
-pub fn drag_through(tab: BrowserTab, rings: [Int]) {
-  start_dragging(tab, rings)
+pub fn drag_through(tab: BrowserTab, rings: [Int], dial: Dial = Dial {}) {
+  start_dragging(tab, rings, dial: dial)
   tab.pointer_up()
 }
 
-// The ring at which the drawn groove of a lullaby crosses each spoke, read back from the picture.
-pub fn drawn_rings(tab: BrowserTab) -> List<Int> {
+// The ring at which the drawn groove crosses each spoke, read back from the picture.
+pub fn drawn_rings(tab: BrowserTab, dial: Dial = Dial {}) -> List<Int> {
   outline = tab.attribute(css(".groove .trench"), "d") else panic("the groove has no outline")
   corners = outline.split('L').list()
   var rings = List<Int>()
   for i in 16..corners.size by 16 {
     [x, y] =
       corners[i].split(' ').list().filter_map(number => number.to_float()) else panic("not a point")
-    ring = ((380.0 - x.hypot(y)) / 48.0).round().to_int_clamped()
-    (true_x, true_y) = place(F64(rings.size), ring)
+    ring = ((dial.radius(0) - x.hypot(y)) / dial.gap()).round().to_int_clamped()
+    (true_x, true_y) = place(F64(rings.size), ring, dial: dial)
     expect (x - true_x).hypot(y - true_y) < 0.2
     rings.push(ring)
   }
@@ -75,7 +75,7 @@ pub fn drawn_rings(tab: BrowserTab) -> List<Int> {
   rings
 }
 
-// The tests play the first lullaby. Here are its studs, with a column for each spoke and a row for
+// Most tests play the first lullaby. Here are its studs, with a column for each spoke and a row for
 // each ring, and then its tune.
 //
 //     E C D G . . . D E . G E

@@ -1,5 +1,7 @@
-import test_tabs { css, open_tab, wait }
-import ./helpers { answer, drag_through, drawn_rings, status, tap_site, tune }
+import test_tabs { BrowserTab, css, open_tab, wait }
+import ./helpers {
+  Dial, PinnedDisc, answer, drag_through, drawn_rings, pinned_discs, status, tap_site, tune,
+}
 import ./speaker { Sound }
 
 type Listener {}
@@ -11,14 +13,15 @@ Listener is Speaker {
 
 with test_tabs, Speaker = Listener {}
 
-// One voice of the latest thing to be played, as a letter or a dash for each beat of a lullaby.
-fn heard(voice: fn(Sound) -> Str?, after_ms: Int = 0) -> Text {
+// One voice of the latest thing to be played, as a letter or a dash for each beat.
+fn heard(voice: fn(Sound) -> Str?, after_ms: Int = 0, beat_ms: Int = 320) -> Text {
   call = Speaker.play.calls.last() else panic("nothing was played")
   var beats = List<Text>()
   for cue in call.args.cues {
     letter = voice(cue.sound) else continue
-    expect (cue.delay_ms - after_ms) % 320 == 0
-    while beats.size < (cue.delay_ms - after_ms) / 320 { beats.push("–") }
+    expect (cue.delay_ms - after_ms) % beat_ms == 0
+    expect beats.size <= (cue.delay_ms - after_ms) / beat_ms
+    while beats.size < (cue.delay_ms - after_ms) / beat_ms { beats.push("–") }
     beats.push(letter)
   }
 
@@ -148,4 +151,105 @@ test "a hint that's asked for during a spin stops it, and is shown" {
   tab.click("Hint")
   wait(3s)
   expect status(tab) == "You can still win from here. Go to the G on ring 1."
+}
+
+// The first disc of a grade, how long its beats are, and a groove that wins it.
+data Sample { key: Text, beat_ms: Int, rings: List<Int> }
+
+const samples: List<Sample> = [
+  Sample { key: "lullaby-1", beat_ms: 320, rings: answer },
+  Sample {
+    key: "reel-1",
+    beat_ms: 240,
+    rings: [
+      0, 1, 1, 2, 2, 2, 2, 2, 2, 1, 2, 3, 4, 3, 4, 4, 5, 4, 4, 4, 6, 5, 4, 3, 3, 5, 6, 6, 6, 6, 6,
+      7,
+    ],
+  },
+  Sample {
+    key: "waltz-1",
+    beat_ms: 280,
+    rings: [
+      0, 0, 0, 0, 0, 0, 0, 0, 1, 2, 3, 4, 3, 4, 4, 5, 5, 5, 5, 5, 5, 6, 6, 5, 7, 6, 6, 7, 7, 7, 7,
+      7, 7, 7, 8,
+    ],
+  },
+  Sample {
+    key: "carillon-1",
+    beat_ms: 250,
+    rings: [
+      0, 1, 0, 1, 0, 1, 2, 1, 1, 0, 1, 2, 3, 4, 4, 3, 3, 2, 3, 4, 3, 3, 4, 4, 5, 5, 6, 6, 6, 6, 6,
+      7, 7, 7, 8, 8, 8, 7, 7, 8, 8, 8, 8, 8, 8, 8, 9,
+    ],
+  },
+]
+
+fn Sample.pinned(self) -> PinnedDisc {
+  pinned_discs().first_where(disc => disc.key == @key) else panic("it isn't pinned")
+}
+
+fn number_in(tab: BrowserTab, selector: Str, attribute: Str, before: Str, after: Str) -> F64 {
+  text = tab.attribute(css(selector), attribute) else ""
+  text.strip_prefix(before)?.strip_suffix(after)?.to_float() else panic("no number is in {text}")
+}
+
+// Checks the picture of a spin that's `position` beats past its first.
+fn expect_picture(tab: BrowserTab, rings: [Int], dial: Dial, position: F64) {
+  degrees = number_in(tab, ".platter", "style", "rotate: ", "deg;")
+  expect degrees.is_near(-360.0 * position / F64(dial.spokes), 0.01)
+
+  beat = position.floor().to_int_clamped()
+  expect tab.name_of(css(".sounding"))
+    .starts_with("lap {beat / dial.spokes + 1}, beat {beat % dial.spokes + 1}:")
+
+  // The needle goes from one beat's ring to the next's, and strays from an even pace by under a
+  // tenth.
+  (from, to) = (dial.radius(rings[beat]), dial.radius(rings[min(beat + 1, rings.size - 1)]))
+  needle = -number_in(tab, ".stylus", "transform", "translate(0 ", ")")
+  expect needle.is_near(from + (to - from) * (position - F64(beat)), 0.1 * (to - from).abs() + 0.01)
+}
+
+test "a disc of each grade is cut, turns steadily at its own tempo, and is won as the spin ends" {
+  set_time_limit(4m)
+  sample = each(samples)
+  pinned = sample.pinned()
+  tab = open_tab("/?disc={sample.key}")
+  drag_through(tab, sample.rings, dial: pinned.dial())
+  expect drawn_rings(tab, dial: pinned.dial()) == sample.rings
+
+  tab.set_frame_rate(5)
+  tab.click("Spin")
+  run_up_ms = 3 * sample.beat_ms
+  expect heard(chime, after_ms: run_up_ms, beat_ms: sample.beat_ms) == pinned.tune
+  expect heard(flute, after_ms: run_up_ms, beat_ms: sample.beat_ms) == pinned.tune
+  for now_ms in 200..run_up_ms + sample.rings.size * sample.beat_ms by 200 {
+    wait(200ms)
+    expect tab.count(css(".won")) == 0
+    if now_ms >= run_up_ms {
+      expect_picture(
+        tab,
+        sample.rings,
+        pinned.dial(),
+        F64(now_ms - run_up_ms) / F64(sample.beat_ms),
+      )
+    }
+  }
+
+  wait(200ms)
+  expect tab.texts(css(".advice.won")) == ["It rings true! Every note is on its beat."]
+  tab.reload()
+  tab.click("Discs")
+  expect tab.name_of(css("a.solved")).ends_with("No. 1, {pinned.title}, solved without a hint")
+}
+
+test "Listen plays each grade's tune at its own tempo, and the score keeps time" {
+  sample = each(samples)
+  pinned = sample.pinned()
+  tab = open_tab("/?disc={sample.key}")
+  tab.set_frame_rate(5)
+  tab.press("l")
+  expect heard(flute, beat_ms: sample.beat_ms) == pinned.tune
+  wait(5s)
+  expect tab.name_of(css(".sounding"))
+    .starts_with("lap 2, beat {5000 / sample.beat_ms - pinned.dial().spokes + 1}:")
 }
