@@ -1,0 +1,122 @@
+#!/usr/bin/env node
+// Plays the built page in Chromium, records what its synthesizer puts out, and checks the recording.
+// To run it by itself: stet build --dev && SITE=site/tmp/site test/sound.mjs
+import assert from "node:assert/strict"
+import { readFileSync } from "node:fs"
+import { after, test } from "node:test"
+import { startBrowser } from "./studio/chromium.mjs"
+
+const tapeScript = readFileSync(new URL("studio/tape.js", import.meta.url), "utf8")
+const browser = await startBrowser(process.env.SITE)
+after(browser.stop)
+
+// In hertz, from a table of equal temperament. The flute plays these, and the chimes an octave up.
+const pitches = { C: 261.63, D: 293.66, E: 329.63, F: 349.23, G: 392.0, A: 440.0 }
+const [flute, chime, sparkle] = [1, 2, 4]
+const scratchHertz = 190
+
+// The synthesizer starts everything this long after it's asked, in seconds.
+const latency = 0.01
+const silence = 0.0001
+
+const lullaby = "ECDG––ECDG––E–DG–EGEDC"
+const carillon = "C–DF–GD–EG–AA–AG–FA–AG–FE––DCDC–DF–GC–ED–CFEDC"
+const carillonAnswer = [
+  0, 1, 0, 1, 0, 1, 2, 1, 1, 0, 1, 2, 3, 4, 4, 3, 3, 2, 3, 4, 3, 3, 4, 4,
+  5, 5, 6, 6, 6, 6, 6, 7, 7, 7, 8, 8, 8, 7, 7, 8, 8, 8, 8, 8, 8, 8, 9,
+]
+
+function notes(voice, tune, from, beatSeconds = 0.32) {
+  return [...tune].flatMap((letter, beat) =>
+    letter in pitches ? [{ time: from + latency + beat * beatSeconds, hertz: voice * pitches[letter] }] : [])
+}
+
+// Opens a disc that has `draft` cut in it, presses each key at its time, and records the rest.
+async function record(t, disc, draft, presses) {
+  const saved = JSON.stringify({ records: { [disc]: { draft } } })
+  const tab = await browser.openTab(`/?disc=${disc}`, `${tapeScript}; localStorage["spiral-groove"] = '${saved}'`)
+  t.after(tab.close)
+  await tab.evaluate("tape.untilDrawn()")
+  for (const [time, key] of presses) {
+    if (time > 0) await tab.evaluate(`tape.windTo(${time})`)
+    if (key) await tab.press(key)
+  }
+
+  // A sound's sine waves are started together, from its own pitch upward.
+  const waves = await tab.evaluate("tape.finish()")
+  const struck = waves.filter((wave, i) => wave.time !== waves[i - 1]?.time || wave.hertz <= waves[i - 1].hertz)
+  return {
+    struck,
+    peak: (...times) => tab.evaluate(`tape.peak(${times})`),
+    level: (...args) => tab.evaluate(`tape.level(${args})`),
+  }
+}
+
+function assertStruckOnceEach(recording, expected) {
+  const listed = sounds =>
+    sounds.map(({ time, hertz }) => `${time.toFixed(3).padStart(6)} s, ${hertz.toFixed(0)} Hz`).sort()
+  assert.deepEqual(listed(recording.struck), listed(expected))
+}
+
+async function assertHeard(recording, expected) {
+  for (const { time, hertz } of expected) {
+    const level = await recording.level(hertz, time, time + 0.2)
+    assert.ok(level > 0.03, `${hertz} Hz has a level of only ${level} at ${time} s`)
+  }
+}
+
+async function assertQuiet(recording, limit, ...times) {
+  const peak = await recording.peak(...times)
+  assert.ok(peak < limit, `the sound reaches ${peak} from ${times.join(" s to ")} s`)
+}
+
+test("a cut rings its stud at once, or scratches where there's none", async t => {
+  const recording = await record(t, "lullaby-1", [0, 0, 0], [[0, "ArrowRight"], [4, "ArrowRight"]])
+  const stud = notes(chime, "G", 0)
+  assertStruckOnceEach(recording, [...stud, { time: 4 + latency, hertz: scratchHertz }])
+  await assertHeard(recording, stud)
+  await assertQuiet(recording, silence, 3.5, 4)
+  assert.ok(await recording.peak(4, 4.1) > 0.01)
+})
+
+test("Listen sounds each note of the tune once, on its beat", async t => {
+  const recording = await record(t, "lullaby-1", [], [[0, "l"]])
+  const tune = notes(flute, lullaby, 0)
+  assertStruckOnceEach(recording, tune)
+  await assertHeard(recording, tune)
+  await assertQuiet(recording, silence, 9.5)
+})
+
+test("a spin is silent for its run-up, and then sounds the groove beside the original", async t => {
+  const recording = await record(t, "lullaby-1", [0, 0, 2, 4, 6], [[0, "s"], [9]])
+  const both = [...notes(chime, "ECG", 0.96), ...notes(flute, lullaby, 0.96)]
+  assertStruckOnceEach(recording, both)
+  await assertQuiet(recording, silence, 0, 0.96)
+  await assertHeard(recording, both)
+})
+
+test("the busiest disc never clips, and its win is greeted with the scale", async t => {
+  const recording = await record(t, "carillon-1", carillonAnswer, [[0, "s"], [13]])
+  const all = [
+    ...notes(chime, carillon, 0.75, 0.25),
+    ...notes(flute, carillon, 0.75, 0.25),
+    ...notes(sparkle, "CDEFGA", 13.15, 0.07),
+  ]
+  assertStruckOnceEach(recording, all)
+  await assertHeard(recording, all)
+  await assertQuiet(recording, 1, 0)
+})
+
+for (const [name, key, runUp] of [["Listen", "l", 0], ["a spin", "s", 0.96]]) {
+  test(`Stop silences ${name} for good, and what's played next is heard`, async t => {
+    const presses = [[0, key], [2, key], [4, key], [6, key]]
+    const recording = await record(t, "lullaby-1", [0, 0, 2, 4, 6], presses)
+    for (const [start, stop, nextNote] of [[0, 2, 4 + runUp], [4, 6, 20]]) {
+      await assertHeard(recording, notes(flute, "ECD", start + runUp))
+
+      // The room echoes faintly for a second.
+      await assertQuiet(recording, 0.05, stop + 0.2, nextNote)
+      await assertQuiet(recording, silence, stop + 1.3, nextNote)
+    }
+  })
+}
