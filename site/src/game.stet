@@ -132,7 +132,7 @@ pub fn let_go() {
 pub fn judge() {
   @judged = @groove
   forget_advice()
-  if @is_won { saves.note(@puzzle.id, :won(@groove.path)) }
+  saves.note(@puzzle, :spun(@groove))
 }
 
 // Moves the aim by a number of rings, inward if that's positive, and sounds what's there.
@@ -154,7 +154,7 @@ pub fn ask_for_hint() {
   let_go()
   @refusal = none
   @shown_hint = hint_for(@puzzle, @groove)
-  if @shown_hint != :spin { saves.note(@puzzle.id, :took_hint) }
+  if @shown_hint != :spin { saves.note(@puzzle, :took_hint) }
 }
 
 pub fn rewind(beats: Size) { change(groove => groove.rewind(beats)) }
@@ -187,7 +187,7 @@ fn set_groove(take changed: Groove) {
   if changed == @groove { return }
   if changed.beats() >= @groove.beats() { sound_site(changed.beats() - 1, changed.head()) }
   @groove = changed
-  saves.note(@puzzle.id, :drew(@groove.path))
+  saves.note(@puzzle, :drew(@groove))
   forget_advice()
 }
 

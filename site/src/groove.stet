@@ -41,6 +41,9 @@ pub fn Groove.new(layout: Layout) -> Groove { Groove { layout, path: [] } }
 
 // Follows `rings` for as long as the rules allow.
 pub fn Groove.along(layout: Layout, rings: [Int]) -> Groove {
+  claim result.layout == layout and rings.starts_with(result.path)
+  claim result.path.size == rings.size or not result.can_cut(rings[result.path.size])
+
   var groove = Groove(layout)
   for ring in rings {
     if not groove.cut(ring) { break }

@@ -1,6 +1,8 @@
 // What the player has done so far, which is all that's saved.
 import json { Json }
 import ./catalog { DiscId, Grade }
+import ./groove { Groove }
+import ./puzzle { Puzzle }
 
 // `draft` is the groove as it was left, and `winning` is the latest one that won, if any has.
 pub data Record { draft: List<Int> = [], winning: List<Int> = [], needed_hint: Bool = false }
@@ -9,33 +11,68 @@ Record is Json
 pub fn Record.is_solved(self) -> Bool { not @winning.is_empty() }
 pub fn Record.has_star(self) -> Bool { @is_solved() and not @needed_hint }
 
-pub type Event = drew(List<Int>) | took_hint | won(List<Int>)
+// Whether a saved groove wins. What's in storage may have been written by anything.
+pub fn is_win(puzzle: Puzzle, rings: [Int]) -> Bool {
+  claim result == any groove: Groove { groove.path == rings and puzzle.is_won_by(groove) }
+
+  groove = Groove.along(puzzle.disc.layout, rings)
+  groove.path == rings and puzzle.is_won_by(groove)
+}
+
+pub type Event =
+  | drew(Groove)
+  | took_hint
+  | spun(Groove)  // It was spun right to the end.
 
 // The records are by their discs' keys.
-pub data Progress {
+pub type Progress {
   records: Map<Text, Record> = Map(),
-  last_disc: Text = "",
-  is_by_ear: Bool = false,
+  pub last_disc: Text = "",
+  pub is_by_ear: Bool = false,
 }
 
 pub Progress is Json
 
+pub fn Progress.new() -> Progress { Progress {} }
+
 pub fn Progress.record(self, key: Str) -> Record { @records.get(key) else Record {} }
 
-pub fn Progress.note(edit self, key: Str, event: Event) {
-  require event is not :won([])
+pub fn Progress.note(edit self, puzzle: Puzzle, event: Event) {
+  spec key = puzzle.id.key()
+  spec before = (old self).record(key)
+  spec was_won = is_win(puzzle, before.winning)
 
-  // Nothing that the player does later takes away a solved disc or its star.
-  claim every other, before in old @records {
-    (@record(other).is_solved() or not before.is_solved())
-      and (@record(other).has_star() or not before.has_star())
+  // A win is recorded just when a winning groove has been spun, and a hint counts just when it
+  // comes before the first win.
+  claim @record(key) == match event {
+    :drew(groove) => Record { ..before, draft: groove.path }
+    :took_hint => Record { ..before, needed_hint: before.needed_hint or not was_won }
+    :spun(groove) => if puzzle.is_won_by(groove) {
+      Record { ..before, winning: groove.path }
+    } else {
+      before
+    }
   }
 
-  edit record = @records.get_or_insert(key, Record {})
+  // Playing one disc does nothing to any other.
+  claim every other: Text { other == key or @record(other) == (old self).record(other) }
+
+  // Nothing that the player does later takes away a solved disc or its star.
+  claim if before.is_solved() { @record(key).is_solved() }
+  claim if was_won {
+    is_win(puzzle, @record(key).winning) and @record(key).has_star() == before.has_star()
+  }
+
+  // Nor does anything win back a star that a hint has cost.
+  claim if before.needed_hint or (event is :took_hint and not was_won) {
+    @record(key).needed_hint and not @record(key).has_star()
+  }
+
+  edit record = @records.get_or_insert(puzzle.id.key(), Record {})
   match event {
-    :drew(rings) => record.draft = rings
-    :took_hint => if not record.is_solved() { record.needed_hint = true }
-    :won(rings) => record.winning = rings
+    :drew(groove) => record.draft = groove.path
+    :took_hint => if not is_win(puzzle, record.winning) { record.needed_hint = true }
+    :spun(groove) => if puzzle.is_won_by(groove) { record.winning = groove.path }
   }
 }
 

@@ -1,4 +1,4 @@
-import test_tabs { css, open_blank_tab, open_tab }
+import test_tabs { css, open_blank_tab, open_tab, wait }
 import ./helpers { answer, cut_by_keys, drawn_rings, letters, spin_through, status }
 
 with test_tabs
@@ -76,4 +76,25 @@ test "Undo can't bring a groove from one disc to another" {
   tab.click("Discs")
   tab.click(css(`a[href="?disc=lullaby-2"]`))
   expect tab.is_visible("Lullaby No. 2") and tab.is_disabled("Undo")
+}
+
+test "a hint in one tab costs the star of a spin that's under way in another" {
+  (one, other) = (open_tab("/"), open_tab("/"))
+  cut_by_keys(one, answer)
+  one.set_frame_rate(2)
+  one.press("s")
+  other.press("h")
+  wait(10s)
+  other.click("Discs")
+  expect other.name_of(css("a.solved")) == "Lullaby No. 1, Herons at Dusk, solved"
+}
+
+test "a reload doesn't wipe out a hint" {
+  tab = open_tab("/")
+  tab.press("h")
+  tab.reload()
+  cut_by_keys(tab, answer)
+  spin_through(tab)
+  tab.click("Discs")
+  expect tab.name_of(css("a.solved")) == "Lullaby No. 1, Herons at Dusk, solved"
 }
