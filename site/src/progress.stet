@@ -1,6 +1,7 @@
 // What the player has done so far, which is all that's saved.
 import json { Json }
 import ./catalog { DiscId, Grade }
+import ./foundry
 import ./groove { Groove }
 import ./puzzle { Puzzle }
 
@@ -74,6 +75,44 @@ pub fn Progress.note(edit self, puzzle: Puzzle, event: Event) {
     :took_hint => if not is_win(puzzle, record.winning) { record.needed_hint = true }
     :spun(groove) => if puzzle.is_won_by(groove) { record.winning = groove.path }
   }
+}
+
+// What a record says: that these rings win the disc that has this key.
+pub data SavedWin { key: Text, rings: List<Int> }
+
+// This has to cast the disc, which takes about as long as a frame.
+pub fn SavedWin.is_real(self) -> Bool {
+  id = DiscId.parse(@key) else return false
+  is_win(foundry.cast(id), @rings)
+}
+
+pub fn Progress.saved_wins(self) -> List<SavedWin> {
+  claim every key, record in @records {
+    if record.is_solved() { result.has(SavedWin { key, rings: record.winning }) }
+  }
+
+  var wins = List<SavedWin>()
+  for key, record in @records {
+    if record.is_solved() { wins.push(SavedWin { key, rings: record.winning }) }
+  }
+
+  wins
+}
+
+// The progress as it would be if these wins had never been saved.
+pub fn Progress.without(self, wins: [SavedWin]) -> Progress {
+  claim result.last_disc == @last_disc and result.is_by_ear == @is_by_ear
+  claim every key: Text {
+    record = @record(key)
+    result.record(key) == if wins.has(SavedWin { key, rings: record.winning }) { Record { ..record, winning: [] } } else { record }
+  }
+
+  var rest = copy self
+  for win in wins {
+    if edit rest.records.get(win.key) is some(record) and record.winning == win.rings { record.winning = [] }
+  }
+
+  rest
 }
 
 pub fn Progress.first_unsolved(self, grade: Grade) -> DiscId {

@@ -1,3 +1,4 @@
+import json
 import test_tabs { css, open_blank_tab, open_tab, wait }
 import ./helpers { answer, cut_by_keys, drawn_rings, letters, spin_through, status }
 
@@ -44,6 +45,45 @@ test "a saved groove is kept only as far as it obeys the rules, and a saved win 
   tab.store(:local, "spiral-groove", text)
   tab.visit("/")
   expect drawn_rings(tab) == [0, 2] and status(tab).starts_with("On lap 1, beat 2")
+  tab.click("Discs")
+  expect tab.name_of(css("a[aria-current]")) == "Lullaby No. 1, Herons at Dusk, begun"
+  expect tab.count(css(".solved")) == 0 and tab.count(css(".star")) == 0
+}
+
+// The saved text for these discs, each left with the groove that's said to win it.
+fn with_wins(wins: [(Text, List<Int>)]) -> Text {
+  records = Map.of(wins, ((key, rings)) => (key, Record { draft: rings, winning: rings }))
+  `{"records": ` + json.encode(records) + "}"
+}
+
+test "of several saved wins, only the real one counts, and none is erased" {
+  // These stop short, reach the hub with the wrong tune, win another disc and leave the disc.
+  text = with_wins([
+    ("lullaby-1", answer),
+    ("lullaby-2", each([0, 2], [0, 0, 2, 4, 6], answer, [-5, 99])),
+    ("polka-1", answer),
+  ])
+  tab = open_blank_tab()
+  tab.store(:local, "spiral-groove", text)
+  tab.visit("/")
+  wait(100ms)
+  expect tab.attribute("Next disc", "href") == "?disc=lullaby-2"
+  tab.click("Discs")
+  expect tab.name_of(css("a.solved")) == "Lullaby No. 1, Herons at Dusk, solved without a hint"
+  expect tab.name_of(css(`li > a[href="?disc=lullaby-2"]`))
+    == "Lullaby No. 2, Lanterns in the Rain, begun"
+  expect json.decode<Progress>(tab.stored(:local, "spiral-groove") else "")
+    .record("lullaby-2")
+    .is_solved()
+}
+
+test "a win that another tab saves is checked too, and a real one can take its place" {
+  tab = open_tab("/")
+  tab.click("Discs")
+  tab.store(:local, "spiral-groove", with_wins([("lullaby-1", answer + [6])]))
+  expect tab.count(css(".solved")) == 0
+  tab.store(:local, "spiral-groove", with_wins([("lullaby-1", answer)]))
+  expect tab.count(css(".solved")) == 1
 }
 
 test "two tabs keep each other's grooves" {
