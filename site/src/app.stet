@@ -4,14 +4,44 @@ import ./controls { EarSwitch, Steering, Tools, Transport }
 import ./score { Score }
 import ./status { Status }
 import ./game
+import ./hint { hint_for }
 import ./masthead { Masthead }
+import ./progress { Progress }
+import ./saves
 import ./speaker { Speaker }
+import ./spin { Spin }
 import ./synthesizer { Synthesizer }
 import ./turntable { Turntable }
 
 const config = site.Config { base: "./" }
 
 with Speaker = Synthesizer {}
+
+// Only a spin of that very groove can record a win, once the browser's frames say that it's over.
+claim before saves.note(puzzle, event) {
+  if event is :spun(groove) {
+    any Spin.is_over(ended, start, now) returned true {
+      ended.puzzle.id == puzzle.id
+        and ended.groove == groove
+        and was_a_frame(start)
+        and was_a_frame(now)
+    }
+  }
+}
+
+spec fn was_a_frame(time: F64) -> Bool {
+  any Window.next_frame returned frame { identical(frame, time) }
+}
+
+// No hint is worked out until it has been recorded, unless the groove already wins.
+claim before hint_for(puzzle, groove) {
+  puzzle.is_won_by(groove)
+    or any saves.note(noted, event) returned _ { noted.id == puzzle.id and event == :took_hint }
+}
+
+// There's no other way to save anything about a disc.
+claim never uses Storage.set except [saves.note, saves.remember_disc, saves.set_by_ear]
+claim never uses Progress.note except [saves.note]
 
 view Page() {
   <title>"{game.puzzle.id.title()} · Cut the Spiral Groove"</title>

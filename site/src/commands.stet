@@ -19,8 +19,11 @@ pub const commands: List<Command<Action>> = [
 
 var listener = shortcuts.Listener()
 
+// This is apart from `press_key` so that the proofs of app.stet's claims needn't look inside it.
+fn action_for(event: KeyEvent) -> Action? { @listener.press(event, commands) }
+
 pub fn press_key(event: KeyEvent) {
-  chosen = @listener.press(event, commands) else return
+  chosen = action_for(event) else return
   match chosen {
     :aim_out => game.steer(-1)
     :aim_in => game.steer(1)

@@ -9,6 +9,7 @@ import ./groove { Groove }
 import ./hint { Hint, hint_for }
 import ./saves
 import ./speaker { Cue, Speaker }
+import ./spin { Spin }
 
 // The pointer that's down, and the groove as it was before it came down.
 data Press { pointer: Int, stroke: Stroke, before: Groove }
@@ -129,10 +130,11 @@ pub fn let_go() {
   if held.before != @groove { @history.record(held.before) }
 }
 
-pub fn judge() {
-  @judged = @groove
+// The verdict is on the groove that was spun, whatever is on the turntable by now.
+pub fn judge(spin: Spin) {
+  @judged = spin.groove
   forget_advice()
-  saves.note(@puzzle, :spun(@groove))
+  saves.note(spin.puzzle, :spun(spin.groove))
 }
 
 // Moves the aim by a number of rings, inward if that's positive, and sounds what's there.
@@ -153,8 +155,9 @@ pub fn ask_for_hint() {
   if @is_won { return }
   let_go()
   @refusal = none
-  @shown_hint = hint_for(@puzzle, @groove)
-  if @shown_hint != :spin { saves.note(@puzzle, :took_hint) }
+  (asked, so_far) = (copy @puzzle, copy @groove)
+  if not asked.is_won_by(so_far) { saves.note(asked, :took_hint) }
+  @shown_hint = hint_for(asked, so_far)
 }
 
 pub fn rewind(beats: Size) { change(groove => groove.rewind(beats)) }

@@ -2,9 +2,7 @@
 import ./game
 import ./geometry
 import ./speaker { Cue, Speaker, cues_for }
-
-// Before a spin's first beat, the disc winds back and the needle runs in from the rim.
-const run_up_beats = 3
+import ./spin { Spin, run_up_beats }
 
 pub type Show = listening | spinning
 
@@ -38,31 +36,22 @@ pub fn listen_to_lap(lap: Int) {
 fn listen(first: Int, end: Int) {
   stop()
   Speaker.play(cues_for(game.puzzle.tune, note => :flute(note), first, end, @beat_ms, 0))
-  perform(:listening, first, end)
+  follow_tune(first, end)
 }
 
-// A groove that's unfinished is only compared with as much of the tune as it has reached.
 pub fn toggle_spinning() {
   was_spinning = @is_spinning
   stop()
   game.let_go()
-  if was_spinning or game.groove.beats() == 0 { return }
-
-  end = max(
-    game.groove.beats(),
-    if game.groove.is_finished() { game.puzzle.tune.beats.size } else { 0 },
-  )
-  delay_ms = run_up_beats * @beat_ms
-  Speaker.play(
-    cues_for(game.played, note => :chime(note), 0, end, @beat_ms, delay_ms)
-      + cues_for(game.puzzle.tune, note => :flute(note), 0, end, @beat_ms, delay_ms)
-  )
-  perform(:spinning, -run_up_beats, end)
+  if not was_spinning and game.groove.beats() > 0 {
+    run_spin(Spin { puzzle: game.puzzle, groove: game.groove })
+  }
 }
 
 pub fn stop() {
   if @show is none { return }
-  perform.stop()
+  follow_tune.stop()
+  run_spin.stop()
   Speaker.hush()
   end_show()
 }
@@ -80,28 +69,40 @@ fn turn_at(position: F64) -> F64 {
   -geometry.smooth((position + F64(run_up_beats)) / F64(run_up_beats - 1))
 }
 
-// The sound has all been scheduled, and goes on in a hidden tab, which gets no frames. So the
-// picture goes by the time since the start, and catches up.
-action perform(kind: Show, first: Int, end: Int) {
+// The sound has all been scheduled, and goes on in a hidden tab, which gets no frames. So here and
+// in a spin, the picture goes by the time since the start, and catches up.
+action follow_tune(first: Int, end: Int) {
   restart if running
 
-  @show = kind
+  @show = :listening
   @position = F64(first)
-  if kind == :spinning { @turned = 0.0 }
   start = await Window.next_frame()
   while @position < F64(end) {
     now = await Window.next_frame()
     @position = F64(first) + (now - start) / F64(@beat_ms)
-    if kind == :spinning {
-      @turned = turn_at(min(@position, F64(end))) / F64(game.layout.spokes)
-    }
   }
 
   end_show()
-  if kind == :spinning {
-    game.judge()
-    if game.is_won { celebrate() }
+}
+
+action run_spin(spin: Spin) {
+  restart if running
+
+  Speaker.play(spin.cues())
+  @show = :spinning
+  @position = -F64(run_up_beats)
+  @turned = 0.0
+  start = await Window.next_frame()
+  loop {
+    now = await Window.next_frame()
+    @position = (now - start) / F64(spin.beat_ms()) - F64(run_up_beats)
+    @turned = turn_at(min(@position, F64(spin.beats()))) / F64(spin.groove.layout.spokes)
+    if spin.is_over(start, now) { break }
   }
+
+  end_show()
+  game.judge(spin)
+  if game.is_won { celebrate() }
 }
 
 fn celebrate() {

@@ -1,6 +1,7 @@
 import test_tabs { BrowserTab, css, open_tab, wait }
 import ./helpers {
-  Dial, PinnedDisc, answer, drag_through, drawn_rings, pinned_discs, status, tap_site, tune,
+  Dial, PinnedDisc, answer, cut_by_keys, drag_through, drawn_rings, pinned_discs, status, tap_site,
+  tune,
 }
 import ./speaker { Sound }
 
@@ -252,4 +253,27 @@ test "Listen plays each grade's tune at its own tempo, and the score keeps time"
   wait(5s)
   expect tab.name_of(css(".sounding"))
     .starts_with("lap 2, beat {5000 / sample.beat_ms - pinned.dial().spokes + 1}:")
+}
+
+test "a winning groove isn't recorded if its spin is cut short, even on the last beat" {
+  tab = open_tab("/")
+  cut_by_keys(tab, answer)
+  tab.set_frame_rate(2)
+  tab.press("s")
+  wait(8s)
+  expect tab.name_of(css(".sounding")).starts_with("lap 2, beat 11:")
+  match each("stop", "cut it again", "reload", "change disc") {
+    "stop" => tab.press("s")
+    "cut it again" => for key in ["left", "ctrl+z"] { tab.press(key) }
+    "reload" => tab.reload()
+    else => {
+      tab.click("Discs")
+      tab.click(css(`a[href="?disc=lullaby-2"]`))
+    }
+  }
+
+  wait(2s)
+  tab.click("Discs")
+  expect tab.name_of(css(`li > a[href="?disc=lullaby-1"]`))
+    == "Lullaby No. 1, Herons at Dusk, begun"
 }

@@ -104,12 +104,19 @@ pub fn Progress.without(self, wins: [SavedWin]) -> Progress {
   claim result.last_disc == @last_disc and result.is_by_ear == @is_by_ear
   claim every key: Text {
     record = @record(key)
-    result.record(key) == if wins.has(SavedWin { key, rings: record.winning }) { Record { ..record, winning: [] } } else { record }
+    result.record(key)
+      == if wins.has(SavedWin { key, rings: record.winning }) {
+        Record { ..record, winning: [] }
+      } else {
+        record
+      }
   }
 
   var rest = copy self
   for win in wins {
-    if edit rest.records.get(win.key) is some(record) and record.winning == win.rings { record.winning = [] }
+    if edit rest.records.get(win.key) is some(record) and record.winning == win.rings {
+      record.winning = []
+    }
   }
 
   rest

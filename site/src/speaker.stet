@@ -19,12 +19,28 @@ pub port Speaker {
 // The cues for the beats of a tune from `first` up to `end`, the first of them after `delay_ms`.
 pub fn cues_for(
   tune: Tune,
-  voice: fn(Note) -> Sound,
+  voice: pure fn(Note) -> Sound,
   first: Int,
   end: Int,
   beat_ms: Int,
   delay_ms: Int,
 ) -> List<Cue> {
+  require beat_ms > 0
+
+  // Each note has a cue on its beat, and there are no others.
+  claim every beat in first..end {
+    if tune.note_on(beat) is some(note) {
+      any cue in result {
+        cue.sound == voice(note) and cue.delay_ms == delay_ms + (beat - first) * beat_ms
+      }
+    }
+  }
+
+  claim result.size == range_list(first, end).count(beat => tune.note_on(beat) is not none)
+  claim every cue in result {
+    delay_ms <= cue.delay_ms < delay_ms + (end - first) * beat_ms
+  }
+
   var cues = List<Cue>()
   for beat in first..end {
     if tune.note_on(beat) is some(note) {

@@ -1,0 +1,42 @@
+// One spin of a disc: what it plays, and when it's over.
+import ./groove { Groove }
+import ./puzzle { Puzzle }
+import ./speaker { Cue, cues_for }
+
+// Before a spin's first beat, the disc winds back and the needle runs in from the rim.
+pub const run_up_beats = 3
+
+pub data Spin { puzzle: Puzzle, groove: Groove }
+
+pub fn Spin.beat_ms(self) -> Int { @puzzle.id.grade.beat_ms }
+
+// A groove that's unfinished is only compared with as much of the tune as it has reached.
+pub fn Spin.beats(self) -> Int {
+  max(@groove.beats(), if @groove.is_finished() { @puzzle.tune.beats.size } else { 0 })
+}
+
+pub fn Spin.cues(self) -> List<Cue> {
+  played = @puzzle.disc.play(@groove)
+  delay_ms = run_up_beats * @beat_ms()
+  cues_for(played, note => :chime(note), 0, @beats(), @beat_ms(), delay_ms)
+    + cues_for(@puzzle.tune, note => :flute(note), 0, @beats(), @beat_ms(), delay_ms)
+}
+
+// The times are those of the spin's first frame and its latest, in milliseconds.
+pub fn Spin.is_over(self, start: F64, now: F64) -> Bool {
+  spec elapsed_ms = (now - start).to_int_clamped() - run_up_beats * @beat_ms()
+
+  // It's over just when every beat of the groove has had its time, and so has every beat of the
+  // tune if the groove is finished.
+  claim result
+    == (elapsed_ms >= @groove.path.size * @beat_ms()
+      and (not @groove.is_finished() or elapsed_ms >= @puzzle.tune.beats.size * @beat_ms()))
+
+  (now - start).to_int_clamped() >= (run_up_beats + @beats()) * @beat_ms()
+}
+
+// No verdict comes before the last note has been struck.
+pub proof fn every_cue_comes_before_the_end(spin: Spin, start: F64, now: F64) {
+  require spin.is_over(start, now)
+  claim every cue in spin.cues() { cue.delay_ms < (now - start).to_int_clamped() }
+}
