@@ -19,6 +19,7 @@ pub var groove = saved_groove(wanted_disc())
 pub var history = undo.History<Groove>.new()
 pub var refusal: Refusal? = none
 pub var shown_hint: Hint? = none
+pub var hints_asked = 0
 
 // The ring that the pointer or the keys are pointing to on the next spoke.
 var aim: Int? = none
@@ -158,6 +159,7 @@ pub fn ask_for_hint() {
   (asked, so_far) = (copy @puzzle, copy @groove)
   if not asked.is_won_by(so_far) { saves.note(asked, :took_hint) }
   @shown_hint = hint_for(asked, so_far)
+  @hints_asked += 1
 }
 
 pub fn rewind(beats: Size) { change(groove => groove.rewind(beats)) }

@@ -115,7 +115,7 @@ fn celebrate() {
 
 // A spin is of one groove, so it can't go on once that has changed. It would also hide a hint.
 task stop_stale_spin {
-  restart on game.groove, game.shown_hint
+  restart on game.groove, game.hints_asked
 
   if @is_spinning { stop() }
 }

@@ -148,6 +148,7 @@ test "a hand on the spinning disc stops it, and cuts nothing" {
 test "a hint that's asked for during a spin stops it, and is shown" {
   tab = open_tab("/")
   drag_through(tab, answer[..3])
+  if each(false, true) { tab.click("Hint") }
   tab.click("Spin")
   tab.click("Hint")
   wait(3s)
