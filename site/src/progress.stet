@@ -135,6 +135,7 @@ const shelf_width = 6
 pub fn Progress.shelf(self, grade: Grade) -> List<DiscId> {
   count = @first_unsolved(grade).number.ceil_div(shelf_width) * shelf_width
   later = @records.keys()
+    .filter(key => DiscId.parse(key)?.key() == key)
     .filter_map(key => DiscId.parse(key))
     .filter(id => id.grade == grade and id.number > count)
   List.filled_by(count, i => DiscId { grade, number: i + 1 }) + later.sorted_by(id => id.number)

@@ -138,3 +138,11 @@ test "a reload doesn't wipe out a hint" {
   tab.click("Discs")
   expect tab.name_of(css("a.solved")) == "Lullaby No. 1, Herons at Dusk, solved"
 }
+
+test "a disc that's saved under two spellings is shelved once" {
+  tab = open_blank_tab()
+  tab.store(:local, "spiral-groove", `{"records": {"reel-80": {}, "reel-080": {}, "reel-+81": {}}}`)
+  tab.visit("/")
+  tab.click("Discs")
+  expect tab.count(css("dialog li")) == 25
+}
