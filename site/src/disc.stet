@@ -64,6 +64,20 @@ pub fn Disc.is_won_by(self, groove: Groove, tune: Tune) -> Bool {
   groove.layout == @layout and groove.is_finished() and differences(@play(groove), tune).is_empty()
 }
 
+// A win can't leave out a note, play a wrong one or touch a stud after the tune. This goes by the
+// studs and the tune alone, and not by the helpers that `is_won_by` shares with its claim.
+pub proof fn a_win_is_note_for_note(disc: Disc, tune: Tune, groove: Groove, beat: Size) {
+  require disc.is_won_by(groove, tune)
+
+  spec wanted = if beat < tune.beats.size { tune.beats[beat] } else { none }
+  claim groove.path.last() == disc.layout.rings
+  claim if beat < groove.path.size - 1 {
+    disc.studs.get(Site { spoke: beat % disc.layout.spokes, ring: groove.path[beat] }) == wanted
+  } else {
+    wanted is none
+  }
+}
+
 // A groove is never at the same site on two beats, so no stud sounds twice.
 pub proof fn each_stud_sounds_once(groove: Groove, first: Size, second: Size) {
   require first < second < groove.path.size

@@ -18,10 +18,14 @@ const most_alike = 2
 type Mold = Map<Site, Note?>
 
 pub fn cast(id: DiscId) -> Puzzle {
+  claim result.id == id
+
   var rng = id.random()
   tune = compose(id.grade, edit rng)
   var puzzles = List<Puzzle>()
   while puzzles.size < castings {
+    invariant every puzzle in puzzles { puzzle.id == id }
+
     if try_casting(id, tune, edit rng) is some(puzzle) { puzzles.push(puzzle) }
   }
 
@@ -30,6 +34,8 @@ pub fn cast(id: DiscId) -> Puzzle {
 }
 
 fn try_casting(id: DiscId, tune: Tune, edit rng: Rng) -> Puzzle? {
+  claim if result is some(puzzle) { puzzle.id == id }
+
   layout = id.grade.layout()
   answer = lay_answer(layout, tune.beats.size, edit rng)
   var mold = Mold()

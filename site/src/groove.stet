@@ -21,6 +21,10 @@ pub fn Layout.site(self, beat: Int, ring: Int) -> Site {
   Site { spoke: beat.floor_mod(@spokes), ring }
 }
 
+pub fn Layout.has(self, site: Site) -> Bool {
+  0 <= site.spoke < @spokes and 0 <= site.ring < @rings
+}
+
 pub fn Layout.sites(self) -> List<Site> {
   List.filled_by(@spokes * @rings, i => Site { spoke: i % @spokes, ring: i / @spokes })
 }
@@ -30,9 +34,9 @@ pub type Groove { pub readonly layout: Layout, pub readonly path: List<Int> }
   claim every ring in @path { 0 <= ring <= @layout.rings }
   claim every beat in 1..@path.size { @path[beat - 1] < @layout.rings }
 
-  // It sets out from the rim, and never swerves further than the cutter can.
-  claim if @path.size > 0 { @path[0] <= rim + reach }
-  claim every beat in 1..@path.size { -reach <= @path[beat] - @path[beat - 1] <= reach }
+  // It sets out from the rim, and never swerves by more than two rings.
+  claim if @path.size > 0 { @path[0] <= 1 }
+  claim every beat in 1..@path.size { -2 <= @path[beat] - @path[beat - 1] <= 2 }
 
   // Each lap runs inside the one before it.
   claim every beat in @layout.spokes..@path.size { @path[beat] > @path[beat - @layout.spokes] }
@@ -88,17 +92,19 @@ pub fn Groove.innermost(self) -> Int { min(@head() + reach, @layout.hub()) }
 
 pub fn Groove.can_cut(self, ring: Int) -> Bool {
   spec beat = @path.size
-  spec from = @path.last() else rim
+  spec from = @path.last() else -1
   claim result
     == (from < @layout.rings
       and 0 <= ring <= @layout.rings
-      and from - reach <= ring <= from + reach
+      and from - 2 <= ring <= from + 2
       and (beat < @layout.spokes or ring > @path[beat - @layout.spokes]))
 
   not @is_finished() and @outermost() <= ring <= @innermost()
 }
 
 pub fn Groove.open_rings(self) -> List<Int> {
+  claim every ring: Int { result.has(ring) == @can_cut(ring) }
+
   List.filled_by(@layout.hub() + 1, ring => ring).filter(ring => @can_cut(ring))
 }
 

@@ -17,6 +17,10 @@ pub fn hint_for(puzzle: Puzzle, groove: Groove) -> Hint {
     :spin => puzzle.is_won_by(groove)
   }
 
+  // A hint is free for a groove that already wins, so it mustn't give anything else away.
+  claim if puzzle.is_won_by(groove) { result == :spin }
+  claim terminates
+
   for beat in 0..groove.beats() {
     if not can_win(puzzle, groove.first_beats(beat + 1)) { return :went_wrong(beat) }
   }

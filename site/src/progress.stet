@@ -1,6 +1,6 @@
 // What the player has done so far, which is all that's saved.
 import json { Json }
-import ./catalog { DiscId, Grade }
+import ./catalog { DiscId, DiscNumber, Grade }
 import ./foundry
 import ./groove { Groove }
 import ./puzzle { Puzzle }
@@ -123,6 +123,11 @@ pub fn Progress.without(self, wins: [SavedWin]) -> Progress {
 }
 
 pub fn Progress.first_unsolved(self, grade: Grade) -> DiscId {
+  claim result.grade == grade and not @record(result.key()).is_solved()
+  claim every number: DiscNumber {
+    if number < result.number { @record(DiscId { grade, number }.key()).is_solved() }
+  }
+
   var id = DiscId { grade, number: 1 }
   while @record(id.key()).is_solved() { id.number += 1 }
   id

@@ -13,6 +13,12 @@ pub type Puzzle {
   claim @disc.is_won_by(@answer, @tune)
   claim @disc.studs.size > 2 * @tune.note_count()
 
+  // It has its grade's spokes and rings, which saved grooves go by, and every stud lies on them.
+  claim @disc.layout == @id.grade.layout()
+  claim every site, _ in @disc.studs {
+    0 <= site.spoke < @disc.layout.spokes and 0 <= site.ring < @disc.layout.rings
+  }
+
 // The only way to make a Puzzle, so the foundry can propose whatever it likes.
 pub fn Puzzle.if_fair(
   id: DiscId,
@@ -21,6 +27,8 @@ pub fn Puzzle.if_fair(
   take answer: Groove,
 ) -> Puzzle? {
   if not disc.is_won_by(answer, tune) or disc.studs.size <= 2 * tune.note_count() { return none }
+  layout = id.grade.layout()
+  if disc.layout != layout or not disc.studs.all((site, _) => layout.has(site)) { return none }
   Puzzle { id, disc, tune, answer }
 }
 

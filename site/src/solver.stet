@@ -14,6 +14,8 @@ pub fn finish(disc: Disc, tune: Tune, start: Groove) -> Groove? {
     if is_way_on(disc, tune, start, other) { result is not none }
   }
 
+  claim terminates
+
   rings = try outermost_rings(disc, tune, start)
   found = Groove.along(disc.layout, rings)
   if not is_way_on(disc, tune, start, found) { panic("the solver settled on a losing groove") }
@@ -43,8 +45,20 @@ fn outermost_rings(disc: Disc, tune: Tune, start: Groove) -> List<Int>? {
       if is_way_on(disc, tune, start, other) { lies_outside(rings, other) }
     }
 
+    // Every pass but the last pushes some beat inward, and none goes past the hub.
+    invariant every ring in rings { ring <= disc.layout.rings }
+    decreases rings.sum(ring => disc.layout.rings - ring) + if is_settled { 0 } else { 1 }
+
+    spec room = rings.sum(ring => disc.layout.rings - ring)
     is_settled = true
     for beat in 0..rings.size {
+      invariant every other: Groove {
+        if is_way_on(disc, tune, start, other) { lies_outside(rings, other) }
+      }
+
+      invariant every ring in rings { ring <= disc.layout.rings }
+      invariant rings.sum(ring => disc.layout.rings - ring) <= room - if is_settled { 0 } else { 1 }
+
       ring = try first_fit(disc, tune, start, beat, forced_ring(disc.layout, rings, beat))
       if ring > rings[beat] { is_settled = false }
       rings[beat] = ring
