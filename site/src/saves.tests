@@ -94,6 +94,15 @@ test "two tabs keep each other's grooves" {
   expect drawn_rings(one) == [0, 0] and drawn_rings(other) == [0]
 }
 
+test "a tab that was left open on a disc doesn't wipe out what another has cut in it since" {
+  (left_open, other) = (open_tab("/"), open_tab("/"))
+  cut_by_keys(other, answer[..20])
+  other.close()
+  left_open.press("right")
+  left_open.reload()
+  expect drawn_rings(left_open) == answer[..21]
+}
+
 test "the game goes on when nothing can be saved" {
   tab = open_tab("/")
   tab.set_storage_full(true)
