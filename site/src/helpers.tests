@@ -1,6 +1,15 @@
 // Steps that the page tests share.
 import math { tau }
 import test_tabs { BrowserTab, css, wait }
+import ./speaker { Cue, Speaker }
+
+// It stands in for the synthesizer, so a test can read its calls, and needn't run in Chromium.
+pub data Listener {}
+
+pub Listener is Speaker {
+  fn play(self, _cues: [Cue]) {}
+  fn hush(self) {}
+}
 
 pub fn disc() -> Text { css(".turntable .overlay") }
 

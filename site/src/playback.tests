@@ -1,16 +1,9 @@
 import test_tabs { BrowserTab, css, open_tab, wait }
 import ./helpers {
-  Dial, PinnedDisc, answer, cut_by_keys, drag_through, drawn_rings, pinned_discs, status, tap_site,
+  Dial, Listener, PinnedDisc, answer, cut_by_keys, drag_through, drawn_rings, pinned_discs, status, tap_site,
   tune,
 }
 import ./speaker { Sound }
-
-type Listener {}
-
-Listener is Speaker {
-  fn play(self, _cues: [Cue]) {}
-  fn hush(self) {}
-}
 
 with test_tabs, Speaker = Listener {}
 
