@@ -82,6 +82,20 @@ task follow_address {
   if router.query("disc") != id.key() { router.replace("?disc={id.key()}") }
 }
 
+live draft = saved_groove(@puzzle.id)
+
+// Another tab may be cutting this disc too, and the next change here mustn't save an old groove
+// over its work. What it has done is a step to undo, so the groove that was here isn't lost either.
+task follow_other_tabs {
+  restart on @draft
+
+  if @draft == @groove { return }
+  let_go()
+  @history.record(@groove)
+  @groove = @draft
+  forget_advice()
+}
+
 fn put_on(id: DiscId) {
   @puzzle = foundry.cast(id)
   @groove = saved_groove(id)
@@ -187,7 +201,7 @@ fn change(make_change: fn(edit Groove)) {
   set_groove(changed)
 }
 
-// Every change to the groove comes through here.
+// Every change that's made to the groove in this tab comes through here.
 fn set_groove(take changed: Groove) {
   if changed == @groove { return }
   if changed.beats() >= @groove.beats() { sound_site(changed.beats() - 1, changed.head()) }

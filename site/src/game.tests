@@ -1,23 +1,24 @@
-import test_tabs { open_tab }
-import ./helpers { Listener, drawn_rings }
+import random
+import test_tabs { open_tab, wait }
+import ./helpers { Listener, answer, cut_by_keys, drawn_rings, point_to, start_dragging, status }
 
 with test_tabs, Speaker = Listener {}
 
 type Edit = cut | step_back | clear | undo
 
 // `earlier` has the grooves that a tab's Undo should bring back, with the latest last.
-test "tabs on one disc share its groove, and each can undo any change that it has seen" (
-  steps: List<(Bool, Edit)>,
-) {
+test "tabs on one disc share its groove, and each can undo any change that it has seen" {
+  var rng = random.new(each(0..4))
   tabs = [open_tab("/"), open_tab("/")]
   var rings = List<Int>(), earlier = List.filled(2, List<List<Int>>())
-  for (is_second, step) in steps[..min(steps.size, 12)] {
-    (actor, watcher) = if is_second { (1, 0) } else { (0, 1) }
+  for _ in 0..40 {
+    (actor, watcher) = if rng.chance(0.5) { (1, 0) } else { (0, 1) }
+    step = if rng.chance(0.3) { Edit.cut } else { Edit.all[rng.below(Edit.all.size)] }
     before = copy rings
     match step {
       :cut => {
         tabs[actor].press("right")
-        rings.push(0)
+        rings.push(rings.size / 12)
       }
       :step_back => {
         tabs[actor].press("left")
@@ -42,4 +43,26 @@ test "tabs on one disc share its groove, and each can undo any change that it ha
   }
 
   expect drawn_rings(open_tab("/")) == rings
+}
+
+test "a change in another tab ends a spin, a hint or a drag of the old groove" {
+  (tab, other) = (open_tab("/"), open_tab("/"))
+  start_dragging(tab, answer[..3])
+  if each(none, "s", "h") is some(key) { tab.press(key) }
+  other.press("left")
+  point_to(tab, 3, 0)
+  wait(3s)
+  expect drawn_rings(tab) == answer[..2] and status(tab) == "Next is D, on lap 1, beat 3."
+  tab.pointer_up()
+  tab.click("Undo")
+  expect drawn_rings(other) == answer[..3]
+}
+
+test "a groove that couldn't be saved stays when another tab saves something else" {
+  tab = open_tab("/")
+  tab.set_storage_full(true)
+  cut_by_keys(tab, answer[..8])
+  tab.set_storage_full(false)
+  open_tab("/?disc=reel-1").press("right")
+  expect drawn_rings(tab) == answer[..8]
 }

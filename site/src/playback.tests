@@ -1,7 +1,7 @@
 import test_tabs { BrowserTab, css, open_tab, wait }
 import ./helpers {
-  Dial, Listener, PinnedDisc, answer, cut_by_keys, drag_through, drawn_rings, pinned_discs, status, tap_site,
-  tune,
+  Dial, Listener, PinnedDisc, answer, cut_by_keys, drag_through, drawn_rings, pinned_discs, status,
+  tap_site, tune,
 }
 import ./speaker { Sound }
 

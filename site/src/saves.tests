@@ -127,13 +127,13 @@ test "Undo can't bring a groove from one disc to another" {
   expect tab.is_visible("Lullaby No. 2") and tab.is_disabled("Undo")
 }
 
-test "a hint in one tab costs the star of a spin that's under way in another" {
+test "a hint in one tab costs the star of a win in another" {
   (one, other) = (open_tab("/"), open_tab("/"))
-  cut_by_keys(one, answer)
-  one.set_frame_rate(2)
-  one.press("s")
+  cut_by_keys(one, answer[..22])
   other.press("h")
-  wait(10s)
+  one.press("down")
+  one.press("right")
+  spin_through(one)
   other.click("Discs")
   expect other.name_of(css("a.solved")) == "Lullaby No. 1, Herons at Dusk, solved"
 }
