@@ -52,3 +52,12 @@ test "a touch screen has buttons to steer by" {
   for label in ["Cut", "Inward", "Inward", "Cut", "Outward", "Cut"] { tab.tap(label) }
   expect drawn_rings(tab) == [0, 2, 1]
 }
+
+test "a spin goes on if its key is held down a little too long" {
+  tab = open_tab("/")
+  tab.press("right")
+  tab.key_down("s")
+  tab.key_repeat("s")
+  tab.key_up("s")
+  expect tab.count(css(".needle")) == 1
+}
