@@ -1,7 +1,8 @@
 import test_tabs { css, open_blank_tab, open_tab }
 import ./helpers {
-  answer, cut_by_keys, drawn_rings, point_to, spin_through, start_dragging, status,
+  Listener, answer, cut_by_keys, drawn_rings, point_to, spin_through, start_dragging, status,
 }
+import ./speaker { Speaker }
 
 with test_tabs
 
@@ -60,4 +61,27 @@ test "a spin goes on if its key is held down a little too long" {
   tab.key_repeat("s")
   tab.key_up("s")
   expect tab.count(css(".needle")) == 1
+}
+
+// Every command has a row, so a new one has to say what holding its key does.
+table presses_for_one_repeat(id: Action) -> Int {
+  :listen or :spin => 1
+  :aim_out or :aim_in or :cut or :step_back or :hint or :undo or :redo => 2
+}
+
+test "a key that's held repeats a step, but starts or stops the music only once"
+    with Speaker = Listener {} {
+  command = each(commands)
+  (held, pressed) = (open_tab("/", browser: "held"), open_tab("/", browser: "pressed"))
+  for tab in [held, pressed] {
+    for key in ["down", "right", "right", "right", "right", "ctrl+z", "ctrl+z"] { tab.press(key) }
+  }
+
+  chord = command.keys.replace("mod", "ctrl")
+  keys = chord.split('+').list()
+  for key in keys { held.key_down(key) }
+  held.key_repeat(keys[keys.size - 1])
+  for _, key in reverse keys { held.key_up(key) }
+  for _ in 0..presses_for_one_repeat(command.id) { pressed.press(chord) }
+  expect held.screen() == pressed.screen()
 }
