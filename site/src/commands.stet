@@ -24,6 +24,9 @@ fn action_for(event: KeyEvent) -> Action? { @listener.press(event, commands) }
 
 pub fn press_key(event: KeyEvent) {
   chosen = action_for(event) else return
+
+  // A key that's held down would start and stop the music many times a second.
+  if event.repeat and chosen is :listen | :spin { return }
   match chosen {
     :aim_out => game.steer(-1)
     :aim_in => game.steer(1)
