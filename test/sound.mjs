@@ -31,12 +31,18 @@ function notes(voice, tune, from, beatSeconds = 0.32) {
     letter in pitches ? [{ time: from + latency + beat * beatSeconds, hertz: voice * pitches[letter] }] : [])
 }
 
-// Opens a disc that has `draft` cut in it, presses each key at its time, and records the rest.
-async function record(t, disc, draft, presses) {
+// Opens a disc that has `draft` cut in it.
+async function openDisc(t, disc, draft) {
   const saved = JSON.stringify({ records: { [disc]: { draft } } })
   const tab = await browser.openTab(`/?disc=${disc}`, `${tapeScript}; localStorage["spiral-groove"] = '${saved}'`)
   t.after(tab.close)
   await tab.evaluate("tape.untilDrawn()")
+  return tab
+}
+
+// Presses each key at its time, and records the rest.
+async function record(t, disc, draft, presses) {
+  const tab = await openDisc(t, disc, draft)
   for (const [time, key] of presses) {
     if (time > 0) await tab.evaluate(`tape.windTo(${time})`)
     if (key) await tab.press(key)
@@ -120,3 +126,9 @@ for (const [name, key, runUp] of [["Listen", "l", 0], ["a spin", "s", 0.96]]) {
     }
   })
 }
+
+test("spins that were stopped don't pile up in the synthesizer", async t => {
+  const tab = await openDisc(t, "carillon-1", carillonAnswer)
+  for (let press = 0; press < 10; press++) await tab.press("s")
+  assert.equal(await tab.evaluate("tape.wavesLeftAt(0.5)"), 0)
+})

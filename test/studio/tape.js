@@ -5,6 +5,7 @@
   const rate = 32000
   const tapeSeconds = 20
   const waves = []
+  const ends = new Map()
   let context, rendering, recording
   let stoppedAt = 0
 
@@ -31,7 +32,14 @@
   const start = OscillatorNode.prototype.start
   OscillatorNode.prototype.start = function (time = 0) {
     waves.push({ time: Math.max(time, context.currentTime), hertz: this.frequency.value })
+    ends.set(this, Infinity)
     start.call(this, time)
+  }
+
+  const stop = OscillatorNode.prototype.stop
+  OscillatorNode.prototype.stop = function (time = 0) {
+    ends.set(this, time)
+    stop.call(this, time)
   }
 
   const onFrame = requestAnimationFrame.bind(window)
@@ -65,6 +73,12 @@
       context.roll()
       recording = await rendering
       return waves
+    },
+
+    // How many of the waves so far will still be running, or waiting to, at a time. Each takes the
+    // browser's time, whether or not it can be heard.
+    wavesLeftAt(time) {
+      return [...ends.values()].filter(end => end > time).length
     },
 
     // The largest sample between two times, where 1 is as loud as a loudspeaker goes.
