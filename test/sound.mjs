@@ -127,8 +127,26 @@ for (const [name, key, runUp] of [["Listen", "l", 0], ["a spin", "s", 0.96]]) {
   })
 }
 
+const countAfter = (time, ends) => ends.filter(end => end > time).length
+
 test("spins that were stopped don't pile up in the synthesizer", async t => {
   const tab = await openDisc(t, "carillon-1", carillonAnswer)
   for (let press = 0; press < 10; press++) await tab.press("s")
-  assert.equal(await tab.evaluate("tape.wavesLeftAt(0.5)"), 0)
+  assert.equal(countAfter(0.5, await tab.evaluate("tape.ends()")), 0)
 })
+
+for (const [start, end] of [["l", "l"], ["l", "s"], ["s", "s"], ["s", "l"], ["s", "h"], ["s", "ArrowLeft"]]) {
+  test(`when ${end} cuts ${start} short, each wave ends within half a second, and none later than it was due to`, async t => {
+    const tab = await openDisc(t, "lullaby-1", [0, 0, 2, 4, 6])
+    await tab.press(start)
+    await tab.evaluate("tape.windTo(2)")
+    const due = await tab.evaluate("tape.ends()")
+    assert.ok(countAfter(2.5, due) > 0)
+
+    await tab.press(end)
+    await tab.evaluate("tape.windTo(2.1)")
+    const ends = (await tab.evaluate("tape.ends()")).slice(0, due.length)
+    assert.equal(countAfter(2.5, ends), 0)
+    assert.ok(ends.every((time, i) => time <= due[i]))
+  })
+}

@@ -32,7 +32,7 @@
   const start = OscillatorNode.prototype.start
   OscillatorNode.prototype.start = function (time = 0) {
     waves.push({ time: Math.max(time, context.currentTime), hertz: this.frequency.value })
-    ends.set(this, Infinity)
+    ends.set(this, Number.MAX_VALUE)
     start.call(this, time)
   }
 
@@ -75,11 +75,9 @@
       return waves
     },
 
-    // How many of the waves so far will still be running, or waiting to, at a time. Each takes the
-    // browser's time, whether or not it can be heard.
-    wavesLeftAt(time) {
-      return [...ends.values()].filter(end => end > time).length
-    },
+    // When each wave so far is due to end, in the order that they were started. Until then it takes
+    // the browser's time, whether or not it can be heard.
+    ends: () => [...ends.values()],
 
     // The largest sample between two times, where 1 is as loud as a loudspeaker goes.
     peak(from, to = tapeSeconds) {
