@@ -27,8 +27,14 @@ const tick: List<Partial> = [
   Partial { ratio: 9.3, level: 0.02, attack: 0.001, decay: 0.03 },
 ]
 
+// A sine wave that has been scheduled, and the time at which it stops.
+data Wave { oscillator: OscillatorNode, end: F64 }
+
 // Sounds go into `bus`, and from there through `room` to the loudspeakers.
-data Rig { context: AudioContext, room: GainNode, bus: GainNode }
+data Rig { context: AudioContext, room: GainNode, bus: GainNode, waves: List<Wave> = [] }
+
+// By this many seconds after it's hushed, a sound has faded to nothing.
+const fade_time = 0.25
 
 // A browser allows sound only after a click or a key press, so this is built for the first note.
 var built_rig: Rig? = none
@@ -48,16 +54,21 @@ fn schedule(cues: [Cue]) {
   }
 
   if @built_rig is none and window.supports("AudioContext") { @built_rig = build_rig() }
-  rig = @built_rig else return
-  if rig.context.state != :running { wake(rig.context) }
-  now = rig.context.current_time + 0.01
-  for cue in cues { rig.sound(cue.sound, now + F64(cue.delay_ms) / 1000.0) }
+  if edit @built_rig is some(rig) {
+    if rig.context.state != :running { wake(rig.context) }
+    now = rig.context.current_time + 0.01
+    rig.waves.retain(wave => wave.end > now)
+    for cue in cues { rig.sound(cue.sound, now + F64(cue.delay_ms) / 1000.0) }
+  }
 }
 
-// What has been scheduled plays on into the old bus, where it can't be heard.
+// The old bus fades, and then its waves stop, since even silent ones take the browser's time.
 fn fade_out() {
   if edit @built_rig is some(rig) {
-    rig.bus.gain.set_target_at_time(0, rig.context.current_time, 0.03)
+    now = rig.context.current_time
+    rig.bus.gain.set_target_at_time(0, now, 0.03)
+    for wave in rig.waves { wave.oscillator.stop(min(wave.end, now + fade_time)) }
+    rig.waves.clear()
     rig.bus = new_bus(rig.context, rig.room)
   }
 }
@@ -103,7 +114,7 @@ fn echoes(context: AudioContext) -> AudioBuffer {
 }
 
 // The original is an octave below the groove and off to the left, so the ear can tell them apart.
-fn Rig.sound(self, sound: Sound, time: F64) {
+fn Rig.sound(edit self, sound: Sound, time: F64) {
   match sound {
     :flute(note) => @ring(breath, pitch(note, octave: 4), -0.5, time)
     :chime(note) => @ring(struck_bronze, pitch(note, octave: 5), 0.35, time)
@@ -117,7 +128,7 @@ fn pitch(note: Note, octave: Int = 4) -> F64 {
   440.0 * (F64(octave - 4) + F64(note.semitones - Note.a.semitones) / 12.0).exp2()
 }
 
-fn Rig.ring(self, partials: [Partial], hertz: F64, pan: F64, time: F64) {
+fn Rig.ring(edit self, partials: [Partial], hertz: F64, pan: F64, time: F64) {
   panner = StereoPannerNode(@context, pan: pan)
   panner.connect(@bus)
   for partial in partials {
@@ -125,10 +136,11 @@ fn Rig.ring(self, partials: [Partial], hertz: F64, pan: F64, time: F64) {
     volume.gain.set_value_at_time(0, time)
     volume.gain.linear_ramp_to_value_at_time(partial.level, time + partial.attack)
     volume.gain.exponential_ramp_to_value_at_time(0.0005, time + partial.decay)
-    wave = OscillatorNode(@context, frequency: hertz * partial.ratio)
-    wave.connect(volume).connect(panner)
-    wave.start(time)
-    wave.stop(time + partial.decay)
+    oscillator = OscillatorNode(@context, frequency: hertz * partial.ratio)
+    oscillator.connect(volume).connect(panner)
+    oscillator.start(time)
+    oscillator.stop(time + partial.decay)
+    @waves.push(Wave { oscillator, end: time + partial.decay })
   }
 }
 
