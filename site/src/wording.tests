@@ -1,0 +1,9 @@
+import ./catalog { DiscId }
+import ./foundry
+
+test "the hub doesn't pass for a gap while the tune has notes to come" {
+  puzzle = foundry.cast(DiscId { grade: :lullaby, number: 19 })
+  groove = Groove.along(puzzle.disc.layout, [0, 0, 0, 0, 2, 4, 2, 1, 1, 0, 0, 1, 3, 1, 3, 2, 4])
+  expect guidance(puzzle, groove, false)
+    == "The tune needs a rest on lap 2, beat 6, and the cutter can’t reach one. Go back, and try another way."
+}
