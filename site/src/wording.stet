@@ -34,9 +34,12 @@ pub fn guidance(puzzle: Puzzle, groove: Groove, is_hidden: Bool) -> Text {
   }
 }
 
+// The hub is silent, but it's no place for a rest, since the notes after that would be lost.
 fn is_cornered(puzzle: Puzzle, groove: Groove) -> Bool {
   beat = groove.beats()
-  groove.open_rings().all(ring => puzzle.disc.note_at(beat, ring) != puzzle.tune.note_on(beat))
+  groove.open_rings()
+    .filter(ring => ring < groove.layout.hub() or beat >= puzzle.tune.beats.size)
+    .all(ring => puzzle.disc.note_at(beat, ring) != puzzle.tune.note_on(beat))
 }
 
 // What a spin has shown.
