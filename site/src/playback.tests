@@ -1,7 +1,7 @@
 import test_tabs { BrowserTab, css, open_tab, wait }
 import ./helpers {
-  Dial, Listener, PinnedDisc, answer, cut_by_keys, drag_through, drawn_rings, pinned_discs, status,
-  tap_site, tune,
+  Dial, Listener, PinnedDisc, answer, cut_by_keys, disc, drag_through, drawn_rings, pinned_discs,
+  point_to, status, tap_site, tune,
 }
 import ./speaker { Sound }
 
@@ -136,6 +136,17 @@ test "a hand on the spinning disc stops it, and cuts nothing" {
   expect tab.count(css(".needle")) == 1
   tap_site(tab, 3, 0)
   expect tab.count(css(".needle")) == 0 and drawn_rings(tab) == answer[..3]
+}
+
+test "a double click on the spinning disc only stops it" {
+  tab = open_tab("/")
+  cut_by_keys(tab, answer[..8])
+  tab.set_frame_rate(5)
+  tab.press("s")
+  wait(2s)
+  point_to(tab, 1, 0)
+  tab.double_click(disc())
+  expect tab.count(css(".needle")) == 0 and drawn_rings(tab) == answer[..8]
 }
 
 test "a hint that's asked for during a spin stops it, and is shown" {
