@@ -149,6 +149,31 @@ test "a double click on the spinning disc only stops it" {
   expect tab.count(css(".needle")) == 0 and drawn_rings(tab) == answer[..8]
 }
 
+test "however a spin ends, the disc can be cut again just when it has coasted to rest" {
+  tab = open_tab("/")
+  cut_by_keys(tab, answer[..3])
+  tab.set_frame_rate(10)
+  tab.press("s")
+  wait(1500ms)
+  match each("runs out", "hand", "s", "l", "h") {
+    "runs out" => while tab.count(css(".needle")) == 1 { wait(50ms) }
+    "hand" => tap_site(tab, 3, 0)
+    key => tab.press(key)
+  }
+
+  // It coasts for 700 ms.
+  for pause in [0ms, 600ms] {
+    wait(pause)
+    tap_site(tab, 3, 0)
+    drag_through(tab, [1, 1])
+    expect drawn_rings(tab) == answer[..3]
+  }
+
+  wait(150ms)
+  tap_site(tab, 3, 0)
+  expect drawn_rings(tab) == answer[..4]
+}
+
 test "a hint that's asked for during a spin stops it, and is shown" {
   tab = open_tab("/")
   drag_through(tab, answer[..3])
