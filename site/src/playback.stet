@@ -6,6 +6,9 @@ import ./spin { Spin, run_up_beats }
 
 pub type Show = listening | spinning
 
+// How long the disc takes to come upright after a spin.
+pub const coast_ms = 700
+
 pub var show: Show? = none
 
 // How far the show has got, in beats. A beat sounds as this reaches its number.
@@ -16,6 +19,7 @@ pub var turned = 0.0
 
 pub live is_listening = @show == :listening
 pub live is_spinning = @show == :spinning
+pub live is_coasting = coast.running
 
 pub live sounding_beat: Int? = if @show is not none and @position >= 0.0 {
   @position.floor().to_int()
@@ -56,10 +60,17 @@ pub fn stop() {
   end_show()
 }
 
-// The disc coasts on until it's upright.
 fn end_show() {
-  @turned = @turned.ceil()
+  if @is_spinning { coast() }
   @show = none
+}
+
+// The disc coasts on until it's upright.
+action coast() {
+  restart if running
+
+  @turned = @turned.ceil()
+  await sleep(Duration.from_ms(coast_ms))
 }
 
 // In beats. The disc is eased back to where the groove leaves the rim, and from there it turns

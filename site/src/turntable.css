@@ -13,7 +13,7 @@
 
 /* It's clipped, since the corners of a square that's turning would widen the page. */
 .turntable { overflow: clip; transition: box-shadow 1.2s }
-.platter { display: grid; will-change: rotate; transition: rotate 0.7s ease-out }
+.platter { display: grid; will-change: rotate; transition: rotate var(--coast) ease-out }
 .spinning .platter { transition: none }
 
 .won { --gleam: #ffd24a; box-shadow: 0 0 0 2px var(--brass), 0 0 5rem rgb(255 190 80 / 0.4) }

@@ -10,7 +10,12 @@ import ./playback
 const view_box = "{-picture_size / 2.0} {-picture_size / 2.0} {picture_size} {picture_size}"
 
 pub view Turntable() {
-  <div class="turntable" class.spinning={playback.is_spinning} class.won={game.is_won}>
+  <div
+    class="turntable"
+    class.spinning={playback.is_spinning}
+    class.won={game.is_won}
+    style.--coast="{playback.coast_ms}ms"
+  >
     // The light on the bronze stays where it is while the disc turns, so it's a layer of its own.
     <div class="bronze" style.width="{200.0 * geometry.disc_radius / picture_size}%"></div>
     <div class="platter" style.rotate="{-360.0 * playback.turned}deg" aria-hidden="true">
@@ -37,10 +42,15 @@ pub view Turntable() {
   </div>
 }
 
-// A hand on a spinning disc stops it, and cuts nothing.
+// A hand on a spinning disc stops it. It cuts nothing until the disc is upright, since `spot_of`
+// takes it to be.
 fn press(event: PointerEvent) {
   if event.button != 0 { return }
-  if playback.is_spinning { playback.stop() } else { game.pointer_down(event.id, spot_of(event)) }
+  if playback.is_spinning {
+    playback.stop()
+  } else if not playback.is_coasting {
+    game.pointer_down(event.id, spot_of(event))
+  }
 }
 
 fn spot_of(event: PointerEvent) -> Spot {
