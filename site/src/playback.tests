@@ -56,6 +56,13 @@ test "a stud rings when it's cut, and when it's tapped from afar" {
   expect heard(chime) == "C"
 }
 
+test "a stud that the groove already passes through rings when it's tapped" {
+  tab = open_tab("/")
+  drag_through(tab, answer[..4])
+  tap_site(tab, 1, 0)
+  expect heard(chime) == "C"
+}
+
 test "a spin plays the groove beside the original, and wins only once it's over" {
   tab = open_tab("/")
   expect tab.is_disabled("Spin")
