@@ -63,6 +63,22 @@ test "a stud that the groove already passes through rings when it's tapped" {
   expect heard(chime) == "C"
 }
 
+test "every stud rings once when it's tapped, whatever that does to the groove" {
+  set_time_limit(2m)
+  rings = each(answer[..16], answer)
+  tab = open_tab("/")
+  drag_through(tab, rings)
+  for ring, row in samples[0].pinned().rows {
+    for spoke in 0..row.size {
+      if row[spoke] == '.' { continue }
+      sounds = Speaker.play.calls.size
+      tap_site(tab, spoke, ring)
+      expect Speaker.play.calls.size == sounds + 1 and heard(chime) == row[spoke..spoke + 1]
+      if drawn_rings(tab) != rings { tab.press("ctrl+z") }
+    }
+  }
+}
+
 test "a spin plays the groove beside the original, and wins only once it's over" {
   tab = open_tab("/")
   expect tab.is_disabled("Spin")
