@@ -128,7 +128,9 @@ pub fn pointer_up(pointer: Int) {
   if held.pointer != pointer { return }
   var released = copy @groove
   @refusal = held.stroke.release(edit released)
-  if released == @groove and not held.stroke.is_drag { audition(held.stroke.last) }
+
+  // A tap that cuts a beat is sounded by `set_groove`.
+  if not held.stroke.is_drag and @groove.path.starts_with(released.path) { audition(held.stroke.last) }
   set_groove(released)
   let_go()
 }
