@@ -130,7 +130,10 @@ pub fn pointer_up(pointer: Int) {
   @refusal = held.stroke.release(edit released)
 
   // A tap that cuts a beat is sounded by `set_groove`.
-  if not held.stroke.is_drag and @groove.path.starts_with(released.path) { audition(held.stroke.last) }
+  if not held.stroke.is_drag and @groove.path.starts_with(released.path) {
+    audition(held.stroke.last)
+  }
+
   set_groove(released)
   let_go()
 }

@@ -1,6 +1,8 @@
 import random
 import test_tabs { open_tab, wait }
-import ./helpers { Listener, answer, cut_by_keys, drawn_rings, point_to, start_dragging, status }
+import ./helpers {
+  Listener, answer, cut_by_keys, drawn_rings, point_to, spin_through, start_dragging, status,
+}
 
 with test_tabs, Speaker = Listener {}
 
@@ -65,4 +67,14 @@ test "a groove that couldn't be saved stays when another tab saves something els
   tab.set_storage_full(false)
   open_tab("/?disc=reel-1").press("right")
   expect drawn_rings(tab) == answer[..8]
+}
+
+test "a groove that has won is still a win when it's brought back after another spin" {
+  tab = open_tab("/")
+  cut_by_keys(tab, answer)
+  spin_through(tab)
+  tab.press("left")
+  spin_through(tab)
+  tab.press("ctrl+z")
+  expect status(tab) == "It rings true! Every note is on its beat."
 }
