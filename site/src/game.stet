@@ -32,8 +32,11 @@ pub live layout = @puzzle.disc.layout
 pub live played = @puzzle.disc.play(@groove)
 
 pub live wrong_beats = @puzzle.wrong_beats(@groove)
-pub live is_judged = @judged == @groove
-pub live is_won = @is_judged and @puzzle.is_won_by(@groove)
+
+pub live is_won = @puzzle.is_won_by(@groove)
+  and (@judged == @groove or saves.record_of(@puzzle.id).winning == @groove.path)
+
+pub live is_judged = @judged == @groove or @is_won
 
 // By ear, the page shows the tune's rhythm, but keeps its notes to itself until the disc is won.
 pub live is_tune_hidden = saves.saved.is_by_ear and not @is_won
@@ -74,10 +77,6 @@ task follow_address {
 
   id = wanted_disc()
   if id != @puzzle.id { put_on(id) }
-  if @puzzle.is_won_by(@groove) and saves.record_of(id).winning == @groove.path {
-    @judged = @groove
-  }
-
   saves.remember_disc(id)
   if router.query("disc") != id.key() { router.replace("?disc={id.key()}") }
 }
