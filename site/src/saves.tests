@@ -155,3 +155,18 @@ test "a disc that's saved under two spellings is shelved once" {
   tab.click("Discs")
   expect tab.count(css("dialog li")) == 25
 }
+
+test "playing by ear, or opening another disc, changes nothing else that's saved" {
+  text = with_wins([("lullaby-1", answer), ("reel-2", [0, 2])])
+  tab = open_blank_tab()
+  tab.store(:local, "spiral-groove", text)
+  tab.visit("/?disc=waltz-3")
+  var expected = json.decode<Progress>(text)
+  expected.last_disc = "waltz-3"
+  for is_by_ear in [true, false, true] {
+    tab.click("Play by ear")
+    tab.reload()
+    expected.is_by_ear = is_by_ear
+    expect json.decode<Progress>(tab.stored(:local, "spiral-groove") else "") == expected
+  }
+}
