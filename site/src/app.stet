@@ -3,11 +3,13 @@ import ./commands
 import ./controls { EarSwitch, Steering, Tools, Transport }
 import ./score { Score }
 import ./status { Status }
+import ./foundry
 import ./game
 import ./hint { hint_for }
 import ./masthead { Masthead }
 import ./progress { Progress }
 import ./saves
+import ./solver
 import ./speaker { Speaker }
 import ./spin { Spin }
 import ./synthesizer { Synthesizer }
@@ -38,6 +40,9 @@ claim before hint_for(puzzle, groove) {
   puzzle.is_won_by(groove)
     or any saves.note(noted, event) returned _ { noted.id == puzzle.id and event == :took_hint }
 }
+
+// Nothing else asks the solver, apart from the foundry as it makes a disc.
+claim never uses solver.finish except [hint_for, foundry.cast]
 
 // There's no other way to save anything about a disc.
 claim never uses Storage.set except [saves.note, saves.remember_disc, saves.set_by_ear]

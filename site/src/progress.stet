@@ -58,6 +58,13 @@ pub fn Progress.note(edit self, puzzle: Puzzle, event: Event) {
   // Playing one disc does nothing to any other.
   claim every other: Text { other == key or @record(other) == (old self).record(other) }
 
+  // A disc is solved by a winning spin, which earns the star unless a hint came first.
+  claim if event is :spun(groove) and puzzle.is_won_by(groove) {
+    @record(key).is_solved() and @record(key).has_star() == not before.needed_hint
+  } else {
+    @record(key).is_solved() == not before.winning.is_empty()
+  }
+
   // Nothing that the player does later takes away a solved disc or its star.
   claim if before.is_solved() { @record(key).is_solved() }
   claim if was_won {

@@ -1,15 +1,20 @@
 import ./foundry
+import ./solver
 
 fn reel(number: Int) -> Puzzle { foundry.cast(DiscId { grade: :reel, number }) }
 
-fn Progress.win(edit self, puzzle: Puzzle) { @note(puzzle, :spun(puzzle.answer)) }
+fn Progress.win(edit self, puzzle: Puzzle) {
+  groove = solver.finish(puzzle.disc, puzzle.tune, Groove(puzzle.disc.layout))
+    else panic("it can't be won")
+  @note(puzzle, :spun(groove))
+}
 
 test "a hint costs the star only if it comes before the first win" {
   var progress = Progress {}
   progress.note(reel(1), :took_hint)
   progress.win(reel(1))
   progress.win(reel(2))
-  for event in [Event.took_hint, :drew(reel(2).answer.first_beats(0))] {
+  for event in [Event.took_hint, :drew(Groove(reel(2).disc.layout))] {
     progress.note(reel(2), event)
   }
 

@@ -7,11 +7,11 @@ pub type Puzzle {
   pub readonly id: DiscId,
   pub readonly disc: Disc,
   pub readonly tune: Tune,
-  pub readonly answer: Groove,
+  answer: Groove,  // This is private, so that it can't be given away as a free hint.
 }
   // It can be won, and most of its studs are decoys.
   claim @disc.is_won_by(@answer, @tune)
-  claim @disc.studs.size > 2 * @tune.note_count()
+  claim @disc.studs.size > 2 * @tune.beats.count(note => note is not none)
 
   // It has its grade's spokes and rings, which saved grooves go by, and every stud lies on them.
   claim @disc.layout == @id.grade.layout()
