@@ -5,6 +5,8 @@
   .tools button { gap: 0.2rem; font-size: 0.85rem }
 }
 
+.restore { align-self: center; border-radius: 2rem; padding-inline: 1rem }
+
 .transport { display: flex; gap: 0.6rem }
 .transport button { flex: 1; min-height: 2.9rem; border-radius: 2rem; font-size: 1.05rem }
 

@@ -45,6 +45,11 @@ pub view Tools() {
       <Icon name={icons.lightbulb}/>"Hint"
     </button>
   </div>
+  if game.can_restore_win {
+    <button class="restore small" on.click={game.restore_win()}>
+      <Icon name={icons.trophy}/>"Restore win"
+    </button>
+  }
 }
 
 // The rings of a small disc are narrower than a fingertip, so a touch screen gets these too.

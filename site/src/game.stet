@@ -33,8 +33,12 @@ pub live played = @puzzle.disc.play(@groove)
 
 pub live wrong_beats = @puzzle.wrong_beats(@groove)
 
-pub live is_won = @puzzle.is_won_by(@groove)
-  and (@judged == @groove or saves.record_of(@puzzle.id).winning == @groove.path)
+// This is checked here, since the check of all the saved wins may not be done yet.
+live saved_win = saves.record_of(@puzzle.id).real_win(@puzzle)
+
+pub live can_restore_win = @saved_win is some(win) and win != @groove
+
+pub live is_won = @saved_win == @groove or (@judged == @groove and @puzzle.is_won_by(@groove))
 
 pub live is_judged = @judged == @groove or @is_won
 
@@ -183,6 +187,14 @@ pub fn ask_for_hint() {
 pub fn rewind(beats: Size) { change(groove => groove.rewind(beats)) }
 pub fn step_back() { rewind(max(0, @groove.beats() - 1)) }
 pub fn clear() { rewind(0) }
+
+pub fn restore_win() {
+  // It's saved as a groove that was drawn, which leaves every win and star as it was.
+  claim before saves.note(_, event) { event is :drew(_) }
+
+  win = @saved_win else return
+  change(groove => groove = win)
+}
 
 pub fn undo_change() {
   let_go()

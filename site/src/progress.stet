@@ -20,6 +20,14 @@ pub fn is_win(puzzle: Puzzle, rings: [Int]) -> Bool {
   groove.path == rings and puzzle.is_won_by(groove)
 }
 
+// The record's winning groove, if it really wins this disc.
+pub fn Record.real_win(self, puzzle: Puzzle) -> Groove? {
+  claim (result is not none) == is_win(puzzle, @winning)
+  claim if result is some(groove) { groove.path == @winning and puzzle.is_won_by(groove) }
+
+  if is_win(puzzle, @winning) { Groove.along(puzzle.disc.layout, @winning) } else { none }
+}
+
 pub type Event =
   | drew(Groove)
   | took_hint

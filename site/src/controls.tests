@@ -1,0 +1,76 @@
+import json
+import test_tabs { BrowserTab, css, open_blank_tab, open_tab, wait }
+import ./helpers { Listener, answer, cut_by_keys, drawn_rings, spin_through, status }
+import ./progress { Progress, Record }
+import ./speaker { Speaker }
+
+with test_tabs, Speaker = Listener {}
+
+fn saved_record(tab: BrowserTab) -> Record {
+  json.decode<Progress>(tab.stored(:local, "spiral-groove") else "").record("lullaby-1")
+}
+
+test "a win that was cleared can be restored after a reload, in every tab, as one step to undo" {
+  takes_hint = each(false, true)
+  (tab, other) = (open_tab("/"), open_tab("/"))
+  if takes_hint { tab.click("Hint") }
+  cut_by_keys(tab, answer)
+  expect not tab.is_visible("Restore win")
+  spin_through(tab)
+  expect not tab.is_visible("Restore win")
+  tab.click("Clear")
+  tab.reload()
+  tab.click("Restore win")
+  for either in [tab, other] {
+    expect drawn_rings(either) == answer and not either.is_visible("Restore win")
+    expect status(either) == "It rings true! Every note is on its beat."
+  }
+
+  expect saved_record(tab) == Record { draft: answer, winning: answer, needed_hint: takes_hint }
+  other.click("Discs")
+  expect other.name_of(css("a.solved"))
+    == "Lullaby No. 1, Herons at Dusk, solved{if takes_hint { "" } else { " without a hint" }}"
+
+  // The keys still work, though the button that had the focus has gone.
+  tab.press("ctrl+z")
+  expect drawn_rings(tab) == [] and tab.is_visible("Restore win") and tab.is_disabled("Undo")
+  expect saved_record(tab) == Record { winning: answer, needed_hint: takes_hint }
+}
+
+test "a false saved win is never offered, even while it still counts in the cabinet" {
+  // These stop short, reach the hub with the wrong tune, and go on past a real win.
+  record = Record { winning: each([0, 0, 0], [0, 0, 2, 4, 6], answer + [6]) }
+  tab = open_blank_tab()
+  text = json.fill(`{"records": {"lullaby-1": ?, "lullaby-2": ?}}`, record, record)
+  tab.store(:local, "spiral-groove", text)
+  tab.visit(each("/?disc=lullaby-1", "/?disc=lullaby-2"))
+  always(
+    () => not tab.is_visible("Restore win"),
+    () => {
+      tab.reload()
+      wait(1s)
+    },
+  )
+}
+
+test "restoring a win ends the spin of another winning groove, which isn't recorded" {
+  other_win = answer[..11] + [3] + answer[12..]
+  tab = open_tab("/")
+  cut_by_keys(tab, answer)
+  spin_through(tab)
+  tab.click("Clear")
+  cut_by_keys(tab, other_win)
+  tab.press("s")
+  wait(8s)
+  tab.click("Restore win")
+  expect tab.count(css(".needle")) == 0 and Speaker.hush.calls.size == 1
+  wait(2s)
+  expect saved_record(tab) == Record { draft: answer, winning: answer }
+
+  // Once that groove has been spun to the end, it's the one to restore.
+  tab.click("Undo")
+  spin_through(tab)
+  tab.click("Back")
+  tab.click("Restore win")
+  expect drawn_rings(tab) == other_win
+}
