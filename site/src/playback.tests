@@ -1,7 +1,7 @@
 import test_tabs { BrowserTab, css, open_tab, wait }
 import ./helpers {
   Dial, Listener, PinnedDisc, answer, cut_by_keys, disc, drag_through, drawn_rings, pinned_discs,
-  point_to, status, tap_site, tune,
+  point_to, spin_through, status, tap_site, tune,
 }
 import ./speaker { Sound }
 
@@ -77,6 +77,31 @@ test "every stud rings once when it's tapped, whatever that does to the groove" 
       if drawn_rings(tab) != rings { tab.press("ctrl+z") }
     }
   }
+}
+
+test "a tap on the groove of a won disc only rings, and goes back once the disc isn't won" {
+  tab = open_tab("/")
+  cut_by_keys(tab, answer)
+  spin_through(tab)
+  sounds = Speaker.play.calls.size
+  tap_site(tab, 1, 0)
+  expect Speaker.play.calls.size == sounds + 1 and heard(chime) == "C"
+  expect drawn_rings(tab) == answer and status(tab) == "It rings true! Every note is on its beat."
+  tab.click("Back")
+  tap_site(tab, 1, 0)
+  expect Speaker.play.calls.size == sounds + 2 and heard(chime) == "C"
+  expect drawn_rings(tab) == [0, 0]
+}
+
+test "a tap on a far stud isn't refused, but one on a far gap or a stud that's out of reach is" {
+  tab = open_tab("/")
+  tap_site(tab, 4, 3)
+  expect heard(chime) == "C" and status(tab).starts_with("Listen to the tune.")
+  tap_site(tab, 4, 0)
+  expect status(tab).starts_with("The groove goes clockwise")
+  tap_site(tab, 0, 4)
+  expect heard(chime) == "E" and status(tab).starts_with("That’s too far to swerve.")
+  expect drawn_rings(tab) == []
 }
 
 test "a spin plays the groove beside the original, and wins only once it's over" {
