@@ -104,6 +104,61 @@ test "a tap on a far stud isn't refused, but one on a far gap or a stud that's o
   expect drawn_rings(tab) == []
 }
 
+test "no tap changes a disc that shows as won, and each of its studs rings once" {
+  set_time_limit(2m)
+  rows = samples[0].pinned().rows
+  tab = open_tab("/")
+  cut_by_keys(tab, answer)
+  spin_through(tab)
+  tab.reload()
+  screen = tab.screen()
+  for ring in -1..=6 {
+    for spoke in 0..12 {
+      stud = if rows.get(ring) is some(row) { row[spoke..spoke + 1].replace(".", "") } else { "" }
+      sounds = Speaker.play.calls.size
+      tap_site(tab, spoke, ring)
+      expect drawn_rings(tab) == answer and tab.screen() == screen
+      expect Speaker.play.calls.size == sounds + stud.size and (stud == "" or heard(chime) == stud)
+    }
+  }
+}
+
+// How the refusal of a tap on a stud begins, by the rules. Only the next beat and the last can be
+// refused.
+fn refusal_of_stud(rings: [Int], spoke: Int, ring: Int) -> Str? {
+  for beat in [rings.size - 1, rings.size] {
+    from = rings.get(beat - 1) else -1
+    if beat < 0 or beat % 12 != spoke or from == 6 { continue }
+
+    // On the last beat's spoke, a tap on an earlier lap goes back to it.
+    if beat < rings.size and rings.get(beat - 12) == ring { return none }
+    if ring <= (rings.get(beat - 12) else -1) { return "The groove can’t cross itself." }
+    if (ring - from).abs() > 2 { return "That’s too far to swerve." }
+  }
+
+  none
+}
+
+test "a tapped stud is refused only where the cutter was asked to go, and is told why it can't" {
+  set_time_limit(2m)
+  rings = answer[..each(0, 3, 14, 23)]
+  tab = open_tab("/")
+  cut_by_keys(tab, rings)
+  for ring, row in samples[0].pinned().rows {
+    for spoke in 0..row.size {
+      if row[spoke] == '.' { continue }
+      tap_site(tab, spoke, ring)
+      if refusal_of_stud(rings, spoke, ring) is some(reason) {
+        expect status(tab).starts_with(reason) and tab.count(css(".refused")) == 1
+      } else {
+        expect tab.texts(css(".refused")) == []
+      }
+
+      if drawn_rings(tab) != rings { tab.press("ctrl+z") }
+    }
+  }
+}
+
 test "a spin plays the groove beside the original, and wins only once it's over" {
   tab = open_tab("/")
   expect tab.is_disabled("Spin")
