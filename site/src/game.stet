@@ -130,7 +130,9 @@ pub fn pointer_up(pointer: Int) {
   held = @press else return
   if held.pointer != pointer { return }
   var released = copy @groove
-  @refusal = held.stroke.release(edit released)
+
+  // On a disc that shows as won, a tap is only for listening.
+  if held.stroke.is_drag or not @is_won { @refusal = held.stroke.release(edit released) }
 
   // A tap that cuts a beat is sounded by `set_groove`.
   if not held.stroke.is_drag and @groove.path.starts_with(released.path) {
@@ -240,8 +242,10 @@ fn sound_site(beat: Int, ring: Int) {
   ])
 }
 
-// Any stud can be tapped to hear it.
+// Any stud can be tapped to hear it, so for a stud there's no wrong spoke.
 fn audition(spot: Spot) {
   site = spot.nearest_site(@layout)
-  if @puzzle.disc.studs.has(site) { sound_site(site.spoke, site.ring) }
+  if not @puzzle.disc.studs.has(site) { return }
+  sound_site(site.spoke, site.ring)
+  if @refusal == :wrong_spoke { @refusal = none }
 }

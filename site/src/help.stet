@@ -29,8 +29,11 @@ pub view Help(on.close) {
           "To change your mind, drag backward, or tap the groove on the spoke that you’d like to go on from."
         </p>
         <p>
-          "For a harder game, play by ear, which hides the tune’s notes. Tap a stud to hear it."
+          "Tap any stud to hear it. A tap also changes the groove in three places: on the next spoke"
+          " or the hub it cuts, on the last beat’s spoke it moves that beat, and on the groove it"
+          " goes back. While the disc shows as won, a tap changes nothing."
         </p>
+        <p>"For a harder game, play by ear, which hides the tune’s notes."</p>
       </div>
       <div>
         <h3>"Keys"</h3>

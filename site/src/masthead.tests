@@ -45,6 +45,14 @@ test "keys don't cut while the help is open" {
   expect drawn_rings(tab) == [0]
 }
 
+test "the help says which taps change the groove" {
+  tab = open_tab("/")
+  tab.click("How to play")
+  for words in ["it cuts", "it moves that beat", "it goes back", "won, a tap changes nothing"] {
+    expect tab.has_text(role(:dialog), words)
+  }
+}
+
 test "Share copies a link to this disc" {
   tab = open_tab("/?disc=reel-4")
   tab.click("Share")

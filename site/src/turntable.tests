@@ -1,6 +1,7 @@
 import test_tabs { css, open_tab }
 import ./helpers {
-  answer, disc, drag_through, drawn_rings, place, point_to, start_dragging, tap_site,
+  answer, cut_by_keys, disc, drag_through, drawn_rings, place, point_to, spin_through,
+  start_dragging, tap_site,
 }
 
 with test_tabs
@@ -30,6 +31,17 @@ test "taps draw the groove, and the marks show where it can go next" {
   expect drawn_rings(tab) == [1, 3] and tab.count(css(".opening")) == 5
   point_to(tab, 2, 4)
   expect tab.attribute(css(".opening.aimed"), "transform") == "translate(162.8 -94.0)"
+}
+
+test "a drag still edits a disc that shows as won" {
+  tab = open_tab("/")
+  cut_by_keys(tab, answer)
+  spin_through(tab)
+  point_to(tab, 1, 0)
+  tab.pointer_down()
+  point_to(tab, 2, 1)
+  tab.pointer_up()
+  expect drawn_rings(tab) == [0, 0, 1] and tab.is_visible("Restore win")
 }
 
 test "a pointer that isn't down cuts nothing" {
