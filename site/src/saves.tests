@@ -170,3 +170,43 @@ test "playing by ear, or opening another disc, changes nothing else that's saved
     expect json.decode<Progress>(tab.stored(:local, "spiral-groove") else "") == expected
   }
 }
+
+const notice = "Some saved progress couldn’t be read."
+
+test "a damaged record costs no other disc its star, and the player is told once" {
+  text = json.fill(
+    `{"records": {"lullaby-1": ?, "lullaby-2": {"draft": "oops"}}, "is_by_ear": true}`,
+    Record { draft: answer, winning: answer },
+  )
+  tab = open_blank_tab()
+  tab.store(:local, "spiral-groove", text)
+  tab.visit("/")
+  expect tab.is_checked("Play by ear") and tab.is_visible(notice)
+  tab.click("Discs")
+  expect tab.name_of(css("a.solved")) == "Lullaby No. 1, Herons at Dusk, solved without a hint"
+  tab.click("Lullaby No. 2, Lanterns in the Rain, uncut")
+  tab.press("right")
+  tab.reload()
+  expect drawn_rings(tab) == [0] and not tab.is_visible(notice)
+  expect tab.stored(:local, "spiral-groove.unread") == text
+  tab.click("Discs")
+  expect tab.name_of(css("a.solved")) == "Lullaby No. 1, Herons at Dusk, solved without a hint"
+}
+
+test "text that isn't a save at all is kept aside, and the player is told" {
+  text = each(`{"records":`, "", "null", "[]", "7")
+  tab = open_blank_tab()
+  tab.store(:local, "spiral-groove", text)
+  tab.visit("/")
+  wait(1m)
+  expect tab.is_visible(notice) and tab.stored(:local, "spiral-groove.unread") == text
+  tab.click("Discs")
+  expect tab.count(css(`a[aria-label$=", uncut"]`)) == 24
+}
+
+test "there's no notice with no save, or a sound one" {
+  tab = open_blank_tab()
+  tab.store(:local, "spiral-groove", each(none, `{}`, `{"records": {"reel-1": {"draft": [0]}}}`))
+  tab.visit("/")
+  expect not tab.is_visible(notice) and tab.stored(:local, "spiral-groove.unread") is none
+}
