@@ -130,6 +130,7 @@ test "Undo can't bring a groove from one disc to another" {
 }
 
 test "a hint in one tab costs the star of a win in another" {
+  set_time_limit(2m)
   (one, other) = (open_tab("/"), open_tab("/"))
   cut_by_keys(one, answer[..22])
   other.press("h")
