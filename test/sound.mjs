@@ -20,6 +20,7 @@ const latency = 0.01
 const silence = 0.0001
 
 const lullaby = "ECDG––ECDG––E–DG–EGEDC"
+const lullabyAnswer = [0, 0, 0, 0, 0, 0, 1, 2, 3, 3, 3, 4, 4, 5, 4, 5, 4, 4, 4, 4, 4, 5, 6]
 const carillon = "C–DF–GD–EG–AA–AG–FA–AG–FE––DCDC–DF–GC–ED–CFEDC"
 const carillonAnswer = [
   0, 1, 0, 1, 0, 1, 2, 1, 1, 0, 1, 2, 3, 4, 4, 3, 3, 2, 3, 4, 3, 3, 4, 4,
@@ -148,5 +149,36 @@ for (const [start, end] of [["l", "l"], ["l", "s"], ["s", "s"], ["s", "l"], ["s"
     const ends = (await tab.evaluate("tape.ends()")).slice(0, due.length)
     assert.equal(countAfter(2.5, ends), 0)
     assert.ok(ends.every((time, i) => time <= due[i]))
+  })
+}
+
+// Winds the tape on, and gives the label or the text of all that a selector matches.
+async function shownAt(tab, seconds, selector) {
+  await tab.evaluate(`tape.windTo(${seconds})`)
+  return tab.evaluate(`[...document.querySelectorAll("${selector}")].map(it => it.ariaLabel ?? it.textContent)`)
+}
+
+test("the lit beat waits for the delay that the browser reports", async t => {
+  const tab = await openDisc(t, "lullaby-1", [])
+  await tab.evaluate("tape.reportDelay(0.2)")
+  await tab.press("l")
+  assert.deepEqual(await shownAt(tab, 0.1, ".sounding"), [])
+  assert.deepEqual(await shownAt(tab, 0.4, ".sounding"), ["lap 1, beat 1: tune E, yours not cut"])
+  assert.deepEqual(await shownAt(tab, 0.6, ".sounding"), ["lap 1, beat 2: tune C, yours not cut"])
+})
+
+test("the lit beat doesn't wait if the browser reports no delay", async t => {
+  const tab = await openDisc(t, "lullaby-1", [])
+  await tab.press("l")
+  assert.deepEqual(await shownAt(tab, 0.4, ".sounding"), ["lap 1, beat 2: tune C, yours not cut"])
+})
+
+for (const [delay, due] of [[0.2, 8.52], [null, 8.32]]) {
+  test(`with a delay of ${delay ?? "none"}, the verdict comes at ${due} s`, async t => {
+    const tab = await openDisc(t, "lullaby-1", lullabyAnswer)
+    if (delay) await tab.evaluate(`tape.reportDelay(${delay})`)
+    await tab.press("s")
+    assert.deepEqual(await shownAt(tab, due - 0.01, ".advice.won"), [])
+    assert.deepEqual(await shownAt(tab, due, ".advice.won"), ["It rings true! Every note is on its beat."])
   })
 }

@@ -58,6 +58,9 @@
       await settle()
     },
 
+    // Until this is called, it's like a browser that has no such property.
+    reportDelay(seconds) { AudioContext.prototype.outputLatency = seconds },
+
     async windTo(seconds) {
       await settle()
       const arrival = context.suspend(seconds)
