@@ -191,9 +191,6 @@ pub fn step_back() { rewind(max(0, @groove.beats() - 1)) }
 pub fn clear() { rewind(0) }
 
 pub fn restore_win() {
-  // It's saved as a groove that was drawn, which leaves every win and star as it was.
-  claim before saves.note(_, event) { event is :drew(_) }
-
   win = @saved_win else return
   change(groove => groove = win)
 }
