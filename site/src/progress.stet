@@ -64,6 +64,7 @@ fn readable_records(texts: [(Text, Text)]) -> Map<Text, Record> {
   claim every (key, text) in texts {
     if json.try_decode<Record>(text) is not none { result.has(key) }
   }
+
   claim every key, record in result {
     any (name, text) in texts { name == key and json.try_decode<Record>(text) == record }
   }
@@ -84,7 +85,9 @@ fn members(text: Str) -> List<(Text, Text)> {
   {
     object = json.parse_with(text, options)
     for member in object.root().entries() { found.push((member.name, member.value.raw().text())) }
-  } catch _ { return [] }
+  } catch _ {
+    return []
+  }
 
   found
 }
