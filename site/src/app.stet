@@ -31,6 +31,20 @@ claim before saves.note(puzzle, event) {
   }
 }
 
+// No verdict shows before the last note has been heard, by the lag that the browser reported.
+claim before game.judge(spin) {
+  any Spin.is_over(ended, start, now) returned true {
+    identical(ended, spin)
+      and was_a_frame(start)
+      and was_a_frame(now)
+      and any Synthesizer.lag_ms returned lag_ms { was_all_heard(ended, start, now, lag_ms) }
+  }
+}
+
+spec fn was_all_heard(spin: Spin, start: F64, now: F64, lag_ms: u32) -> Bool {
+  every cue in spin.cues() { cue.delay_ms + lag_ms < (now - start).to_int_clamped() }
+}
+
 spec fn was_a_frame(time: F64) -> Bool {
   any Window.next_frame returned frame { identical(frame, time) }
 }

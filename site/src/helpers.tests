@@ -9,6 +9,7 @@ pub data Listener {}
 pub Listener is Speaker {
   fn play(self, _cues: [Cue]) {}
   fn hush(self) {}
+  fn lag_ms(self) -> u32 { 0 }
 }
 
 pub fn disc() -> Text { css(".turntable .overlay") }

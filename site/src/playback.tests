@@ -1,4 +1,5 @@
-import test_tabs { BrowserTab, css, open_tab, wait }
+import json
+import test_tabs { BrowserTab, css, open_blank_tab, open_tab, wait }
 import ./helpers {
   Dial, Listener, PinnedDisc, answer, cut_by_keys, disc, drag_through, drawn_rings, pinned_discs,
   point_to, spin_through, status, tap_site, tune,
@@ -409,4 +410,71 @@ test "a winning groove isn't recorded if its spin is cut short, even on the last
   tab.click("Discs")
   expect tab.name_of(css(`li > a[href="?disc=lullaby-1"]`))
     == "Lullaby No. 1, Herons at Dusk, begun"
+}
+
+// All that moves or lights up as the music plays.
+fn picture(tab: BrowserTab) -> List<Text?> {
+  parts = [
+    (".platter", "style"),
+    (".stylus", "transform"),
+    (".sounding", "aria-label"),
+    (".cue.next", "transform"),
+  ]
+  var seen = parts.map(((selector, name)) => if tab.count(css(selector)) > 0 {
+    tab.attribute(css(selector), name)
+  } else {
+    none
+  })
+
+  for selector in [".ripple", ".wrong", ".won"] { seen.push("{tab.count(css(selector))}") }
+  seen.push(status(tab))
+  seen
+}
+
+test "any lag holds the whole picture back by just that much, and none of the sound" {
+  set_time_limit(2m)
+  dive: List<Int> = [0, 0, 2, 4, 6]
+  (button, rings) =
+    each(("Listen", dive), ("Listen to lap 2", dive), ("Spin", dive), ("Spin", answer))
+  frames_behind = each(1, 3)
+  save = json.fill(`{"records": {"lullaby-1": {"draft": ?}}, "is_by_ear": true}`, rings)
+  (prompt, late) = (open_blank_tab(browser: "prompt"), open_blank_tab(browser: "late"))
+  for tab in [prompt, late] {
+    tab.store(:local, "spiral-groove", save)
+    tab.visit("/")
+    tab.set_frame_rate(2)
+  }
+
+  // Until the sound arrives, no beat is lit, and the needle waits at the rim of an unturned disc.
+  at_rest = picture(prompt)
+  prompt.click(button)
+  var due = List.filled(frames_behind, if button == "Spin" { picture(prompt) } else { at_rest })
+  Speaker.lag_ms.answer_next(u32(500 * frames_behind))
+  late.click(button)
+  for frame in 0..18 + frames_behind {
+    due.push(picture(prompt))
+    expect picture(late) == due[frame]
+
+    // Both tabs have asked for the same sounds by now, and that includes a win's flourish.
+    for pair in Speaker.play.calls.map(call => call.args.cues).chunks(2) {
+      expect pair.size == 2 and pair[0] == pair[1]
+    }
+
+    wait(500ms)
+  }
+
+  expect Speaker.play.calls.size == if rings == answer { 4 } else { 2 }
+}
+
+test "Stop acts at once, before the picture has started or while the verdict waits" {
+  tab = open_tab("/")
+  cut_by_keys(tab, answer)
+  tab.set_frame_rate(5)
+  Speaker.lag_ms.answer_next(1000)
+  tab.click("Spin")
+  wait(each(200ms, 9s))
+  tab.click("Stop")
+  expect Speaker.hush.calls.size == 1 and tab.count(css(".needle")) == 0
+  wait(10s)
+  expect status(tab) == "The groove has reached the hub. Spin the disc to hear it."
 }

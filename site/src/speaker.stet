@@ -14,6 +14,9 @@ pub port Speaker {
 
   // Fades out all that's sounding, and drops all that's still to come.
   hush()
+
+  // How long a sound takes to be heard, as the browser reports it just now, or 0 if it doesn't.
+  lag_ms() -> u32
 }
 
 // The cues for the beats of a tune from `first` up to `end`, the first of them after `delay_ms`.

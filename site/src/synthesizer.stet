@@ -44,6 +44,13 @@ pub data Synthesizer {}
 pub Synthesizer is Speaker {
   fn play(self, cues: [Cue]) { schedule(cues) }
   fn hush(self) { fade_out() }
+  fn lag_ms(self) -> u32 { reported_lag_ms() }
+}
+
+fn reported_lag_ms() -> u32 {
+  context = @built_rig?.context else return 0
+  if not context.supports("outputLatency") { return 0 }
+  u32.of((1000.0 * context.output_latency).round().to_int() else 0) else 0
 }
 
 fn schedule(cues: [Cue]) {
