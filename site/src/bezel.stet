@@ -13,7 +13,7 @@ pub view Bezel() {
   // The spoke just behind has no cue, which would look like the note for the beat just cut.
   live end = min(@first + game.layout.spokes - 1, game.puzzle.tune.beats.size)
 
-  if playback.is_listening or not game.groove.is_finished() {
+  if playback.sounding_beat is not none or not game.groove.is_finished() {
     for beat in @first..@end {
       <g
         class="cue"

@@ -11,8 +11,11 @@ pub const coast_ms = 700
 
 pub var show: Show? = none
 
-// How far the show has got, in beats. A beat sounds as this reaches its number.
+// How far the show has got, in beats. A beat is heard as this reaches its number.
 pub var position = 0.0
+
+// The beat that the show plays from. No earlier one is lit while the picture waits for the sound.
+var first_beat = 0
 
 // How many laps the disc has been turned by. At rest it's a whole number.
 pub var turned = 0.0
@@ -21,7 +24,7 @@ pub live is_listening = @show == :listening
 pub live is_spinning = @show == :spinning
 pub live is_coasting = coast.running
 
-pub live sounding_beat: Int? = if @show is not none and @position >= 0.0 {
+pub live sounding_beat: Int? = if @show is not none and @position >= F64(@first_beat) {
   @position.floor().to_int()
 } else {
   none
@@ -81,16 +84,18 @@ fn turn_at(position: F64) -> F64 {
 }
 
 // The sound has all been scheduled, and goes on in a hidden tab, which gets no frames. So here and
-// in a spin, the picture goes by the time since the start, and catches up.
+// in a spin, the picture goes by the time since the start, less the lag, and catches up.
 action follow_tune(first: Int, end: Int) {
   restart if running
 
+  lag_ms = F64(Speaker.lag_ms())
   @show = :listening
-  @position = F64(first)
+  @first_beat = first
+  @position = F64(first) - lag_ms / F64(@beat_ms)
   start = await Window.next_frame()
   while @position < F64(end) {
     now = await Window.next_frame()
-    @position = F64(first) + (now - start) / F64(@beat_ms)
+    @position = F64(first) + (now - start - lag_ms) / F64(@beat_ms)
   }
 
   end_show()
@@ -100,20 +105,29 @@ action run_spin(spin: Spin) {
   restart if running
 
   Speaker.play(spin.cues())
+  lag_ms = Speaker.lag_ms()
+  var is_flourish_due = spin.puzzle.is_won_by(spin.groove)
   @show = :spinning
+  @first_beat = 0
   @position = -F64(run_up_beats)
   @turned = 0.0
   start = await Window.next_frame()
   loop {
     now = await Window.next_frame()
-    @position = (now - start) / F64(spin.beat_ms()) - F64(run_up_beats)
+    @position = max(0.0, now - start - F64(lag_ms)) / F64(spin.beat_ms()) - F64(run_up_beats)
     @turned = turn_at(min(@position, F64(spin.beats()))) / F64(spin.groove.layout.spokes)
-    if spin.is_over(start, now) { break }
+
+    // The flourish is sound, which lags by itself, so it doesn't wait for the verdict.
+    if is_flourish_due and spin.is_over(start, now, 0) {
+      celebrate()
+      is_flourish_due = false
+    }
+
+    if spin.is_over(start, now, lag_ms) { break }
   }
 
   end_show()
   game.judge(spin)
-  if game.is_won { celebrate() }
 }
 
 fn celebrate() {

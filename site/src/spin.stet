@@ -22,9 +22,10 @@ pub fn Spin.cues(self) -> List<Cue> {
     + cues_for(@puzzle.tune, note => :flute(note), 0, @beats(), @beat_ms(), delay_ms)
 }
 
-// The times are those of the spin's first frame and its latest, in milliseconds.
-pub fn Spin.is_over(self, start: F64, now: F64) -> Bool {
-  spec elapsed_ms = (now - start).to_int_clamped() - run_up_beats * @beat_ms()
+// The times are those of the spin's first frame and its latest, in milliseconds. It's heard
+// `lag_ms` after it's played.
+pub fn Spin.is_over(self, start: F64, now: F64, lag_ms: u32) -> Bool {
+  spec elapsed_ms = (now - start).to_int_clamped() - lag_ms - run_up_beats * @beat_ms()
 
   // It's over just when every beat of the groove has had its time, and so has every beat of the
   // tune if the groove is finished.
@@ -32,11 +33,11 @@ pub fn Spin.is_over(self, start: F64, now: F64) -> Bool {
     == (elapsed_ms >= @groove.path.size * @beat_ms()
       and (not @groove.is_finished() or elapsed_ms >= @puzzle.tune.beats.size * @beat_ms()))
 
-  (now - start).to_int_clamped() >= (run_up_beats + @beats()) * @beat_ms()
+  (now - start).to_int_clamped() >= (run_up_beats + @beats()) * @beat_ms() + lag_ms
 }
 
-// No verdict comes before the last note has been struck.
-pub proof fn every_cue_comes_before_the_end(spin: Spin, start: F64, now: F64) {
-  require spin.is_over(start, now)
-  claim every cue in spin.cues() { cue.delay_ms < (now - start).to_int_clamped() }
+// No verdict comes before the last note has been heard.
+pub proof fn every_cue_comes_before_the_end(spin: Spin, start: F64, now: F64, lag_ms: u32) {
+  require spin.is_over(start, now, lag_ms)
+  claim every cue in spin.cues() { cue.delay_ms + lag_ms < (now - start).to_int_clamped() }
 }
