@@ -6,14 +6,13 @@ import ./geometry { Spot, hub_radius }
 pub view Cutter() {
   live next_beat = game.groove.beats()
 
-  // On an uncut disc, a dotted line shows which way to set out.
-  live planned_ring: Int? = if @next_beat == 0 { game.aimed_ring else 0 } else { game.aimed_ring }
-
   for ring in game.groove.open_rings() { <Opening beat={@next_beat} ring={ring}/> }
-  if game.pull is none and @planned_ring is some(ring) {
+  if game.pull is none and game.aimed_ring is some(ring) {
     // It stops short, so as not to hide the letter of the stud that it leads to.
     plan = geometry.toward(game.groove, 1.0, F64(ring))[..geometry.pieces - 1]
     <path class="plan" d={geometry.line_through(game.layout, plan)}/>
+  } else if game.pull is none and @next_beat == 0 {
+    <path class="plan" d={geometry.line_through(game.layout, geometry.setting_out())}/>
   }
   match game.shown_hint {
     some(:take_ring(ring)) => <Pointer beat={@next_beat} ring={ring} is_warning={false}/>

@@ -108,6 +108,15 @@ pub fn toward(groove: Groove, lead: F64, ring: F64) -> List<Spot> {
   })
 }
 
+// The way that any groove sets out from the rim. It ends short of the first spoke, and midway between
+// the two rings that can be cut there, so that it favors neither.
+pub fn setting_out() -> List<Spot> {
+  List.filled_by(pieces + 1, piece => {
+    part = F64(piece) / F64(pieces)
+    Spot { beat: -1.0 + 0.7 * part, ring: F64(rim) + 1.5 * smooth(part) }
+  })
+}
+
 // The same curve as `eased`, from 0 to 1.
 pub fn smooth(part: F64) -> F64 { part * part * (3.0 - 2.0 * part) }
 
