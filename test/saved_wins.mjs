@@ -35,3 +35,20 @@ test("a worker finds the one real win among 200", { timeout: 120_000 }, async ()
   assert.deepEqual(solved, ["?disc=lullaby-1"])
   assert.ok(await tab.evaluate("replies") > 0)
 })
+
+// This is about the largest save that leaves a browser room for a copy.
+test("one damaged record among 14,000 costs none of the others", { timeout: 120_000 }, async () => {
+  const records = {}
+  for (let number = 1; number <= 14_000; number++) {
+    records[`reel-${number}`] = { draft: Array(50).fill(number % 2), winning: [], needed_hint: number % 3 === 0 }
+  }
+
+  const text = JSON.stringify({ records: { "waltz-1": { draft: "oops" }, ...records } })
+  const tab = await browser.openTab("/", `localStorage["spiral-groove"] = '${text}'`)
+  const [saved, unread] = await tab.evaluate(`(async () => {
+    while (!location.search) await new Promise(requestAnimationFrame)
+    return [localStorage["spiral-groove"], localStorage["spiral-groove.unread"]]
+  })()`)
+  assert.deepEqual(JSON.parse(saved).records, records)
+  assert.ok(unread === text, "the original text wasn't kept aside")
+})
