@@ -108,8 +108,8 @@ pub fn toward(groove: Groove, lead: F64, ring: F64) -> List<Spot> {
   })
 }
 
-// The way that any groove sets out from the rim. It ends short of the first spoke, and midway between
-// the two rings that can be cut there, so that it favors neither.
+// The way that any groove sets out from the rim. It ends short of the first spoke, and midway
+// between the two rings that can be cut there, so that it favors neither.
 pub fn setting_out() -> List<Spot> {
   List.filled_by(pieces + 1, piece => {
     part = F64(piece) / F64(pieces)
