@@ -10,6 +10,7 @@
   --line: rgb(233 191 124 / 0.2);
   --right: #8fdca8;
   --wrong: #ff8272;
+  --picked: #7ff3ea;
   --on-note: #1b1008;
 }
 

@@ -3,13 +3,26 @@ import widgets/shortcuts { Command }
 import ./game
 import ./playback
 
-pub type Action = aim_out | aim_in | cut | step_back | listen | spin | hint | undo | redo
+pub type Action =
+  | aim_out
+  | aim_in
+  | cut
+  | step_back
+  | bend
+  | stop_bending
+  | listen
+  | spin
+  | hint
+  | undo
+  | redo
 
 pub const commands: List<Command<Action>> = [
-  Command { id: :aim_out, label: "Aim outward", keys: "up" },
-  Command { id: :aim_in, label: "Aim inward", keys: "down" },
-  Command { id: :cut, label: "Cut the next beat", keys: "right" },
-  Command { id: :step_back, label: "Go back a beat", keys: "left" },
+  Command { id: :aim_out, label: "Aim or bend outward", keys: "up" },
+  Command { id: :aim_in, label: "Aim or bend inward", keys: "down" },
+  Command { id: :cut, label: "Cut or pick the next beat", keys: "right" },
+  Command { id: :step_back, label: "Go back, or pick the beat before", keys: "left" },
+  Command { id: :bend, label: "Start or stop bending", keys: "b" },
+  Command { id: :stop_bending, label: "Stop bending", keys: "escape" },
   Command { id: :listen, label: "Listen to the tune", keys: "l" },
   Command { id: :spin, label: "Spin the disc", keys: "s" },
   Command { id: :hint, label: "Get a hint", keys: "h" },
@@ -25,13 +38,19 @@ fn action_for(event: KeyEvent) -> Action? { @listener.press(event, commands) }
 pub fn press_key(event: KeyEvent) {
   chosen = action_for(event) else return
 
-  // A key that's held down would start and stop the music many times a second.
-  if event.repeat and chosen is :listen | :spin { return }
+  // A key that's held down would start and stop the music, or bending, many times a second.
+  if event.repeat and chosen is :listen | :spin | :bend { return }
   match chosen {
     :aim_out => game.steer(-1)
     :aim_in => game.steer(1)
-    :cut => game.cut_as_aimed()
-    :step_back => game.step_back()
+    :cut => if game.picked_beat is some(beat) { game.pick(beat + 1) } else { game.cut_as_aimed() }
+    :step_back => if game.picked_beat is some(beat) {
+      game.pick(beat - 1)
+    } else {
+      game.step_back()
+    }
+    :bend => game.toggle_bending()
+    :stop_bending => if game.is_bending { game.stop_bending() }
     :listen => playback.toggle_listening()
     :spin => playback.toggle_spinning()
     :hint => game.ask_for_hint()

@@ -30,7 +30,7 @@ test "the aim stops at the cutter's reach, and is read out" {
 
 test "keys that have nothing to act on do nothing" {
   tab = open_tab("/")
-  tab.press(each("left", "s", "ctrl+z", "ctrl+shift+z"))
+  tab.press(each("left", "s", "b", "escape", "ctrl+z", "ctrl+shift+z"))
   expect drawn_rings(tab) == [] and tab.is_disabled("Undo") and tab.count(css(".needle")) == 0
 }
 
@@ -54,6 +54,19 @@ test "a touch screen has buttons to steer by" {
   expect drawn_rings(tab) == [0, 2, 1]
 }
 
+test "Outward and Inward bend even a finished groove, and Cut is disabled while bending" {
+  tab = open_blank_tab()
+  tab.add_touch_screen()
+  tab.visit("/")
+  cut_by_keys(tab, [1, 3, 4])
+  tab.tap("Bend")
+  expect tab.is_disabled("Cut")
+  for label in ["Done", "Inward", "Inward", "Cut", "Bend", "Inward"] { tab.tap(label) }
+  expect drawn_rings(tab) == [1, 3, 5, 6] and tab.is_disabled("Cut")
+  for label in ["Outward", "Outward"] { tab.tap(label) }
+  expect drawn_rings(tab) == [1, 3, 4, 6] and status(tab) == "There’s no room to bend it that far."
+}
+
 test "a spin goes on if its key is held down a little too long" {
   tab = open_tab("/")
   tab.press("right")
@@ -65,11 +78,11 @@ test "a spin goes on if its key is held down a little too long" {
 
 // Every command has a row, so a new one has to say what holding its key does.
 table presses_for_one_repeat(id: Action) -> Int {
-  :listen or :spin => 1
-  :aim_out or :aim_in or :cut or :step_back or :hint or :undo or :redo => 2
+  :listen or :spin or :bend => 1
+  :aim_out or :aim_in or :cut or :step_back or :stop_bending or :hint or :undo or :redo => 2
 }
 
-test "a key that's held repeats a step, but starts or stops the music only once"
+test "a key that's held repeats a step, but starts or stops the music or bending only once"
     with Speaker = Listener {} {
   command = each(commands)
   (held, pressed) = (open_tab("/", browser: "held"), open_tab("/", browser: "pressed"))

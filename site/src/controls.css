@@ -9,6 +9,7 @@
 
 .transport { display: flex; gap: 0.6rem }
 .transport button { flex: 1; min-height: 2.9rem; border-radius: 2rem; font-size: 1.05rem }
+.transport .bending { border-color: var(--picked); color: var(--picked) }
 
 .steering { display: none; gap: 0.4rem }
 .steering button { flex: 1; padding-inline: 0.25rem; touch-action: manipulation }

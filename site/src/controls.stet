@@ -22,6 +22,13 @@ pub view Transport() {
         <Icon name={icons.disc_3}/>"Spin"
       }
     </button>
+    <button class.bending={game.is_bending} disabled={@is_new} on.click={game.toggle_bending()}>
+      if game.is_bending {
+        <Icon name={icons.check}/>"Done"
+      } else {
+        <Icon name={icons.spline}/>"Bend"
+      }
+    </button>
   </div>
 }
 
@@ -54,16 +61,17 @@ pub view Tools() {
 
 // The rings of a small disc are narrower than a fingertip, so a touch screen gets these too.
 pub view Steering() {
-  live is_finished = game.groove.is_finished()
+  live can_steer = game.is_bending or not game.groove.is_finished()
+  live can_cut = not game.is_bending and not game.groove.is_finished()
 
   <div class="steering">
-    <button disabled={@is_finished} on.click={game.steer(-1)}>
+    <button disabled={not @can_steer} on.click={game.steer(-1)}>
       <Icon name={icons.maximize_2}/>"Outward"
     </button>
-    <button disabled={@is_finished} on.click={game.steer(1)}>
+    <button disabled={not @can_steer} on.click={game.steer(1)}>
       <Icon name={icons.minimize_2}/>"Inward"
     </button>
-    <button disabled={@is_finished} on.click={game.cut_as_aimed()}>
+    <button disabled={not @can_cut} on.click={game.cut_as_aimed()}>
       <Icon name={icons.redo}/>"Cut"
     </button>
   </div>

@@ -1,6 +1,7 @@
-// The disc that's on the turntable, and the groove that's being cut in it.
+// The disc that's on the turntable, and the groove that's being cut or bent in it.
 import router
 import extra/undo
+import ./bend { Bend }
 import ./catalog { DiscId }
 import ./foundry
 import ./geometry { Spot }
@@ -20,6 +21,12 @@ pub var history = undo.History<Groove>.new()
 pub var refusal: Refusal? = none
 pub var shown_hint: Hint? = none
 pub var hints_asked = 0
+
+// This is none unless the player is bending.
+pub var bending: Bend? = none
+
+// Whether a verdict has come since the last pick or change.
+pub var is_verdict_fresh = false
 
 // The ring that the pointer or the keys are pointing to on the next spoke.
 var aim: Int? = none
@@ -44,6 +51,12 @@ pub live is_judged = @judged == @groove or @is_won
 
 // By ear, the page shows the tune's rhythm, but keeps its notes to itself until the disc is won.
 pub live is_tune_hidden = saves.saved.is_by_ear and not @is_won
+
+pub live is_bending = @bending is not none
+pub live picked_beat: Size? = @bending?.beat
+
+// The beats that have given way to the picked one.
+pub live gave_way: List<Int> = if @bending is some(bend) { bend.gave_way(@groove) } else { [] }
 
 pub live aimed_ring = if @groove.is_finished() {
   none
@@ -93,7 +106,7 @@ task follow_other_tabs {
   restart on @draft
 
   if @draft == @groove { return }
-  let_go()
+  stop_bending()
   @history.record(@groove)
   @groove = @draft
   forget_advice()
@@ -104,6 +117,7 @@ fn put_on(id: DiscId) {
   @groove = saved_groove(id)
   @history.clear()
   @press = none
+  @bending = none
   @judged = none
   forget_advice()
 }
@@ -159,11 +173,41 @@ pub fn let_go() {
 pub fn judge(spin: Spin) {
   @judged = spin.groove
   forget_advice()
+  @is_verdict_fresh = true
   saves.note(spin.puzzle, :spun(spin.groove))
 }
 
-// Moves the aim by a number of rings, inward if that's positive, and sounds what's there.
+pub fn toggle_bending() {
+  if @is_bending { stop_bending() } else { pick(@groove.beats() - 1) }
+}
+
+// Starts bending at the nearest beat to `beat` that can be picked. If that's picked already, those
+// that have given way to it can still go back.
+pub fn pick(beat: Int) {
+  bend = Bend.near(@groove, beat) else return
+  let_go()
+  if @picked_beat != bend.beat { @bending = bend }
+  forget_advice()
+}
+
+pub fn stop_bending() {
+  let_go()
+  @bending = none
+  if @refusal == :no_room { @refusal = none }
+}
+
+fn bend_to(ring: Int) {
+  bend = @bending else return
+  match bend.to(ring) {
+    some(bent) => change(groove => groove = bent)
+    none => @refusal = :no_room
+  }
+}
+
+// Moves the picked beat, or else the aim, by a number of rings, inward if that's positive, and
+// sounds what's there.
 pub fn steer(rings: Int) {
+  if @picked_beat is some(beat) { return bend_to(@groove.path[beat] + rings) }
   if @groove.is_finished() { return }
   ring = @groove.nearest_open(@course + rings)
   @aim = ring
@@ -192,21 +236,26 @@ pub fn clear() { rewind(0) }
 
 pub fn restore_win() {
   win = @saved_win else return
+  stop_bending()
   change(groove => groove = win)
 }
 
 pub fn undo_change() {
   let_go()
   var earlier = copy @groove
-  @history.undo(edit earlier)
-  set_groove(earlier)
+  if @history.undo(edit earlier) { return_to(earlier) }
 }
 
 pub fn redo_change() {
   let_go()
   var later = copy @groove
-  @history.redo(edit later)
-  set_groove(later)
+  if @history.redo(edit later) { return_to(later) }
+}
+
+// If bending goes on after an Undo or a Redo, it starts afresh from that groove.
+fn return_to(take groove: Groove) {
+  if @picked_beat is some(beat) { @bending = Bend.near(groove, beat) }
+  set_groove(groove)
 }
 
 fn change(make_change: fn(edit Groove)) {
@@ -219,7 +268,9 @@ fn change(make_change: fn(edit Groove)) {
 // Every change that's made to the groove in this tab comes through here.
 fn set_groove(take changed: Groove) {
   if changed == @groove { return }
-  if changed.beats() >= @groove.beats() { sound_site(changed.beats() - 1, changed.head()) }
+  if changed.beats() != @groove.beats() { @bending = none }
+  beat = @picked_beat else changed.beats() - 1
+  if changed.beats() >= @groove.beats() { sound_site(beat, changed.path[beat]) }
   @groove = changed
   saves.note(@puzzle, :drew(@groove))
   forget_advice()
@@ -228,6 +279,7 @@ fn set_groove(take changed: Groove) {
 fn forget_advice() {
   @refusal = none
   @shown_hint = none
+  @is_verdict_fresh = false
   @aim = none
 }
 

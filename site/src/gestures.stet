@@ -14,13 +14,14 @@ const grip_ahead = 1.4
 // A drag that ends this many beats ahead of the head was meant for the next spoke.
 const nearly_there = 0.55
 
-// Why a press cut nothing.
+// Why a press, a key or a button changed nothing.
 pub table Refusal | advice: Str {
   would_cross     | "The groove can’t cross itself. Stay inside the last lap."
   too_far         | "That’s too far to swerve. The cutter moves two rings a beat at most."
   hub_too_far     | "The hub is out of reach. Keep circling inward."
   wrong_spoke     | "The groove goes clockwise, a beat at a time. Pick a marked spot on the next spoke."
   missed_cutter   | "To cut, drag from the end of the groove, where the cutter is."
+  no_room         | "There’s no room to bend it that far."
 }
 
 // One press of a pointer, from when it goes down until it's let go.

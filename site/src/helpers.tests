@@ -1,6 +1,7 @@
 // Steps that the page tests share.
+import json
 import math { tau }
-import test_tabs { BrowserTab, css, wait }
+import test_tabs { BrowserTab, css, open_blank_tab, wait }
 import ./speaker { Cue, Speaker }
 
 // It stands in for the synthesizer, so a test can read its calls, and needn't run in Chromium.
@@ -121,4 +122,23 @@ pub fn spin_through(tab: BrowserTab) {
   tab.set_frame_rate(2)
   tab.press("s")
   wait(10s)
+}
+
+// Reads a groove as the page counts it, with rings from 1, as in "1 1 2 / 3 5 hub" on a lullaby.
+pub fn rings_of(text: Str) -> List<Int> {
+  text.replace("/", "").replace("hub", "7").words().list()
+    .map(word => (word.to_int() else panic("not a ring")) - 1)
+}
+
+// Presses each of these keys in turn, as in "b left up".
+pub fn press_keys(tab: BrowserTab, keys: Str) {
+  for key in keys.words() { tab.press(key) }
+}
+
+// Opens the first lullaby with a groove that was saved on an earlier visit.
+pub fn open_with(rings: [Int]) -> BrowserTab {
+  tab = open_blank_tab()
+  tab.store(:local, "spiral-groove", json.fill(`{"records": {"lullaby-1": {"draft": ?}}}`, rings))
+  tab.visit("/")
+  tab
 }

@@ -11,17 +11,25 @@ live advice: Text = if playback.is_spinning {
   refusal.advice
 } else if game.shown_hint is some(hint) {
   wording.hint_text(game.puzzle, game.groove, hint)
+} else if not game.is_verdict_fresh and game.picked_beat is some(beat) {
+  wording.bend_text(game.puzzle, game.groove, beat, game.gave_way.size)
 } else if game.is_judged {
   wording.verdict(game.puzzle, game.groove, game.is_tune_hidden)
 } else {
   wording.guidance(game.puzzle, game.groove, game.is_tune_hidden)
 }
 
+// A disc can show as won while the advice is about bending it.
+live tells_of_win = game.is_won
+  and not playback.is_spinning
+  and game.refusal is none
+  and (game.is_verdict_fresh or not game.is_bending)
+
 pub view Status() {
   <div class="status-line">
     <p
       class="advice"
-      class.won={game.is_won and not playback.is_spinning}
+      class.won={@tells_of_win}
       class.refused={game.refusal is not none and not playback.is_spinning}
       role="status"
     >
