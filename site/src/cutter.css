@@ -6,6 +6,10 @@
 .halo { fill: none; stroke: white; stroke-width: 3.5; filter: drop-shadow(0 0 6px #ffd98a) }
 .diamond { fill: white; stroke: #241204; stroke-width: 2.5; stroke-linejoin: round }
 
+.picked, .gave-way { fill: none; stroke: var(--picked); filter: drop-shadow(0 0 3px black) }
+.picked { stroke-width: 9 }
+.gave-way { stroke-width: 6; stroke-dasharray: 0 12; stroke-linecap: round }
+
 .pointer { fill: none; stroke: var(--right); stroke-width: 7; filter: drop-shadow(0 0 4px black) }
 .pointer.astray { stroke: var(--wrong) }
 

@@ -1,4 +1,4 @@
-// The cutter, and the marks that show where it can go next.
+// The marks on the disc: the cutter or the picked beat, where it can go, and any hint.
 import ./face { move_to }
 import ./game
 import ./geometry { Spot, hub_radius }
@@ -6,22 +6,13 @@ import ./geometry { Spot, hub_radius }
 pub view Cutter() {
   live next_beat = game.groove.beats()
 
-  for ring in game.groove.open_rings() { <Opening beat={@next_beat} ring={ring}/> }
+  <Openings/>
   if game.pull is none and game.aimed_ring is some(ring) {
     // It stops short, so as not to hide the letter of the stud that it leads to.
     plan = geometry.toward(game.groove, 1.0, F64(ring))[..geometry.pieces - 1]
     <path class="plan" d={geometry.line_through(game.layout, plan)}/>
   } else if game.pull is none and @next_beat == 0 {
     <path class="plan" d={geometry.line_through(game.layout, geometry.setting_out())}/>
-  }
-  match game.shown_hint {
-    some(:take_ring(ring)) => <Pointer beat={@next_beat} ring={ring} is_warning={false}/>
-    some(:went_wrong(beat)) => <Pointer
-      beat={beat}
-      ring={game.groove.ring_at(beat)}
-      is_warning={true}
-    />
-    else => {}
   }
   if game.trail.last() is some(tip) {
     <g
@@ -38,7 +29,26 @@ pub view Cutter() {
   }
 }
 
-// A place where the next beat can be cut.
+// This takes the cutter's place while the player is bending.
+pub view Bender(picked: Size) {
+  live radius = geometry.stud_radius(game.layout) + 5.0
+
+  <Openings/>
+  for beat in game.gave_way {
+    <circle class="gave-way" transform={move_to_beat(beat)} r={@radius}/>
+  }
+  <circle class="picked" transform={move_to_beat(picked)} r={@radius}/>
+}
+
+fn move_to_beat(beat: Int) -> Text {
+  move_to(Spot.at(beat, game.groove.ring_at(beat)).point(game.layout))
+}
+
+view Openings() {
+  for ring in game.open_rings { <Opening beat={game.working_beat} ring={ring}/> }
+}
+
+// A place where the next beat can be cut, or that the picked one can reach.
 view Opening(beat: Int, ring: Int) {
   live is_hub = ring == game.layout.hub()
 
@@ -48,6 +58,18 @@ view Opening(beat: Int, ring: Int) {
     transform={if not @is_hub { move_to(Spot.at(beat, ring).point(game.layout)) }}
     r={if @is_hub { hub_radius - 8.0 } else { geometry.ring_gap(game.layout) / 2.0 }}
   />
+}
+
+pub view HintMark() {
+  match game.shown_hint {
+    some(:take_ring(ring)) => <Pointer beat={game.groove.beats()} ring={ring} is_warning={false}/>
+    some(:went_wrong(beat)) => <Pointer
+      beat={beat}
+      ring={game.groove.ring_at(beat)}
+      is_warning={true}
+    />
+    else => {}
+  }
 }
 
 // The place that a hint is about.

@@ -1,7 +1,10 @@
 import test_tabs { BrowserTab, css, open_tab }
 import ./catalog { Grade }
 import ./geometry { Point }
-import ./helpers { Dial, Listener, place, point_to }
+import ./helpers {
+  Dial, Listener, answer, drawn_rings, marks, open_with, pick_in_score, place, point_to, press_keys,
+  rings_of, spin_through, status,
+}
 import ./speaker { Speaker }
 
 with test_tabs, Speaker = Listener {}
@@ -48,4 +51,32 @@ test "on any uncut disc, the dotted line goes clockwise, and ends as near one ma
 
   for key in ["down", "right", "left"] { tab.press(key) }
   expect plan(tab) == line
+}
+
+test "the disc marks each ring that the picked beat can reach, in place of the next spoke's" {
+  tab = open_with(answer)
+  tab.click("Bend")
+  expect marks(tab, "picked") == [(10, 6)] and marks(tab, "opening") == [(10, 5), (10, 6)]
+  pick_in_score(tab, 1, 1)
+  expect marks(tab, "picked") == [(1, 1)] and marks(tab, "opening") == [(1, 1), (1, 2)]
+  tab.click("Back")
+  expect drawn_rings(tab) == answer[..22] and marks(tab, "picked") == []
+  tab.click("Bend")
+  expect marks(tab, "opening") == [(10, 2), (10, 3), (10, 4), (10, 5), (10, 6)]
+  press_keys(tab, "up up up up")
+  expect drawn_rings(tab) == rings_of("1 1 1 1 1 1 2 3 3 1 3 5 / 5 6 5 6 5 5 5 5 4 2")
+  expect marks(tab, "picked") == [(10, 2)]
+    and marks(tab, "gave-way") == [(9, 3), (10, 1), (11, 3), (9, 4)]
+  tab.click("Done")
+  expect marks(tab, "gave-way") == [] and marks(tab, "opening") == [(11, 4)]
+}
+
+test "a hint is marked while bending, and a bend is marked on a disc that shows as won" {
+  tab = open_with(answer)
+  spin_through(tab)
+  tab.click("Bend")
+  expect tab.count(css(".turntable.won")) == 1 and marks(tab, "picked") == [(10, 6)]
+  press_keys(tab, "up h")
+  expect status(tab) == "There’s no way to win once lap 2, beat 10 goes to the gap on ring 5."
+  expect marks(tab, "pointer") == [(10, 5)]
 }

@@ -58,6 +58,10 @@ pub live picked_beat: Size? = @bending?.beat
 // The beats that have given way to the picked one.
 pub live gave_way: List<Int> = if @bending is some(bend) { bend.gave_way(@groove) } else { [] }
 
+// The spoke being worked on is this beat's, which is the picked one or else the next.
+pub live working_beat: Size = @picked_beat else @groove.beats()
+pub live open_rings = if @bending is some(bend) { bend.open_rings() } else { @groove.open_rings() }
+
 pub live aimed_ring = if @groove.is_finished() {
   none
 } else {

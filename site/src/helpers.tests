@@ -142,3 +142,19 @@ pub fn open_with(rings: [Int]) -> BrowserTab {
   tab.visit("/")
   tab
 }
+
+// Presses a beat in the score. The lap and the beat count from 1, as they do on the page.
+pub fn pick_in_score(tab: BrowserTab, lap: Int, beat: Int) {
+  tab.click(css(`.beat[aria-label^="` + "lap {lap}, beat {beat}:" + `"]`))
+}
+
+// Where the disc has marks of a kind, each as a spoke and a ring that count from 1.
+pub fn marks(tab: BrowserTab, kind: Str) -> List<(Int, Int)> {
+  List.filled_by(tab.count(css(".platter .{kind}")), i => {
+    moved = tab.attribute(css(".platter :nth-child({i + 1} of .{kind})"), "transform") else ""
+    [x, y] = moved.replace("translate(", "").replace(")", "").words().list()
+      .filter_map(number => number.to_float()) else panic("not a point")
+    spoke = (x.atan2(-y) / tau * 12.0).round().to_int_clamped().floor_mod(12)
+    (spoke + 1, ((428.0 - x.hypot(y)) / Dial {}.gap()).round().to_int_clamped())
+  })
+}

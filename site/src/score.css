@@ -27,11 +27,16 @@
 .legend button:hover { background: var(--line) }
 .legend :global(svg) { width: 0.7rem; height: 0.7rem; fill: currentColor }
 
-.beat { flex: 1; min-width: 0; display: grid; gap: 3px; padding: 3px 1px; border-radius: 0.4rem }
+.beat { position: relative; flex: 1; min-width: 0; display: grid; gap: 3px; padding: 3px 1px; border-radius: 0.4rem; touch-action: manipulation }
+.beat:disabled { opacity: 1; cursor: default }
 .downbeat { margin-left: 0.25rem }
 .next { box-shadow: inset 0 0 0 1px var(--brass) }
 .wrong { background: rgb(255 90 70 / 0.3); box-shadow: inset 0 -2px 0 var(--wrong) }
 .sounding { background: rgb(255 233 184 / 0.3) }
+
+/* These leave the outline to the focus, and the shadow and the background to the marks above. */
+.picked::after, .gave-way::after { content: ""; position: absolute; inset: -1px 0; border: 2px solid var(--picked); border-radius: inherit }
+.gave-way::after { border-style: dotted }
 
 .wanted, .played { display: grid; justify-self: center; width: min(100%, 1.5rem); aspect-ratio: 1; container-type: inline-size }
 .played:empty { border-radius: 50%; background: rgb(255 255 255 / 0.05) }

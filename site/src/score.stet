@@ -1,5 +1,6 @@
 // The tune written out a lap at a time, with the groove's own tune under it.
 import icons { Icon }
+import ./bend { pickable_beats }
 import ./disc { Note }
 import ./game
 import ./playback
@@ -8,7 +9,11 @@ import ./wording { beat_name, sound_name }
 pub view Score() {
   // A stud that's touched after the tune is over may need a lap of its own.
   live last_stray = game.played.beats.find_last_where(sound => sound is not none) else 0
-  live laps = max(game.puzzle.tune.beats.size, @last_stray + 1).ceil_div(game.layout.spokes)
+
+  // So may a silent beat, since a bend can pick it or move it.
+  live bendable = if game.is_bending { pickable_beats(game.groove) } else { 0 }
+  live beats = max(game.puzzle.tune.beats.size, max(@last_stray + 1, @bendable))
+  live laps = @beats.ceil_div(game.layout.spokes)
 
   <section class="score" aria-label="The score">
     for lap in 0..@laps {
@@ -38,21 +43,28 @@ view Beat(beat: Int) {
   live is_wrong = game.wrong_beats.has(beat) and (@was_heard or not game.is_tune_hidden)
   live theirs = sound_name(@wanted, is_hidden: game.is_tune_hidden)
   live yours = if @is_cut { sound_name(@played) } else { "not cut" }
+  live gave_way = game.gave_way.has(beat)
 
-  <div
-    class="beat"
+  <button
+    class="beat plain"
     class.downbeat={beat % game.puzzle.id.grade.bar == 0}
     class.next={beat == game.groove.beats() and not game.groove.is_finished()}
     class.sounding={beat == playback.sounding_beat}
     class.wrong={@is_wrong}
-    role="img"
+    class.picked={beat == game.picked_beat}
+    class.gave-way={@gave_way}
     aria-label="{beat_name(game.layout, beat)}: tune {@theirs}, yours {@yours}"
+    aria-description={
+      if beat == game.picked_beat { "picked" } else if @gave_way { "gave way" } else { none }
+    }
+    disabled={beat >= pickable_beats(game.groove)}
+    on.click={game.pick(beat)}
   >
     <span class="wanted"><Chip sound={@wanted} is_hidden={game.is_tune_hidden}/></span>
     <span class="played">
       if @is_cut { <Chip sound={@played}/> }
     </span>
-  </div>
+  </button>
 }
 
 view Chip(sound: Note?, is_hidden: Bool = false) {

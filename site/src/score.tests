@@ -1,5 +1,9 @@
 import test_tabs { css, open_tab }
-import ./helpers { answer, drag_through, letters, spin_through, status, tap_site, tune }
+import ./helpers {
+  Listener, answer, drag_through, drawn_rings, letters, marks, open_with, pick_in_score, press_keys,
+  rings_of, spin_through, status, tap_site, tune,
+}
+import ./speaker { Cue, Speaker }
 
 with test_tabs
 
@@ -70,4 +74,56 @@ test "a stud that's touched after the tune is over gets a lap of the score to it
   tab.click("Clear")
   drag_through(tab, [0, 0, 0, 0, 0, 0, 0, 0, 0, 0, 0, 0, 1, 1, 1, 1, 1, 1, 1, 1, 1, 1, 1, 1, 2])
   expect letters(tab, ".lap:nth-child(3) .played") == "C"
+}
+
+test "a dead end is mended by bending its cause, and the disc still gets its star"
+    with Speaker = Listener {} {
+  tab = open_with(rings_of("1 1 1 1 1 1 2 3 5 4 4 5 / 5 6 5 6 5 5 5 5"))
+  pick_in_score(tab, 1, 9)
+  tab.press("up")
+  expect Speaker.play.calls.map(call => call.args.cues) == [[Cue { sound: :chime(:d) }]]
+  expect drawn_rings(tab) == answer[..20]
+    and status(tab) == "Bending lap 1, beat 9, at the D on ring 4."
+  tab.click("Done")
+  press_keys(tab, "right down right down right")
+  spin_through(tab)
+  tab.click("Discs")
+  expect tab.name_of(css("a.solved")) == "Lullaby No. 1, Herons at Dusk, solved without a hint"
+}
+
+test "any cut beat can be picked in the score, but not the hub's" {
+  tab = open_with(rings_of("2 4 6 hub"))
+  expect tab.count(css(".beat:enabled")) == 3
+  expect tab.is_disabled("lap 1, beat 4: tune G, yours a rest")
+}
+
+test "the score marks a bend, and by ear it still keeps quiet about mistakes"
+    with Speaker = Listener {} {
+  is_by_ear = each(false, true)
+  tab = open_with(answer)
+  if is_by_ear { tab.click("Play by ear") }
+  pick_in_score(tab, 1, 3)
+  press_keys(tab, "down down")
+  expect status(tab) == "Bending lap 1, beat 3, at the G on ring 3."
+  expect marks(tab, "opening") == [(3, 1), (3, 2), (3, 3), (3, 4), (3, 5)]
+  expect tab.name_of(css(".beat.picked"))
+    == "lap 1, beat 3: tune {if is_by_ear { "a note" } else { "D" }}, yours G"
+  expect tab.count(css(".wrong")) == if is_by_ear { 0 } else { 1 }
+  expect tab.count(css(".wrong:not(.picked)")) == 0
+
+  // Pressing the picked beat again doesn't forget what has given way to it.
+  tab.press("down")
+  pick_in_score(tab, 1, 3)
+  expect tab.count(css(".beat.gave-way")) == 2
+  for beat in [2, 4] {
+    expect tab.name_of(css(".lap:first-child > :nth-child({beat + 1}).gave-way"))
+      .starts_with("lap 1, beat {beat}:")
+  }
+}
+
+test "a silent lap after the tune is in the score while bending, so that it can be marked" {
+  tab = open_with(answer[..10] + [1, 1, 2, 1, 1, 1, 2, 1, 3, 3, 5, 4, 4, 4, 3])
+  expect tab.count(css(".lap")) == 2
+  tab.click("Bend")
+  expect tab.name_of(css(".beat.picked")) == "lap 3, beat 1: tune a rest, yours a rest"
 }

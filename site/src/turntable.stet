@@ -1,7 +1,7 @@
 // The disc on its turntable.
 import ./face { Face }
 import ./bezel { Bezel }
-import ./cutter { Cutter }
+import ./cutter { Bender, Cutter, HintMark }
 import ./game
 import ./geometry { Point, Spot, picture_size }
 import ./needle { Needle, Ripples }
@@ -22,7 +22,12 @@ pub view Turntable() {
       <svg viewBox={view_box}><Face/></svg>
       <svg viewBox={view_box}>
         <Ripples/>
-        if not playback.is_spinning and not game.is_won { <Cutter/> }
+        if game.picked_beat is some(beat) {
+          <Bender picked={beat}/>
+        } else if not playback.is_spinning and not game.is_won {
+          <Cutter/>
+        }
+        if not playback.is_spinning and not game.is_won { <HintMark/> }
       </svg>
     </div>
     <svg
