@@ -101,6 +101,18 @@ pub fn Bend.open_rings(self) -> List<Int> {
   List.filled_by(@start.layout.rings, ring => ring).filter(ring => @to(ring) is not none)
 }
 
+// The groove with the picked beat as near to `ring` as it can go.
+pub fn Bend.toward(self, ring: Int) -> Groove {
+  home = @start.path[@beat]
+  var tried = ring.clamp(0, @start.layout.hub())
+  while tried != home {
+    if @to(tried) is some(bent) { return bent }
+    tried += if tried < home { 1 } else { -1 }
+  }
+
+  @start
+}
+
 // The beats, apart from the picked one, that aren't where they started.
 pub fn Bend.gave_way(self, bent: Groove) -> List<Int> {
   List

@@ -72,7 +72,7 @@ pub live aimed_ring = if @groove.is_finished() {
 live course = @aimed_ring else @groove.nearest_open(@groove.head())
 
 // Where a drag is pulling the cutter.
-pub live pull: Spot? = if @press is some(held) and held.stroke.is_cutting(@groove) {
+pub live pull: Spot? = if not @is_bending and @press is some(held) and held.stroke.is_cutting(@groove) {
   held.stroke.last
 } else {
   none
@@ -129,6 +129,7 @@ fn put_on(id: DiscId) {
 pub fn pointer_down(pointer: Int, spot: Spot) {
   if @press is some(held) and held.pointer != pointer { return }
   let_go()
+  if @is_bending and gestures.beat_under(@groove, spot) is some(beat) { pick(beat) }
   @press = Press { pointer, stroke: Stroke(spot), before: @groove }
 }
 
@@ -136,12 +137,16 @@ pub fn pointer_move(pointer: Int, spot: Spot) {
   if edit @press is some(held) {
     if held.pointer != pointer { return }
     var moved = copy @groove
-    held.stroke.move_to(spot, edit moved)
+    match @bending {
+      some(bend) => held.stroke.bend_to(spot, bend, edit moved)
+      none => held.stroke.move_to(spot, edit moved)
+    }
+
     set_groove(moved)
   }
 
   is_ahead = gestures.is_in_grip(@groove, spot) and gestures.lead(@groove, spot) > 0.5
-  @aim = if is_ahead { spot.nearest_ring() } else { none }
+  @aim = if is_ahead and not @is_bending { spot.nearest_ring() } else { none }
 }
 
 pub fn pointer_up(pointer: Int) {
@@ -150,9 +155,14 @@ pub fn pointer_up(pointer: Int) {
   var released = copy @groove
 
   // On a disc that shows as won, a tap is only for listening.
-  if held.stroke.is_drag or not @is_won { @refusal = held.stroke.release(edit released) }
+  if held.stroke.is_drag or not @is_won {
+    @refusal = match @bending {
+      some(bend) => held.stroke.end_bend(bend, edit released) else @refusal
+      none => held.stroke.release(edit released)
+    }
+  }
 
-  // A tap that cuts a beat is sounded by `set_groove`.
+  // A tap that cuts or moves a beat is sounded by `set_groove`.
   if not held.stroke.is_drag and @groove.path.starts_with(released.path) {
     audition(held.stroke.last)
   }

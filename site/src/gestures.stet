@@ -1,7 +1,8 @@
-// What a drag or a tap on the disc does to the groove. All of it goes through `cut` and `rewind`,
-// so no gesture can break the groove's rules.
+// What a drag or a tap on the disc does to the groove. All of it goes through `cut`, `rewind` or a
+// bend, so no gesture can break the groove's rules.
+import ./bend { Bend, pickable_beats }
 import ./geometry { Spot }
-import ./groove { Groove }
+import ./groove { Groove, Layout }
 
 // A press that moves less than this, in the picture's units, is a tap.
 const tap_slop = 14.0
@@ -34,9 +35,13 @@ pub type Stroke {
 
 pub fn Stroke.new(start: Spot) -> Stroke { Stroke { start, last: start } }
 
+fn Stroke.is_wobble(self, spot: Spot, layout: Layout) -> Bool {
+  spot.point(layout).distance_to(@start.point(layout)) < tap_slop
+}
+
 pub fn Stroke.move_to(edit self, spot: Spot, edit groove: Groove) {
   if not @is_drag {
-    if spot.point(groove.layout).distance_to(@start.point(groove.layout)) < tap_slop { return }
+    if @is_wobble(spot, groove.layout) { return }
     @is_drag = true
     @found_groove = is_in_grip(groove, @start) or rewind_to(edit groove, @start)
   }
@@ -65,10 +70,50 @@ pub fn Stroke.is_cutting(self, groove: Groove) -> Bool {
   @is_drag and not groove.is_finished() and is_in_grip(groove, @last)
 }
 
-// How many beats ahead of the groove's head a spot is, going the shorter way round.
+// While bending, this is the beat that a press picks, if it's on the groove.
+pub fn beat_under(groove: Groove, spot: Spot) -> Size? {
+  beat = try groove.beat_at(spot.nearest_site(groove.layout))
+  if beat < pickable_beats(groove) { beat } else { none }
+}
+
+// While bending, a drag from the groove takes the picked beat as near to the pointer's ring as it
+// can go.
+pub fn Stroke.bend_to(edit self, spot: Spot, bend: Bend, edit groove: Groove) {
+  if not @is_drag {
+    if @is_wobble(spot, groove.layout) { return }
+    @is_drag = true
+    @found_groove = beat_under(groove, @start) == bend.beat
+  }
+
+  @last = spot
+
+  // A drag that overshoots the spindle is heading outward again, which isn't what it meant.
+  is_far_side = beats_past(groove.layout, bend.beat, spot).abs() > F64(groove.layout.spokes) / 4.0
+  if @found_groove and (is_deep_in_hub(groove, spot) or not is_far_side) {
+    groove = bend.toward(spot.nearest_ring())
+  }
+}
+
+// While bending, a tap elsewhere on the picked beat's spoke moves it there.
+pub fn Stroke.end_bend(self, bend: Bend, edit groove: Groove) -> Refusal? {
+  site = @start.nearest_site(groove.layout)
+  is_on_spoke = site == groove.layout.site(bend.beat, site.ring)
+    and site.ring >= 0
+    and not is_deep_in_hub(groove, @start)
+  if @is_drag or not is_on_spoke or beat_under(groove, @start) is not none { return none }
+  groove = bend.to(site.ring) else return :no_room
+  none
+}
+
+// How many beats past a beat's spoke a spot is, going the shorter way round.
+fn beats_past(layout: Layout, beat: Int, spot: Spot) -> F64 {
+  lap = F64(layout.spokes)
+  (spot.beat - F64(beat) + lap / 2.0).floor_mod(lap) - lap / 2.0
+}
+
+// How many beats ahead of the groove's head a spot is.
 pub fn lead(groove: Groove, spot: Spot) -> F64 {
-  lap = F64(groove.layout.spokes)
-  (spot.beat - F64(groove.beats() - 1) + lap / 2.0).floor_mod(lap) - lap / 2.0
+  beats_past(groove.layout, groove.beats() - 1, spot)
 }
 
 pub fn is_in_grip(groove: Groove, spot: Spot) -> Bool {

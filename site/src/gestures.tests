@@ -77,3 +77,29 @@ test "a tap with a slight wobble is still a tap" {
   stroke.move_to(Spot { beat: 0.02, ring: 1.1 }, edit groove)
   expect not stroke.is_drag and stroke.release(edit groove) is none and groove.path == [1]
 }
+
+// The path after a drag through these beats and rings, while `beat` is the picked one.
+fn bent_by_drag(path: [Int], beat: Int, spots: [(F64, F64)]) -> List<Int> {
+  var groove = Groove.along(layout, path)
+  bend = Bend.near(groove, beat) else panic("there's no beat to pick")
+  var stroke = Stroke(Spot { beat: spots[0].0, ring: spots[0].1 })
+  for spot in spots[1..] {
+    stroke.bend_to(Spot { beat: spot.0, ring: spot.1 }, bend, edit groove)
+  }
+
+  expect stroke.is_drag and stroke.end_bend(bend, edit groove) is none
+  groove.path
+}
+
+test "a drag that bends goes by the pointer's ring, even off the spoke or past the spindle" {
+  expect bent_by_drag([0, 0, 0], 1, [(1.0, 0.0), (2.2, 3.0)]) == [1, 3, 1]
+  expect bent_by_drag([1, 3, 3], 1, [(1.0, 3.0), (1.0, -4.0)]) == [1, 0, 2]
+  expect bent_by_drag([0, 0, 0], 1, [(1.0, 0.0), (7.0, 7.5), (7.0, 1.0)]) == [1, 3, 1]
+}
+
+test "a drag that bends never cuts or goes back, and moves nothing unless it's from the groove" {
+  expect bent_by_drag([0, 0, 0], 2, [(2.0, 0.0), (3.0, 0.0), (4.0, 0.0)]) == [0, 0, 0]
+  expect bent_by_drag([0, 0, 0], 2, [(2.0, 0.0), (1.0, 0.0), (0.0, 0.0)]) == [0, 0, 0]
+  expect bent_by_drag([0, 0, 0], 2, [(2.0, 2.0), (2.0, 3.0)]) == [0, 0, 0]
+  expect bent_by_drag([1, 3, 5, 6], 2, [(3.0, 6.0), (2.0, 4.0)]) == [1, 3, 5, 6]
+}

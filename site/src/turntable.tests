@@ -1,8 +1,9 @@
-import test_tabs { css, open_tab }
+import test_tabs { BrowserTab, css, open_tab }
 import ./helpers {
-  answer, cut_by_keys, disc, drag_through, drawn_rings, place, point_to, spin_through,
-  start_dragging, tap_site,
+  Listener, marks, open_with, pick_in_score, pinned_discs, rings_of, status, answer, cut_by_keys,
+  disc, drag_through, drawn_rings, place, point_to, spin_through, start_dragging, tap_site,
 }
+import ./speaker { Speaker }
 
 with test_tabs
 
@@ -89,4 +90,123 @@ test "the room that's used up is shaded, from a lap behind the cutter out to the
   // It runs from the first ring to the sixth, both at three o'clock, and goes back along the rim.
   expect shade.starts_with("M380.0 0.0L") and shade.ends_with("L428.0 0.0Z")
   expect shade.contains("L140.0 0.0L428.0 0.0L")
+}
+
+// Drags from a ring through some others, all on one beat's spoke.
+fn drag_along(tab: BrowserTab, beat: Int, rings: [Int]) {
+  point_to(tab, beat, rings[0])
+  tab.pointer_down()
+  for ring in rings[1..] { point_to(tab, beat, ring) }
+  tab.pointer_up()
+}
+
+test "a drag bends a beat as far as it can go, and is one step to undo" {
+  dragged = rings_of("1 3 5 3 1 1 2 3 4 4 4 5 / 5 6 6 6 5 5 5 5 5 6 hub")
+  tab = open_with(answer)
+  tab.click("Bend")
+  drag_along(tab, 2, [0, 1, 2, 3, 4, 5, 6, 7])
+  expect drawn_rings(tab) == dragged
+  expect status(tab) == "Bending lap 1, beat 3, at the D on ring 5. 3 other beats gave way."
+  tab.press("down")
+  expect drawn_rings(tab) == dragged and status(tab) == "There’s no room to bend it that far."
+  tab.press("up")
+  expect drawn_rings(tab) == rings_of("1 2 4 2 1 1 2 3 4 4 4 5") + answer[12..]
+  for _ in 0..3 { tab.press("up") }
+  expect drawn_rings(tab) == answer
+  for _ in 0..4 { tab.click("Undo") }
+  expect drawn_rings(tab) == dragged
+  tab.click("Undo")
+  expect drawn_rings(tab) == answer and tab.is_disabled("Undo")
+}
+
+test "a drag sounds each new place once, and a second drag back puts the other beats back"
+    with Speaker = Listener {} {
+  tab = open_with(answer)
+  tab.click("Bend")
+  drag_along(tab, 2, [0, 2, 4, 5])
+  drag_along(tab, 2, [4, -1])
+  expect drawn_rings(tab) == answer
+  expect Speaker.play.calls.map(call => call.args.cues.map(cue => cue.sound))
+    == [[:chime(:g)], [:chime(:d)], [:chime(:d)]]
+}
+
+test "a tap on the picked beat's spoke moves it, and one on the groove picks" {
+  bent = rings_of("1 1 1 1 1 1 2 1 3 4 4 5 / 5 6 5 6 5 5 4 2 4 6 hub")
+  tab = open_with(answer)
+  pick_in_score(tab, 2, 8)
+  tap_site(tab, 7, 1)
+  expect drawn_rings(tab) == bent and marks(tab, "gave-way") == [(8, 1), (9, 3), (7, 4), (9, 4)]
+  tab.press("up")
+  tap_site(tab, 4, 3)
+  expect status(tab) == "There’s no room to bend it that far."
+  tap_site(tab, 7, 0)
+  expect status(tab) == "Bending lap 1, beat 8, at the D on ring 1."
+  expect drawn_rings(tab) == bent and tab.count(css(".gave-way")) == 0
+  tab.click("Undo")
+  expect drawn_rings(tab) == answer and tab.is_disabled("Undo")
+}
+
+test "a tap doesn't bend a disc that shows as won, but a key or a drag does, and that must be spun"
+    with Speaker = Listener {} {
+  tab = open_with(answer)
+  spin_through(tab)
+  pick_in_score(tab, 1, 6)
+  tap_site(tab, 5, 1)
+  expect drawn_rings(tab) == answer and tab.count(css(".turntable.won")) == 1
+  expect status(tab) == "Bending lap 1, beat 6, at the gap on ring 1."
+  if each(false, true) { tab.press("down") } else { drag_along(tab, 5, [0, 1]) }
+  expect drawn_rings(tab) == answer[..5] + [1] + answer[6..]
+  for is_spun in [false, true] {
+    if is_spun { spin_through(tab) }
+    expect (tab.count(css(".turntable.won")) == 1) == is_spun
+      and tab.is_visible("Restore win") != is_spun
+    tab.click("Discs")
+    expect tab.count(css(".star")) == 1
+
+    // This closes the cabinet, and leaves the bend alone.
+    tab.press("escape")
+  }
+
+  expect status(tab) == "It rings true! Every note is on its beat." and tab.is_visible("Done")
+}
+
+test "while bending, every stud rings once when it's tapped, and no tap cuts or goes back"
+    with Speaker = Listener {} {
+  set_time_limit(2m)
+  rows = pinned_discs()[0].rows
+  tab = open_with(answer[..16])
+  for ring in -1..=6 {
+    for spoke in [2, 3, 4] {
+      pick_in_score(tab, 1, 3)
+      sounds = Speaker.play.calls.size
+      tap_site(tab, spoke, ring)
+      moves = spoke == 2 and ring is 1..=3
+      is_stud = rows.get(ring) is some(row) and row[spoke] != '.'
+      expect Speaker.play.calls.size == sounds + if moves or is_stud { 1 } else { 0 }
+      expect (status(tab) == "There’s no room to bend it that far.") == (spoke == 2 and ring >= 5)
+      if moves {
+        expect drawn_rings(tab)[2] == ring
+        tab.press("ctrl+z")
+      }
+
+      expect drawn_rings(tab) == answer[..16] and tab.is_visible("Done")
+    }
+  }
+}
+
+test "a key or another tab's change ends a drag that's bending, which stays as a step to undo" {
+  (tab, other) = (open_with([0, 0, 0]), open_tab("/"))
+  tab.click("Bend")
+  point_to(tab, 2, 0)
+  tab.pointer_down()
+  point_to(tab, 2, 1)
+  key = each("left", "escape", none)
+  if key is some(name) { tab.press(name) } else { other.press("right") }
+  point_to(tab, 2, 3)
+  point_to(tab, 3, 3)
+  tab.pointer_up()
+  if key is none { tab.click("Undo") }
+  expect drawn_rings(tab) == [0, 0, 1]
+  tab.click("Undo")
+  expect drawn_rings(tab) == [0, 0, 0] and tab.is_disabled("Undo")
 }
