@@ -27,7 +27,7 @@
 .legend button:hover { background: var(--line) }
 .legend :global(svg) { width: 0.7rem; height: 0.7rem; fill: currentColor }
 
-.beat { position: relative; flex: 1; min-width: 0; display: grid; gap: 3px; padding: 3px 1px; border-radius: 0.4rem; touch-action: manipulation }
+.beat { position: relative; flex: 1; min-width: 0; display: grid; grid-template-columns: 100%; gap: 3px; padding: 3px 1px; border-radius: 0.4rem; touch-action: manipulation }
 .beat:disabled { opacity: 1; cursor: default }
 .downbeat { margin-left: 0.25rem }
 .next { box-shadow: inset 0 0 0 1px var(--brass) }

@@ -127,3 +127,10 @@ test "a silent lap after the tune is in the score while bending, so that it can 
   tab.click("Bend")
   expect tab.name_of(css(".beat.picked")) == "lap 3, beat 1: tune a rest, yours a rest"
 }
+
+test "a beat's notes fill it, whether or not it can be pressed" {
+  tab = open_with([0])
+  for chip in [".beat:enabled .played .chip", ".beat.next .wanted .chip"] {
+    expect tab.bounding_box(css(chip)).width == 24.0
+  }
+}
