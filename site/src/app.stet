@@ -12,6 +12,7 @@ import ./saves
 import ./solver
 import ./speaker { Speaker }
 import ./spin { Spin }
+import ./spoke { Spoke }
 import ./synthesizer { Synthesizer }
 import ./turntable { Turntable }
 
@@ -74,6 +75,7 @@ view Page() {
       </hgroup>
       <div class="stage"><Turntable/></div>
       <div class="panel">
+        <Spoke/>
         <Steering/>
         <Status/>
         <Transport/>

@@ -210,7 +210,7 @@ pub fn stop_bending() {
   if @refusal == :no_room { @refusal = none }
 }
 
-fn bend_to(ring: Int) {
+pub fn bend_to(ring: Int) {
   bend = @bending else return
   match bend.to(ring) {
     some(bent) => change(groove => groove = bent)
@@ -228,9 +228,10 @@ pub fn steer(rings: Int) {
   sound_site(@groove.beats(), ring)
 }
 
+pub fn cut_at(ring: Int) { change(groove => _ = groove.cut(ring)) }
+
 pub fn cut_as_aimed() {
-  ring = @course
-  change(groove => _ = groove.cut(ring))
+  cut_at(@course)
   @aim = @groove.head()
 }
 
