@@ -32,6 +32,10 @@ test "studs fade once the groove has gone by inside them" {
   tab = open_tab("/")
   drag_through(tab, answer[..9])
   expect tab.texts(css(".passed")).sorted() == ["D", "E"]
+
+  // The E is on the last beat's spoke, and a bend can reach it.
+  tab.press("b")
+  expect tab.texts(css(".passed")) == ["D"]
 }
 
 test "the page fits a small phone, with the disc and the main buttons in view" {
