@@ -29,11 +29,22 @@ pub view Help(on.close) {
           "To change your mind, drag backward, or tap the groove on the spoke that you’d like to go on from."
         </p>
         <p>
-          "Tap any stud to hear it. A tap also changes the groove in three places: on the next spoke"
-          " or the hub it cuts, on the last beat’s spoke it moves that beat, and on the groove it"
-          " goes back. While the disc shows as won, a tap changes nothing."
+          "Tap any stud to hear it. Unless you’re bending, a tap also changes the groove in three"
+          " places: on the next spoke or the hub it cuts, on the last beat’s spoke it moves that"
+          " beat, and on the groove it goes back. While the disc shows as won, a tap changes nothing."
         </p>
         <p>"For a harder game, play by ear, which hides the tune’s notes."</p>
+        <h3>"Bending"</h3>
+        <p>
+          "To move one beat and keep all that follows, press Bend, or press that beat in the score."
+          " Then drag it along its spoke, tap a marked ring, or use Up and Down. To pick another"
+          " beat, press the groove there, or use Left and Right."
+        </p>
+        <p>
+          "The other beats give way as little as they can, and go back if you move it back. Bending"
+          " never costs the star. Press Done to cut again."
+        </p>
+        <p>"On a phone, the row of buttons under the disc is the spoke you’re working on. Press one to bend or cut there."</p>
       </div>
       <div>
         <h3>"Keys"</h3>

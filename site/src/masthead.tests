@@ -53,6 +53,14 @@ test "the help says which taps change the groove" {
   }
 }
 
+test "the help explains bending, and lists its keys" {
+  tab = open_tab("/")
+  tab.click("How to play")
+  for words in ["press Bend", "give way", "Press Done", "Start or stop bending", "Stop bending"] {
+    expect tab.has_text(role(:dialog), words)
+  }
+}
+
 test "Share copies a link to this disc" {
   tab = open_tab("/?disc=reel-4")
   tab.click("Share")
