@@ -45,6 +45,13 @@ pub fn Bend.to(self, ring: Int) -> Groove? {
     }
   }
 
+  // A small move can't wreck the rest of the groove, and moving back leaves nothing out of place.
+  spec distance = (ring - @start.path[@beat]).abs()
+  claim if result is some(bent) {
+    every beat, was in @start.path { (bent.path[beat] - was).abs() <= distance }
+  }
+
+  claim if distance == 0 { result == @start }
   claim terminates
 
   layout = @start.layout
@@ -56,6 +63,31 @@ pub fn Bend.to(self, ring: Int) -> Groove? {
   // Every beat that gives way goes the same way as the picked one, and just far enough to mend one
   // tie. That may break another.
   while broken_tie(path, layout.spokes) is some(tie) {
+    invariant path.size == @start.path.size and path[@beat] == ring
+    invariant every beat, was in @start.path { (path[beat] - was).abs() <= distance }
+    invariant every beat, was in @start.path {
+      path[beat] == was
+        or (was < layout.rings
+          and 0 <= path[beat] < layout.rings
+          and (path[beat] > was) == is_inward)
+    }
+
+    // A beat that has moved has had to: every groove that would do takes it at least as far.
+    invariant every other: Groove {
+      if @allows(ring, other) {
+        every beat, was in @start.path {
+          path[beat] == was
+            or if is_inward {
+              other.path[beat] >= path[beat]
+            } else {
+              other.path[beat] <= path[beat]
+            }
+        }
+      }
+    }
+
+    decreases if is_inward { path.size * layout.rings - path.sum() } else { path.sum() }
+
     (beat, needed) = if is_inward {
       (tie.inner, path[tie.outer] + tie.gap)
     } else {
@@ -103,6 +135,14 @@ pub fn Bend.open_rings(self) -> List<Int> {
 
 // The groove with the picked beat as near to `ring` as it can go.
 pub fn Bend.toward(self, ring: Int) -> Groove {
+  claim @to(result.path[@beat]) == result
+  claim every other: Int {
+    if @to(other) is not none
+        and min(ring, @start.path[@beat]) <= other <= max(ring, @start.path[@beat]) {
+      (result.path[@beat] - ring).abs() <= (other - ring).abs()
+    }
+  }
+
   home = @start.path[@beat]
   var tried = ring.clamp(0, @start.layout.hub())
   while tried != home {

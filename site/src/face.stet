@@ -34,7 +34,12 @@ pub view Face() {
 // beat that's being bent can still get to those in its reach.
 fn is_passed(site: Site) -> Bool {
   groove = game.groove
-  if game.picked_beat is some(beat) and site == groove.layout.site(beat, site.ring) and game.open_rings.has(site.ring) { return false }
+  if game.picked_beat is some(beat)
+      and site == groove.layout.site(beat, site.ring)
+      and game.open_rings.has(site.ring) {
+    return false
+  }
+
   groove.beat_at(site) is none
     and (groove.is_finished() or any beat in site.spoke..groove.beats() by groove.layout.spokes {
       groove.path[beat] > site.ring

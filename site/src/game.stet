@@ -72,7 +72,9 @@ pub live aimed_ring = if @groove.is_finished() {
 live course = @aimed_ring else @groove.nearest_open(@groove.head())
 
 // Where a drag is pulling the cutter.
-pub live pull: Spot? = if not @is_bending and @press is some(held) and held.stroke.is_cutting(@groove) {
+pub live pull: Spot? = if not @is_bending
+    and @press is some(held)
+    and held.stroke.is_cutting(@groove) {
   held.stroke.last
 } else {
   none

@@ -44,7 +44,9 @@ pub view Help(on.close) {
           "The other beats give way as little as they can, and go back if you move it back. Bending"
           " never costs the star. Press Done to cut again."
         </p>
-        <p>"On a phone, the row of buttons under the disc is the spoke you’re working on. Press one to bend or cut there."</p>
+        <p>
+          "On a phone, the row of buttons under the disc is the spoke you’re working on. Press one to bend or cut there."
+        </p>
       </div>
       <div>
         <h3>"Keys"</h3>

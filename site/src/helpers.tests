@@ -126,7 +126,11 @@ pub fn spin_through(tab: BrowserTab) {
 
 // Reads a groove as the page counts it, with rings from 1, as in "1 1 2 / 3 5 hub" on a lullaby.
 pub fn rings_of(text: Str) -> List<Int> {
-  text.replace("/", "").replace("hub", "7").words().list()
+  text
+    .replace("/", "")
+    .replace("hub", "7")
+    .words()
+    .list()
     .map(word => (word.to_int() else panic("not a ring")) - 1)
 }
 
@@ -152,8 +156,13 @@ pub fn pick_in_score(tab: BrowserTab, lap: Int, beat: Int) {
 pub fn marks(tab: BrowserTab, kind: Str) -> List<(Int, Int)> {
   List.filled_by(tab.count(css(".platter .{kind}")), i => {
     moved = tab.attribute(css(".platter :nth-child({i + 1} of .{kind})"), "transform") else ""
-    [x, y] = moved.replace("translate(", "").replace(")", "").words().list()
-      .filter_map(number => number.to_float()) else panic("not a point")
+    [x, y] = moved
+        .replace("translate(", "")
+        .replace(")", "")
+        .words()
+        .list()
+        .filter_map(number => number.to_float())
+      else panic("not a point")
     spoke = (x.atan2(-y) / tau * 12.0).round().to_int_clamped().floor_mod(12)
     (spoke + 1, ((428.0 - x.hypot(y)) / Dial {}.gap()).round().to_int_clamped())
   })

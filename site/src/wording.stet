@@ -55,7 +55,12 @@ pub fn verdict(puzzle: Puzzle, groove: Groove, is_hidden: Bool) -> Text {
 }
 
 pub fn bend_text(puzzle: Puzzle, groove: Groove, beat: Size, gave_way: Size) -> Text {
-  others = if gave_way > 0 { " {gave_way.with_noun("other beat", "other beats")} gave way." } else { "" }
+  others = if gave_way > 0 {
+    " {gave_way.with_noun("other beat", "other beats")} gave way."
+  } else {
+    ""
+  }
+
   "Bending {beat_name(groove.layout, beat)}, at {place_name(puzzle, beat, groove.path[beat])}.{others}"
 }
 
