@@ -139,11 +139,12 @@ pub fn press_keys(tab: BrowserTab, keys: Str) {
   for key in keys.words() { tab.press(key) }
 }
 
-// Opens the first lullaby with a groove that was saved on an earlier visit.
-pub fn open_with(rings: [Int]) -> BrowserTab {
+// Opens a disc with a groove that was saved on an earlier visit.
+pub fn open_with(rings: [Int], key: Str = "lullaby-1") -> BrowserTab {
   tab = open_blank_tab()
-  tab.store(:local, "spiral-groove", json.fill(`{"records": {"lullaby-1": {"draft": ?}}}`, rings))
-  tab.visit("/")
+  save = json.fill(`{"records": {"KEY": {"draft": ?}}}`, rings).replace("KEY", key)
+  tab.store(:local, "spiral-groove", save)
+  tab.visit("/?disc={key}")
   tab
 }
 

@@ -15,7 +15,7 @@ pub var show: Show? = none
 pub var position = 0.0
 
 // The beat that the show plays from. No earlier one is lit while the picture waits for the sound.
-var first_beat = 0
+pub var first_beat = 0
 
 // How many laps the disc has been turned by. At rest it's a whole number.
 pub var turned = 0.0
@@ -51,7 +51,7 @@ pub fn toggle_spinning() {
   stop()
   game.let_go()
   if not was_spinning and game.groove.beats() > 0 {
-    run_spin(Spin { puzzle: game.puzzle, groove: game.groove })
+    run_spin(Spin(game.puzzle, game.groove, game.picked_beat else 0))
   }
 }
 
@@ -76,7 +76,7 @@ action coast() {
   await sleep(Duration.from_ms(coast_ms))
 }
 
-// In beats. The disc is eased back to where the groove leaves the rim, and from there it turns
+// In beats from the spin's first. The disc is eased back by a beat, and from there it turns
 // steadily.
 fn turn_at(position: F64) -> F64 {
   if position >= -1.0 { return position }
@@ -108,14 +108,16 @@ action run_spin(spin: Spin) {
   lag_ms = Speaker.lag_ms()
   var is_flourish_due = spin.puzzle.is_won_by(spin.groove)
   @show = :spinning
-  @first_beat = 0
-  @position = -F64(run_up_beats)
+  @first_beat = spin.first_beat
+  @position = F64(spin.first_beat - run_up_beats)
   @turned = 0.0
   start = await Window.next_frame()
   loop {
     now = await Window.next_frame()
-    @position = max(0.0, now - start - F64(lag_ms)) / F64(spin.beat_ms()) - F64(run_up_beats)
-    @turned = turn_at(min(@position, F64(spin.beats()))) / F64(spin.groove.layout.spokes)
+    beats_heard = max(0.0, now - start - F64(lag_ms)) / F64(spin.beat_ms())
+    @position = F64(spin.first_beat - run_up_beats) + beats_heard
+    beats_turned = turn_at(min(@position, F64(spin.end_beat())) - F64(spin.first_beat))
+    @turned = beats_turned / F64(spin.groove.layout.spokes)
 
     // The flourish is sound, which lags by itself, so it doesn't wait for the verdict.
     if is_flourish_due and spin.is_over(start, now, 0) {

@@ -6,7 +6,7 @@ import ./saves
 import ./wording
 
 live advice: Text = if playback.is_spinning {
-  "Your groove is the chimes, and the original is the flute beside them."
+  wording.spin_text(game.layout, playback.first_beat)
 } else if game.refusal is some(refusal) {
   refusal.advice
 } else if game.shown_hint is some(hint) {

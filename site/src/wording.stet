@@ -42,6 +42,11 @@ fn is_cornered(puzzle: Puzzle, groove: Groove) -> Bool {
     .all(ring => puzzle.disc.note_at(beat, ring) != puzzle.tune.note_on(beat))
 }
 
+pub fn spin_text(layout: Layout, first_beat: Int) -> Text {
+  from = if first_beat > 0 { "From lap {first_beat / layout.spokes + 1}. " } else { "" }
+  "{from}Your groove is the chimes, and the original is the flute beside them."
+}
+
 // What a spin has shown.
 pub fn verdict(puzzle: Puzzle, groove: Groove, is_hidden: Bool) -> Text {
   wrong = puzzle.wrong_beats(groove)

@@ -1,0 +1,171 @@
+// Spinning from the picked beat's lap. playback.tests has the spins that start from the rim.
+import test_tabs { BrowserTab, css, open_tab, wait }
+import ./helpers {
+  Listener, answer, drawn_rings, open_with, pick_in_score, press_keys, rings_of, spin_through,
+  status, tap_site,
+}
+import ./speaker { Speaker }
+
+with test_tabs, Speaker = Listener {}
+
+// On the first lullaby, this is wrong only on lap 1, beat 3.
+const one_slip = "1 1 3 1 1 1 2 3 4 4 4 5 / 5 6 5 6 5 5 5 5 5 6 hub"
+const slip_verdict = "1 beat is off. On lap 1, beat 3, your groove has G where the tune has D."
+const second_lap = "E 960, D 1600, G 1920, E 2560, G 2880, E 3200, D 3520, C 3840"
+const two_voices = "Your groove is the chimes, and the original is the flute beside them."
+
+// All that has been played, as the chimes and then the flute, with each note's time.
+fn heard() -> (Text, Text) {
+  var chimes = List<Text>(), flute = List<Text>()
+  for cue in Speaker.play.calls.flat_map(call => call.args.cues) {
+    match cue.sound {
+      :chime(note) => chimes.push("{note.letter} {cue.delay_ms}")
+      :flute(note) => flute.push("{note.letter} {cue.delay_ms}")
+      else => panic("there's a third voice")
+    }
+  }
+
+  (chimes.join(", "), flute.join(", "))
+}
+
+// A groove of so many beats that keeps to ring 1 for a lap, then to ring 2, and so on.
+fn ring_by_ring(beats: Size) -> List<Int> { List.filled_by(beats, beat => beat / 12) }
+
+// Checks that a spin has just so long left to run.
+fn expect_end(tab: BrowserTab, left: Duration, advice: Str, verdict: Str) {
+  wait(left - 1ms)
+  expect status(tab) == advice
+  wait(1ms)
+  expect status(tab) == verdict and tab.count(css(".needle")) == 0
+}
+
+fn spin_from(tab: BrowserTab, lap: Int, beat: Int, frame_rate: Int = 25) {
+  tab.set_frame_rate(frame_rate)
+  pick_in_score(tab, lap, beat)
+  tab.click("Spin")
+}
+
+test "a spin starts at the picked beat's lap, judges the whole groove, and leaves the beat picked" {
+  (lag_ms, length) = each((u32(0), 4480ms), (u32(200), 4680ms))
+  tab = open_with(rings_of(one_slip))
+  Speaker.lag_ms.answer_next(lag_ms)
+  spin_from(tab, 2, 5)
+  expect status(tab) == "From lap 2. {two_voices}"
+  expect_end(tab, length, "From lap 2. {two_voices}", slip_verdict)
+  expect heard() == (second_lap, second_lap)
+  expect tab.name_of(css(".beat.picked")).starts_with("lap 2, beat 5:")
+}
+
+test "with a beat of lap 1 picked, or after Done, a spin starts from the rim" {
+  tab = open_with(rings_of(one_slip))
+  tab.set_frame_rate(25)
+  if each(false, true) {
+    pick_in_score(tab, 1, 12)
+  } else {
+    pick_in_score(tab, 2, 5)
+    tab.click("Done")
+  }
+
+  tab.click("Spin")
+  expect heard().0.starts_with("E 960, C 1280, G 1600, G 1920, E 2880,")
+  expect_end(tab, 8320ms, two_voices, slip_verdict)
+}
+
+test "from a lap, an unfinished groove is heard as far as it goes" {
+  tab = open_with(rings_of("1 1 1 1 1 1 2 3 4 4 4 5 / 5 6 5 6"))
+  tab.set_frame_rate(25)
+  press_keys(tab, "b s")
+  expect heard() == ("E 960, D 1600, G 1920", "E 960, D 1600, G 1920")
+  expect_end(
+    tab,
+    2240ms,
+    "From lap 2. {two_voices}",
+    "So far it plays the tune. Carry on to the hub.",
+  )
+}
+
+test "from a lap, a groove that dives for the hub is heard against the rest of the tune" {
+  tab = open_with(rings_of("1 1 1 1 1 1 2 3 4 4 4 5 / 5 6 hub"))
+  spin_from(tab, 2, 1)
+  expect heard() == ("E 960", second_lap)
+  verdict = "7 beats are off. On lap 2, beat 3, your groove has a rest where the tune has D."
+  expect_end(tab, 4160ms, "From lap 2. {two_voices}", verdict)
+}
+
+test "a carillon's fourth lap is heard at its own tempo" {
+  tab = open_with(ring_by_ring(40), key: "carillon-2")
+  spin_from(tab, 4, 2, frame_rate: 20)
+  expect heard() == ("F 750, G 1000", "E 750, C 1000, D 1250, F 1500")
+  verdict = "24 beats are off. On lap 1, beat 1, your groove has C where the tune has E."
+  expect_end(tab, 1750ms, "From lap 4. {two_voices}", verdict)
+}
+
+test "in a lap after the tune is over, the flute is silent" {
+  tab = open_with(ring_by_ring(27))
+  tab.set_frame_rate(25)
+  tab.click("Bend")
+  tab.click("Spin")
+  expect heard() == ("C 960, G 1600", "")
+  verdict = "17 beats are off. On lap 1, beat 7, your groove has a rest where the tune has E."
+  expect_end(tab, 1920ms, "From lap 3. {two_voices}", verdict)
+}
+
+test "another pick, or Done, doesn't alter a spin that's under way" {
+  tab = open_with(rings_of(one_slip))
+  spin_from(tab, 2, 5)
+  wait(2s)
+  pick_in_score(tab, 1, 1)
+  expect status(tab) == "From lap 2. {two_voices}"
+  tab.click("Done")
+  expect_end(tab, 2480ms, "From lap 2. {two_voices}", slip_verdict)
+  expect heard() == (second_lap, second_lap) and Speaker.hush.calls.size == 0
+}
+
+test "a bend ends a spin from a lap, with no verdict" {
+  tab = open_with(rings_of(one_slip))
+  spin_from(tab, 2, 5)
+  wait(2s)
+  tab.press("up")
+  expect drawn_rings(tab)[16] == 3 and Speaker.hush.calls.size == 1
+  wait(10s)
+  expect status(tab) == "Bending lap 2, beat 5, at the C on ring 4."
+  tab.click("Done")
+  expect status(tab) == "On lap 1, beat 3, your groove has G where the tune has D."
+}
+
+test "a winning groove wins from a later lap, and keeps its star, once the spin has run out" {
+  tab = open_with(answer)
+  spin_from(tab, 2, 10)
+  expect_end(tab, 4480ms, "From lap 2. {two_voices}", "It rings true! Every note is on its beat.")
+  tab.reload()
+  tab.click("Discs")
+  expect tab.name_of(css("a.solved")) == "Lullaby No. 1, Herons at Dusk, solved without a hint"
+}
+
+test "whatever stops another spin stops one from a lap, which then wins nothing" {
+  (tab, other) = (open_with(answer), open_tab("/"))
+  spin_from(tab, 2, 5, frame_rate: 5)
+  wait(4400ms)
+  match each("Stop", "Listen", "Listen to lap 1", "Hint", "Back", "hand", "other tab") {
+    "hand" => tap_site(tab, 3, 0)
+    "other tab" => other.click("Back")
+    button => tab.click(button)
+  }
+
+  expect Speaker.hush.calls.size == 1 and tab.count(css(".needle")) == 0
+  wait(2s)
+  tab.click("Discs")
+  expect tab.name_of(css("a[aria-current]")) == "Lullaby No. 1, Herons at Dusk, begun"
+}
+
+test "Listen and the laps' play buttons take no notice of the picked beat" {
+  (button, opening) = each(
+    ("Listen", "E 0, C 320,"),
+    ("Listen to lap 1", "E 0, C 320,"),
+    ("Listen to lap 2", "E 0, D 640,"),
+  )
+  tab = open_with(answer)
+  pick_in_score(tab, 2, 5)
+  tab.click(button)
+  expect heard().0 == "" and heard().1.starts_with(opening)
+}
