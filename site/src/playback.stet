@@ -1,6 +1,7 @@
 // Listening to the tune, and spinning the disc.
 import ./game
 import ./geometry
+import ./groove { rim }
 import ./speaker { Cue, Speaker, cues_for }
 import ./spin { Spin, run_up_beats }
 
@@ -28,6 +29,15 @@ pub live sounding_beat: Int? = if @show is not none and @position >= F64(@first_
   @position.floor().to_int()
 } else {
   none
+}
+
+// While the disc winds back, the needle comes in from the rim to the beat before the spin's first.
+// From there it follows the groove.
+pub live needle_ring: F64 = if @position >= F64(@first_beat - 1) {
+  geometry.ring_between_beats(game.groove, @position)
+} else {
+  depth = F64(game.groove.ring_at(@first_beat - 1) - rim)
+  F64(rim) + depth * wound_back(@position - F64(@first_beat))
 }
 
 live beat_ms = game.puzzle.id.grade.beat_ms
@@ -79,8 +89,12 @@ action coast() {
 // In beats from the spin's first. The disc is eased back by a beat, and from there it turns
 // steadily.
 fn turn_at(position: F64) -> F64 {
-  if position >= -1.0 { return position }
-  -geometry.smooth((position + F64(run_up_beats)) / F64(run_up_beats - 1))
+  if position >= -1.0 { position } else { -wound_back(position) }
+}
+
+// It goes from 0 to 1 in all but the last beat of the run-up.
+fn wound_back(position: F64) -> F64 {
+  geometry.smooth((position + F64(run_up_beats)) / F64(run_up_beats - 1))
 }
 
 // The sound has all been scheduled, and goes on in a hidden tab, which gets no frames. So here and

@@ -2,7 +2,7 @@ import json
 import test_tabs { BrowserTab, css, open_blank_tab, open_tab, wait }
 import ./helpers {
   Dial, Listener, PinnedDisc, answer, cut_by_keys, disc, drag_through, drawn_rings, pinned_discs,
-  point_to, spin_through, status, tap_site, tune,
+  open_with, pick_in_score, point_to, rings_of, spin_through, status, tap_site, tune,
 }
 import ./speaker { Sound }
 
@@ -328,10 +328,18 @@ fn number_in(tab: BrowserTab, selector: Str, attribute: Str, before: Str, after:
   text.strip_prefix(before)?.strip_suffix(after)?.to_float() else panic("no number is in {text}")
 }
 
-// Checks the picture of a spin that's `position` beats past its first.
-fn expect_picture(tab: BrowserTab, rings: [Int], dial: Dial, position: F64) {
-  degrees = number_in(tab, ".platter", "style", "rotate: ", "deg;")
-  expect degrees.is_near(-360.0 * position / F64(dial.spokes), 0.01)
+fn degrees_turned(tab: BrowserTab) -> F64 {
+  number_in(tab, ".platter", "style", "rotate: ", "deg;")
+}
+
+fn needle_radius(tab: BrowserTab) -> F64 {
+  -number_in(tab, ".stylus", "transform", "translate(0 ", ")")
+}
+
+// Checks the picture of a spin that's `position` beats past the groove's first.
+fn expect_picture(tab: BrowserTab, rings: [Int], dial: Dial, position: F64, laps_skipped: Int = 0) {
+  laps = position / F64(dial.spokes) - F64(laps_skipped)
+  expect degrees_turned(tab).is_near(-360.0 * laps, 0.01)
 
   beat = position.floor().to_int_clamped()
   expect tab.name_of(css(".sounding"))
@@ -340,7 +348,7 @@ fn expect_picture(tab: BrowserTab, rings: [Int], dial: Dial, position: F64) {
   // The needle goes from one beat's ring to the next's, and strays from an even pace by under a
   // tenth.
   (from, to) = (dial.radius(rings[beat]), dial.radius(rings[min(beat + 1, rings.size - 1)]))
-  needle = -number_in(tab, ".stylus", "transform", "translate(0 ", ")")
+  needle = needle_radius(tab)
   expect needle.is_near(from + (to - from) * (position - F64(beat)), 0.1 * (to - from).abs() + 0.01)
 }
 
@@ -375,6 +383,68 @@ test "a disc of each grade is cut, turns steadily at its own tempo, and is won a
   tab.reload()
   tab.click("Discs")
   expect tab.name_of(css("a.solved")).ends_with("No. 1, {pinned.title}, solved without a hint")
+}
+
+test "from each grade's last lap, the disc turns steadily with the needle in the groove" {
+  set_time_limit(2m)
+  sample = each(samples)
+  dial = sample.pinned().dial()
+  laps_skipped = (sample.rings.size - 2) / dial.spokes
+  tab = open_with(sample.rings, key: sample.key)
+  tab.set_frame_rate(5)
+  tab.click("Bend")
+  tab.click("Spin")
+  first = laps_skipped * dial.spokes
+  for now_ms in 200..(3 + sample.rings.size - first) * sample.beat_ms by 200 {
+    wait(200ms)
+    beats_in = F64(now_ms) / F64(sample.beat_ms) - 3.0
+    if beats_in >= 0.0 {
+      expect_picture(tab, sample.rings, dial, F64(first) + beats_in, laps_skipped: laps_skipped)
+    }
+  }
+
+  wait(200ms)
+  expect tab.count(css(".advice.won")) == 1
+}
+
+test "from a lap, the disc winds back as ever, while the needle comes in from the rim" {
+  (from_rim, from_lap) = (open_with(answer), open_tab("/"))
+  pick_in_score(from_lap, 2, 5)
+  for tab in [from_rim, from_lap] {
+    tab.set_frame_rate(25)
+    tab.click("Spin")
+  }
+
+  var radii = List<F64>()
+  for _ in 0..6 {
+    expect degrees_turned(from_lap).is_near(degrees_turned(from_rim), 0.01)
+    expect from_lap.count(css(".sounding, .ripple")) == 0
+    radii.push(needle_radius(from_lap).round())
+    wait(160ms)
+  }
+
+  // The rim has a radius of 428, and the fifth ring, where lap 1 ends and lap 2 begins, of 188.
+  expect radii == [428.0, 391.0, 308.0, 226.0, 188.0, 188.0]
+  expect degrees_turned(from_lap) == 0.0 and needle_radius(from_lap) == 188.0
+  expect from_lap.name_of(css(".sounding")).starts_with("lap 2, beat 1:")
+}
+
+test "from a lap, no earlier beat ripples or is lit, even while the picture waits for the sound" {
+  lag_ms = each(0, 400)
+
+  // The last three beats of lap 1 are studs.
+  tab = open_with(rings_of("1 1 1 1 1 1 2 3 4 3 3 3 / 5 6 5 6"))
+  tab.set_frame_rate(5)
+  tab.click("Bend")
+  Speaker.lag_ms.answer_next(u32(lag_ms))
+  tab.click("Spin")
+  for _ in 0..1000 + lag_ms by 200 {
+    expect tab.count(css(".sounding, .ripple")) == 0
+    wait(200ms)
+  }
+
+  expect tab.count(css(".ripple")) == 1 and tab.count(css(".ripple.note-e")) == 1
+  expect tab.name_of(css(".sounding")).starts_with("lap 2, beat 1:")
 }
 
 test "Listen plays each grade's tune at its own tempo, and the score keeps time" {

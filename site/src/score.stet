@@ -39,7 +39,8 @@ view Beat(beat: Int) {
   live wanted = game.puzzle.tune.note_on(beat)
   live played = game.played.note_on(beat)
   live is_cut = beat < game.groove.beats()
-  live was_heard = game.is_judged or (playback.is_spinning and F64(beat) <= playback.position)
+  live was_reached = playback.first_beat <= beat and F64(beat) <= playback.position
+  live was_heard = game.is_judged or (playback.is_spinning and @was_reached)
   live is_wrong = game.wrong_beats.has(beat) and (@was_heard or not game.is_tune_hidden)
   live theirs = sound_name(@wanted, is_hidden: game.is_tune_hidden)
   live yours = if @is_cut { sound_name(@played) } else { "not cut" }

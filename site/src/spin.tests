@@ -1,4 +1,5 @@
-// Spinning from the picked beat's lap. playback.tests has the spins that start from the rim.
+// Spinning from the picked beat's lap. playback.tests has the disc and the needle, and the
+// spins that start from the rim.
 import test_tabs { BrowserTab, css, open_tab, wait }
 import ./helpers {
   Listener, answer, drawn_rings, open_with, pick_in_score, press_keys, rings_of, spin_through,
@@ -108,6 +109,24 @@ test "in a lap after the tune is over, the flute is silent" {
   expect heard() == ("C 960, G 1600", "")
   verdict = "17 beats are off. On lap 1, beat 7, your groove has a rest where the tune has E."
   expect_end(tab, 1920ms, "From lap 3. {two_voices}", verdict)
+}
+
+test "by ear, a wrong beat is marked as it's reached, and an earlier lap's waits for the verdict" {
+  tab = open_with(rings_of("1 1 3 1 1 1 2 3 4 4 4 5 / 5 6 5 6 6 5 5 5 5 6 hub"))
+  tab.click("Play by ear")
+  spin_from(tab, 2, 1)
+  wait(2000ms)
+  expect tab.count(css(".wrong")) == 0
+  for pause in [500ms, 1979ms] {
+    wait(pause)
+    expect tab.count(css(".wrong")) == 1
+      and tab.name_of(css(".wrong")).starts_with("lap 2, beat 5:")
+  }
+
+  wait(1ms)
+  expect tab.count(css(".wrong")) == 2
+  expect tab.name_of(css(".lap:first-child .wrong")).starts_with("lap 1, beat 3:")
+  expect tab.name_of(css(".lap:last-child .wrong")).starts_with("lap 2, beat 5:")
 }
 
 test "another pick, or Done, doesn't alter a spin that's under way" {
