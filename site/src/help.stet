@@ -45,6 +45,10 @@ pub view Help(on.close) {
           " never costs the star. Press Done to cut again."
         </p>
         <p>
+          "While a beat is picked, Spin starts at that beat’s lap, so you hear your change sooner."
+          " It still judges the whole groove. To spin from the rim, press Done first."
+        </p>
+        <p>
           "On a phone, the row of buttons under the disc is the spoke you’re working on. Press one to bend or cut there."
         </p>
       </div>

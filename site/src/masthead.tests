@@ -61,6 +61,14 @@ test "the help explains bending, and lists its keys" {
   }
 }
 
+test "the help explains spinning from a lap" {
+  tab = open_tab("/")
+  tab.click("How to play")
+  for words in ["Spin starts at that beat’s lap", "judges the whole groove", "press Done first"] {
+    expect tab.has_text(role(:dialog), words)
+  }
+}
+
 test "Share copies a link to this disc" {
   tab = open_tab("/?disc=reel-4")
   tab.click("Share")
