@@ -103,3 +103,19 @@ test "a drag that bends never cuts or goes back, and moves nothing unless it's f
   expect bent_by_drag([0, 0, 0], 2, [(2.0, 2.0), (2.0, 3.0)]) == [0, 0, 0]
   expect bent_by_drag([1, 3, 5, 6], 2, [(3.0, 6.0), (2.0, 4.0)]) == [1, 3, 5, 6]
 }
+
+test "a drag that bends holds still on the far half of the disc" {
+  for (beat, rings) in [(3.9, [1, 3, 1]), (4.1, [0, 1, 0]), (9.9, [0, 1, 0]), (10.1, [1, 3, 1])] {
+    expect bent_by_drag([0, 0, 0], 1, [(1.0, 0.0), (1.0, 1.0), (beat, 3.0)]) == rings
+  }
+}
+
+test "while bending, a tap on the hub's edge is refused, but only at the picked beat's spoke" {
+  start = Groove.along(layout, [1, 3, 5])
+  bend = Bend.near(start, 2) else panic("there's no beat to pick")
+  for (beat, ring, is_refused) in [(2.0, 6.0, true), (3.0, 6.0, false), (2.0, 7.0, false)] {
+    var groove = copy start
+    refusal = Stroke(Spot { beat, ring }).end_bend(bend, edit groove)
+    expect groove == start and refusal == if is_refused { :no_room } else { none }
+  }
+}
