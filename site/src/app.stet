@@ -43,6 +43,11 @@ claim before game.judge(spin) {
   }
 }
 
+// Nor is a spin judged unless it was played, from the same lap.
+claim before game.judge(spin) {
+  any Synthesizer.play(cues: played) returned _ { played == spin.cues() }
+}
+
 spec fn was_all_heard(spin: Spin, start: F64, now: F64, lag_ms: u32) -> Bool {
   every cue in spin.cues() { cue.delay_ms + lag_ms < (now - start).to_int_clamped() }
 }

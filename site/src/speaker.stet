@@ -39,6 +39,18 @@ pub fn cues_for(
     }
   }
 
+  claim every cue in result {
+    any beat in first..end {
+      tune.note_on(beat) is some(note)
+        and cue.sound == voice(note)
+        and cue.delay_ms == delay_ms + (beat - first) * beat_ms
+    }
+  }
+
+  claim every later in 0..result.size {
+    every earlier in 0..later { result[earlier].delay_ms < result[later].delay_ms }
+  }
+
   claim result.size == range_list(first, end).count(beat => tune.note_on(beat) is not none)
   claim every cue in result {
     delay_ms <= cue.delay_ms < delay_ms + (end - first) * beat_ms

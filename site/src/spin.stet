@@ -1,5 +1,5 @@
 // One spin of a disc: what it plays, from which lap, and when it's over.
-import ./groove { Groove }
+import ./groove { Groove, Site }
 import ./puzzle { Puzzle }
 import ./speaker { Cue, cues_for }
 
@@ -17,6 +17,8 @@ pub type Spin {
 // A spin from the start of the lap that has `beat` in it.
 pub fn Spin.new(take puzzle: Puzzle, take groove: Groove, beat: Size) -> Spin {
   require beat < groove.beats()
+  claim identical(result.puzzle, puzzle) and result.groove == groove
+  claim result.first_beat <= beat < result.first_beat + groove.layout.spokes
 
   Spin { first_beat: beat - beat % groove.layout.spokes, puzzle, groove }
 }
@@ -29,7 +31,41 @@ pub fn Spin.end_beat(self) -> Int {
   max(@groove.beats(), if @groove.is_finished() { @puzzle.tune.beats.size } else { 0 })
 }
 
+// What's due on a beat, by the studs and the tune themselves. A finished groove reaches all of the
+// tune.
+spec fn Spin.is_due(self, beat: Int, cue: Cue) -> Bool {
+  cue.delay_ms == (3 + beat - @first_beat) * @puzzle.id.grade.beat_ms and match cue.sound {
+    :chime(note) => beat < @groove.path.size
+      and @puzzle.disc.studs.get(Site {
+        spoke: beat % @puzzle.disc.layout.spokes,
+        ring: @groove.path[beat],
+      }) == note
+    :flute(note) => beat < @puzzle.tune.beats.size
+      and @puzzle.tune.beats[beat] == note
+      and (beat < @groove.path.size or @groove.is_finished())
+    else => false
+  }
+}
+
 pub fn Spin.cues(self) -> List<Cue> {
+  // From its first beat on, it sounds all that's due and nothing else, and nothing twice.
+  claim every beat: Size {
+    every cue: Cue {
+      if beat >= @first_beat and @is_due(beat, cue) { result.has(cue) }
+    }
+  }
+
+  claim every cue in result {
+    any beat in @first_beat..@end_beat() { @is_due(beat, cue) }
+  }
+
+  claim every later in 0..result.size {
+    every earlier in 0..later { result[earlier] != result[later] }
+  }
+
+  // The run-up is silent.
+  claim every cue in result { cue.delay_ms >= 3 * @puzzle.id.grade.beat_ms }
+
   played = @puzzle.disc.play(@groove)
   delay_ms = run_up_beats * @beat_ms()
   cues_for(played, note => :chime(note), @first_beat, @end_beat(), @beat_ms(), delay_ms)
