@@ -102,6 +102,18 @@ test("a spin is silent for its run-up, and then sounds the groove beside the ori
   await assertHeard(recording, both)
 })
 
+test("a spin from a lap is silent for its run-up, and then sounds only that lap", async t => {
+  const recording = await record(t, "carillon-1", carillonAnswer, [[0, "b"], [0, "s"], [4]])
+  const all = [
+    ...notes(chime, carillon.slice(36), 0.75, 0.25),
+    ...notes(flute, carillon.slice(36), 0.75, 0.25),
+    ...notes(sparkle, "CDEFGA", 4.15, 0.07),
+  ]
+  assertStruckOnceEach(recording, all)
+  await assertQuiet(recording, silence, 0, 0.75)
+  await assertHeard(recording, all)
+})
+
 test("the busiest disc never clips, and its win is greeted with the scale", async t => {
   const recording = await record(t, "carillon-1", carillonAnswer, [[0, "s"], [13]])
   const all = [
@@ -180,5 +192,17 @@ for (const [delay, due] of [[0.2, 8.52], [null, 8.32]]) {
     await tab.press("s")
     assert.deepEqual(await shownAt(tab, due - 0.01, ".advice.won"), [])
     assert.deepEqual(await shownAt(tab, due, ".advice.won"), ["It rings true! Every note is on its beat."])
+  })
+}
+
+// This groove fills every ring of a reel, in 113 beats. The tape is too short for a spin from before lap 4.
+for (const [lap, due] of [[7, 4.8], [4, 16.32]]) {
+  test(`from lap ${lap} of the longest groove, the verdict comes at ${due} s`, async t => {
+    const tab = await openDisc(t, "reel-1", Array.from({ length: 113 }, (_, beat) => Math.floor(beat / 16)))
+    await tab.press("b")
+    await tab.evaluate(`document.querySelector('.beat[aria-label^="lap ${lap}, beat 16:"]').click()`)
+    await tab.press("s")
+    assert.match(...await shownAt(tab, due - 0.01, ".advice"), new RegExp(`^From lap ${lap}\\. `))
+    assert.match(...await shownAt(tab, due, ".advice"), /^\d+ beats are off\. On lap 1, /)
   })
 }
