@@ -36,3 +36,41 @@ Two bugs, both seen on the built page in headless Chromium 156, with no real sou
 ### What's called proved
 
 In a scratch copy, I made a spin send its notes only after it had ended, and made the advice show the verdict throughout the spin. All 91 claims were still proved. So README.md now says that only the length of the wait is proved, and not that the notes were heard in it. It also says that the proofs on wins leave out two windows saving at once.
+
+## 2027-01-09, second review, of 0fc8cf8
+
+This one looked where the first didn't: at imprecise presses, the dialogs, storage that fails, and discs beyond the pinned ones. The code is the same, so the two bugs above still stand, and I didn't try them again.
+
+Two more bugs, both seen on the release build in headless Chromium 156. Touch was emulated, with no real phone. Rings and W are as above, and spokes count clockwise from 1 at the top.
+
+### Bugs
+
+**3. A double-click on a disc in the cabinet can cut back its saved groove.**
+
+- *Input.* In a window of 1366 by 768, on lullaby-3, cut a lap on ring 1 and eight beats on ring 2. Go to reel-1. Open Discs, and double-click the middle of lullaby-3's picture.
+- *Right answer.* Lullaby-3 opens with its 20 beats. The player only chose a disc, and README.md says that grooves are saved.
+- *What it did.* It opened with 2 beats, and saved that over the 20. The advice was "Next is C, on lap 1, beat 3.", with no warning. Undo brings them back, but a player who hasn't seen the groove go has no reason to press it. After a reload, Undo was off and the 18 beats were gone.
+- *Also.* It happened on every try, with about 50 to 250 ms between the clicks. It depends on where the picture lies. With long unfinished grooves on the first 24 discs, a double-click changed 3 of them at that size, 7 at 1920 by 1080, and 8 at 1440 by 900. Some gained a beat or had one moved, and one carillon went from 44 beats to 6. A double tap at 390 by 844 took lullaby-6 from 20 beats to 5.
+
+**4. On a phone, a tap that slips by 6 px cuts back a disc that shows as won.**
+
+- *Input.* On a touch screen of 390 by 844, have lullaby-1 won with W. Tap the C on spoke 2, ring 1, and let the finger slip 6 px downward before it lifts. That's about a millimeter, and less than half the stud's width. At 360 by 740, 5 px is enough.
+- *Right answer.* C sounds, and nothing changes. README.md and the help both say that no tap changes a disc that shows as won. Drags may, but Chromium took this for a tap: it sent a click, as it did for a slip of 12 px, on the disc and on Listen alike.
+- *What it did.* Nothing sounded, and the groove went from 23 beats to 2, which was saved. The win and the star were kept, and "Restore win" was offered.
+- *Also.* The same slip spoils other taps. With W's first eight beats cut, a tap on the C on spoke 5, ring 4 was silent, and got "To cut, drag from the end of the groove", where README.md says that it sounds and isn't refused. A tap to move the last beat did nothing, and neither did a tap to bend it.
+
+### For the owner to decide
+
+- **Should a spin say "Carry on to the hub" at a dead end that the page has just pointed out?** On lullaby-1, cut 1 1 1 1 1 1 2 3 5 4 4 5 / 5 6 5 6 5 5 5 5. The advice is "The tune needs D on lap 2, beat 9, and the cutter can’t reach one. Go back, and try another way." After a spin it's "So far it plays the tune. Carry on to the hub.", and it stays so. No way on can win.
+- **While bending, should the notes round the edge follow the picked beat?** Cut 1 2 1 1 1 1 2 3 4 4 4 5 on lullaby-1, and pick lap 1, beat 2, which needs a C. The edge shows a rest at that spoke, since it's showing lap 2, so the wrong gap looks right. The score has it right. The help says only that those notes "show what the tune needs on each spoke".
+- **Should a spin that ends in a hidden tab save its win?** Spin W, switch tabs, and close the first once the spin's time is up. No win is saved, though the groove is. Going back to the tab before closing it does save the win.
+- **Should wrong beats be marked by more than color?** With forced colors, as in high contrast mode, a wrong beat in the score looks like a right one, and on a light theme the marked spots all but vanish. Nor does a beat's label tell a screen reader that it's wrong. By ear, that leaves only the first mistake, which the verdict names.
+
+### What else I tried, and found right
+
+- About 24,000 random steps by mouse and by touch, with keys, buttons, dialogs, another disc and the browser's Back coming in the middle of drags. There was no error, the drawn groove matched the save at every check, and a starred win was kept.
+- Making the first 5,000 discs of each grade, in a native test. None hung or panicked.
+- Dragging W in and back out, along curves and straight lines, with 1 to 12 moves a beat. Each struck stud rippled once in a spin.
+- Storage that's blocked or full. The page warns and plays on, and an unsaved win was saved once there was room.
+- Keys while a dialog is open or the switch has the focus, and Ctrl, Alt or Cmd with H. None took a hint by mistake, and nor did a double tap on a cabinet disc that lay over Hint.
+- The site in a subfolder, with 1,000 saved wins for its worker to check. Share after Next disc, a second win on one disc, and a phone on its side.
