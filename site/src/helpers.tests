@@ -139,13 +139,20 @@ pub fn press_keys(tab: BrowserTab, keys: Str) {
   for key in keys.words() { tab.press(key) }
 }
 
+// A groove of so many beats that keeps to ring 1 for a lap, then to ring 2, and so on.
+pub fn ring_by_ring(beats: Size) -> List<Int> { List.filled_by(beats, beat => beat / 12) }
+
 // Opens a disc with a groove that was saved on an earlier visit.
 pub fn open_with(rings: [Int], key: Str = "lullaby-1") -> BrowserTab {
   tab = open_blank_tab()
+  visit_with(tab, rings, key: key)
+  tab
+}
+
+pub fn visit_with(tab: BrowserTab, rings: [Int], key: Str = "lullaby-1") {
   save = json.fill(`{"records": {"KEY": {"draft": ?}}}`, rings).replace("KEY", key)
   tab.store(:local, "spiral-groove", save)
   tab.visit("/?disc={key}")
-  tab
 }
 
 // Presses a beat in the score. The lap and the beat count from 1, as they do on the page.

@@ -2,8 +2,8 @@
 // spins that start from the rim.
 import test_tabs { BrowserTab, css, open_tab, wait }
 import ./helpers {
-  Listener, answer, drawn_rings, open_with, pick_in_score, press_keys, rings_of, spin_through,
-  status, tap_site,
+  Listener, answer, drawn_rings, open_with, pick_in_score, press_keys, ring_by_ring, rings_of,
+  spin_through, status, tap_site,
 }
 import ./speaker { Speaker }
 
@@ -28,9 +28,6 @@ fn heard() -> (Text, Text) {
 
   (chimes.join(", "), flute.join(", "))
 }
-
-// A groove of so many beats that keeps to ring 1 for a lap, then to ring 2, and so on.
-fn ring_by_ring(beats: Size) -> List<Int> { List.filled_by(beats, beat => beat / 12) }
 
 // Checks that a spin has just so long left to run.
 fn expect_end(tab: BrowserTab, left: Duration, advice: Str, verdict: Str) {
