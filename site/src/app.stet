@@ -7,6 +7,7 @@ import ./foundry
 import ./game
 import ./hint { hint_for }
 import ./masthead { Masthead }
+import ./presses
 import ./progress { Progress }
 import ./saves
 import ./solver
@@ -71,7 +72,11 @@ claim never uses Progress.note except [saves.note]
 
 view Page() {
   <title>"{game.puzzle.id.title()} · Cut the Spiral Groove"</title>
-  <div class="page dark" on.keydown={commands.press_key(event)}>
+  <div
+    class="page dark"
+    on.keydown={commands.press_key(event)}
+    on.pointerdown={presses.note_press(event)}
+  >
     <Masthead/>
     <main>
       <hgroup>

@@ -1,6 +1,7 @@
 import icons { Icon }
 import ./game
 import ./playback
+import ./presses
 import ./saves
 
 pub view Transport() {
@@ -36,24 +37,44 @@ pub view Tools() {
   live is_blank = game.groove.beats() == 0
 
   <div class="tools">
-    <button class="ghost" disabled={@is_blank} on.click={game.step_back()}>
+    <button
+      class="ghost"
+      disabled={@is_blank}
+      on.click={if presses.is_meant(event) { game.step_back() }}
+    >
       <Icon name={icons.step_back}/>"Back"
     </button>
-    <button class="ghost" disabled={not game.history.can_undo()} on.click={game.undo_change()}>
+    <button
+      class="ghost"
+      disabled={not game.history.can_undo()}
+      on.click={if presses.is_meant(event) { game.undo_change() }}
+    >
       <Icon name={icons.undo_2}/>"Undo"
     </button>
-    <button class="ghost" disabled={not game.history.can_redo()} on.click={game.redo_change()}>
+    <button
+      class="ghost"
+      disabled={not game.history.can_redo()}
+      on.click={if presses.is_meant(event) { game.redo_change() }}
+    >
       <Icon name={icons.redo_2}/>"Redo"
     </button>
-    <button class="ghost" disabled={@is_blank} on.click={game.clear()}>
+    <button
+      class="ghost"
+      disabled={@is_blank}
+      on.click={if presses.is_meant(event) { game.clear() }}
+    >
       <Icon name={icons.eraser}/>"Clear"
     </button>
-    <button class="ghost" disabled={game.is_won} on.click={game.ask_for_hint()}>
+    <button
+      class="ghost"
+      disabled={game.is_won}
+      on.click={if presses.is_meant(event) { game.ask_for_hint() }}
+    >
       <Icon name={icons.lightbulb}/>"Hint"
     </button>
   </div>
   if game.can_restore_win {
-    <button class="restore small" on.click={game.restore_win()}>
+    <button class="restore small" on.click={if presses.is_meant(event) { game.restore_win() }}>
       <Icon name={icons.trophy}/>"Restore win"
     </button>
   }
@@ -65,13 +86,13 @@ pub view Steering() {
   live can_cut = not game.is_bending and not game.groove.is_finished()
 
   <div class="steering">
-    <button disabled={not @can_steer} on.click={game.steer(-1)}>
+    <button disabled={not @can_steer} on.click={if presses.is_meant(event) { game.steer(-1) }}>
       <Icon name={icons.maximize_2}/>"Outward"
     </button>
-    <button disabled={not @can_steer} on.click={game.steer(1)}>
+    <button disabled={not @can_steer} on.click={if presses.is_meant(event) { game.steer(1) }}>
       <Icon name={icons.minimize_2}/>"Inward"
     </button>
-    <button disabled={not @can_cut} on.click={game.cut_as_aimed()}>
+    <button disabled={not @can_cut} on.click={if presses.is_meant(event) { game.cut_as_aimed() }}>
       <Icon name={icons.redo}/>"Cut"
     </button>
   </div>

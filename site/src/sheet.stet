@@ -1,9 +1,16 @@
 // A dialog with a title and a button that closes it.
 import icons { Icon }
 import widgets/dialog
+import ./presses
 
 pub view Sheet(title: Str, children: view(), on.close) {
-  <dialog.Dialog class="leaf" aria-label={title} on.close={on.close()}>
+  // Any click here may be the one that closes it, and that includes one outside.
+  <dialog.Dialog
+    class="leaf"
+    aria-label={title}
+    on.close={on.close()}
+    on.click={presses.note_uncovering(event)}
+  >
     <header>
       <h2>{title}</h2>
       <button class="ghost icon" aria-label="Close" on.click={on.close()}>

@@ -1,6 +1,7 @@
 // The spoke being worked on, enlarged for a phone, where its studs are too small to press.
 import icons { Icon }
 import ./game
+import ./presses
 import ./wording { beat_name, place_name }
 
 pub view Spoke() {
@@ -24,7 +25,10 @@ view Ring(beat: Size, ring: Int) {
     class.picked={ring == game.groove.path.get(beat)}
     aria-label="{if game.is_bending { "Bend" } else { "Cut" }} to {place_name(game.puzzle, beat, ring)}"
     disabled={not game.open_rings.has(ring)}
-    on.click={if game.is_bending { game.bend_to(ring) } else { game.cut_at(ring) }}
+    on.click={
+      if not presses.is_meant(event) { return }
+      if game.is_bending { game.bend_to(ring) } else { game.cut_at(ring) }
+    }
   >
     if ring == game.layout.hub() {
       <span class="boss"><Icon name={icons.flower}/></span>

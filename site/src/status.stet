@@ -2,6 +2,7 @@
 import ./catalog { Grade }
 import ./game
 import ./playback
+import ./presses
 import ./saves
 import ./wording
 
@@ -36,7 +37,9 @@ pub view Status() {
       {@advice}
     </p>
     if game.shown_hint is some(:went_wrong(beat)) {
-      <button class="small" on.click={game.rewind(beat)}>"Go back there"</button>
+      <button class="small" on.click={if presses.is_meant(event) { game.rewind(beat) }}>
+        "Go back there"
+      </button>
     }
     if game.is_won and not playback.is_spinning { <Onward/> }
   </div>
@@ -51,11 +54,19 @@ view Onward() {
   live grade = game.puzzle.id.grade
 
   <nav aria-label="More discs">
-    <a class="button primary small" href="?disc={saves.saved.first_unsolved(@grade).key()}">
+    <a
+      class="button primary small"
+      href="?disc={saves.saved.first_unsolved(@grade).key()}"
+      on.click={presses.note_uncovering(event)}
+    >
       "Next disc"
     </a>
     if Grade.all.get(Int(@grade) + 1) is some(harder) {
-      <a class="button small" href="?disc={saves.saved.first_unsolved(harder).key()}">
+      <a
+        class="button small"
+        href="?disc={saves.saved.first_unsolved(harder).key()}"
+        on.click={presses.note_uncovering(event)}
+      >
         "Try a {harder.name}"
       </a>
     }

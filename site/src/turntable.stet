@@ -6,6 +6,7 @@ import ./game
 import ./geometry { Point, Spot, picture_size }
 import ./needle { Needle, Ripples }
 import ./playback
+import ./presses
 
 const view_box = "{-picture_size / 2.0} {-picture_size / 2.0} {picture_size} {picture_size}"
 
@@ -53,7 +54,7 @@ fn press(event: PointerEvent) {
   if event.button != 0 { return }
   if playback.is_spinning {
     playback.stop()
-  } else if not playback.is_coasting {
+  } else if not playback.is_coasting and not presses.is_stray(event) {
     game.pointer_down(event.id, spot_of(event))
   }
 }
