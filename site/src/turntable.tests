@@ -1,9 +1,11 @@
-import test_tabs { BrowserTab, css, open_tab }
+import math { tau }
+import test_tabs { BrowserTab, css, open_blank_tab, open_tab, wait }
 import ./helpers {
   Listener, marks, open_with, pick_in_score, pinned_discs, rings_of, status, answer, cut_by_keys,
   disc, drag_through, drawn_rings, place, point_to, spin_through, start_dragging, tap_site,
+  visit_with,
 }
-import ./speaker { Speaker }
+import ./speaker { Sound, Speaker }
 
 with test_tabs
 
@@ -209,4 +211,57 @@ test "a key or another tab's change ends a drag that's bending, which stays as a
   expect drawn_rings(tab) == [0, 0, 1]
   tab.click("Undo")
   expect drawn_rings(tab) == [0, 0, 0] and tab.is_disabled("Undo")
+}
+
+fn open_on_touch_screen(width: Int, height: Int, rings: [Int]) -> BrowserTab {
+  tab = open_blank_tab()
+  tab.add_touch_screen()
+  tab.resize(width, height)
+  visit_with(tab, rings)
+  tab
+}
+
+// Touches a site, and slips so many pixels before lifting, at a share of a turn from straight down.
+// It gives what sounded.
+fn slip_on(tab: BrowserTab, beat: Int, ring: Int, pixels: F64, turn: F64 = 0.0) -> List<Sound> {
+  earlier = Speaker.play.calls.size
+  (x, y) = place(F64(beat), ring)
+  slip = pixels * 1000.0 / tab.bounding_box(disc()).width
+  tab.finger_down(disc(), x, y)
+  tab.finger_move(disc(), x + slip * (turn * tau).sin(), y + slip * (turn * tau).cos())
+  tab.finger_up()
+  Speaker.play.calls[earlier..].flat_map(call => call.args.cues).map(cue => cue.sound)
+}
+
+test "on a phone, a tap that slips only sounds a stud of a disc that shows as won"
+    with Speaker = Listener {} {
+  set_time_limit(2m)
+  (width, height) = each((390, 844), (320, 640))
+  tab = open_on_touch_screen(width, height, answer)
+  spin_through(tab)
+  wait(1s)
+  for pixels in [6.0, 9.0] {
+    for eighth in 0..8 {
+      expect slip_on(tab, 1, 0, pixels, turn: F64(eighth) / 8.0) == [:chime(:c)]
+      expect drawn_rings(tab) == answer and tab.count(css(".turntable.won")) == 1
+    }
+  }
+}
+
+test "on a phone, a tap that slips sounds a far stud, or moves the last beat, and a drag bends it"
+    with Speaker = Listener {} {
+  set_time_limit(2m)
+  moved = rings_of("1 1 1 1 1 1 2 4")
+  tab = open_on_touch_screen(390, 844, answer[..8])
+  expect slip_on(tab, 4, 3, 9.0) == [:chime(:c)] and tab.count(css(".refused")) == 0
+  for key in ["escape", "b"] {
+    tab.press(key)
+    _ = slip_on(tab, 7, 3, 9.0)
+    expect drawn_rings(tab) == moved
+    tab.press("ctrl+z")
+  }
+
+  // This is straight in along the eighth spoke.
+  _ = slip_on(tab, 7, 2, 18.0, turn: 5.0 / 12.0)
+  expect drawn_rings(tab) == moved and tab.is_visible("Done")
 }
