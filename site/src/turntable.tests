@@ -1,9 +1,10 @@
 import math { tau }
+import random
 import test_tabs { BrowserTab, css, open_blank_tab, open_tab, wait }
 import ./helpers {
   Listener, marks, open_with, pick_in_score, pinned_discs, rings_of, status, answer, cut_by_keys,
-  disc, drag_through, drawn_rings, place, point_to, spin_through, start_dragging, tap_site,
-  visit_with,
+  disc, drag_through, drawn_rings, place, point_to, press_keys, spin_through, start_dragging,
+  tap_site, visit_with,
 }
 import ./speaker { Sound, Speaker }
 
@@ -213,8 +214,8 @@ test "a key or another tab's change ends a drag that's bending, which stays as a
   expect drawn_rings(tab) == [0, 0, 0] and tab.is_disabled("Undo")
 }
 
-fn open_on_touch_screen(width: Int, height: Int, rings: [Int]) -> BrowserTab {
-  tab = open_blank_tab()
+fn open_on_touch_screen(width: Int, height: Int, rings: [Int], browser: Str = "tab") -> BrowserTab {
+  tab = open_blank_tab(browser: browser)
   tab.add_touch_screen()
   tab.resize(width, height)
   visit_with(tab, rings)
@@ -228,7 +229,10 @@ fn slip_on(tab: BrowserTab, beat: Int, ring: Int, pixels: F64, turn: F64 = 0.0) 
   (x, y) = place(F64(beat), ring)
   slip = pixels * 1000.0 / tab.bounding_box(disc()).width
   tab.finger_down(disc(), x, y)
-  tab.finger_move(disc(), x + slip * (turn * tau).sin(), y + slip * (turn * tau).cos())
+  if pixels > 0.0 {
+    tab.finger_move(disc(), x + slip * (turn * tau).sin(), y + slip * (turn * tau).cos())
+  }
+
   tab.finger_up()
   Speaker.play.calls[earlier..].flat_map(call => call.args.cues).map(cue => cue.sound)
 }
@@ -264,4 +268,37 @@ test "on a phone, a tap that slips sounds a far stud, or moves the last beat, an
   // This is straight in along the eighth spoke.
   _ = slip_on(tab, 7, 2, 18.0, turn: 5.0 / 12.0)
   expect drawn_rings(tab) == moved and tab.is_visible("Done")
+}
+
+test "on any screen, a press that stays within 10 px does just what a still one does"
+    with Speaker = Listener {} {
+  set_time_limit(4m)
+  (width, height) = each((240, 320), (412, 915), (844, 390), (1920, 1080))
+  var rng = random.new(width)
+  tabs =
+    ["still", "slipping"].map(name => open_on_touch_screen(width, height, answer, browser: name))
+  for tab in tabs { spin_through(tab) }
+  wait(1s)
+
+  // The disc shows as won, is being bent, is being cut, and is being bent short of the hub.
+  for keys in ["", "b left", "b left left left left left left", "b"] {
+    for tab in tabs { press_keys(tab, keys) }
+    for _ in 0..5 {
+      beat = max(0, drawn_rings(tabs[0]).size - rng.below(4))
+      ring = rng.below(7)
+      pixels = if rng.chance(0.5) { 10.0 } else { 10.0 * rng.float() }
+      expect slip_on(tabs[1], beat, ring, pixels, turn: rng.float())
+        == slip_on(tabs[0], beat, ring, 0.0)
+      expect drawn_rings(tabs[1]) == drawn_rings(tabs[0]) and status(tabs[1]) == status(tabs[0])
+    }
+  }
+}
+
+// The largest disc is 1000 px wide, and a tap on it has always been allowed 14.
+test "a press that goes any further is a drag" with Speaker = Listener {} {
+  set_time_limit(2m)
+  (width, height, tap, drag) = each((320, 640, 10.0, 10.5), (1920, 1080, 13.5, 14.5))
+  tab = open_on_touch_screen(width, height, [0, 0])
+  expect slip_on(tab, 4, 3, tap) == [:chime(:c)] and tab.count(css(".refused")) == 0
+  expect slip_on(tab, 4, 3, drag) == [] and status(tab).starts_with("To cut, drag from the end")
 }
