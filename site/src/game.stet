@@ -128,11 +128,11 @@ fn put_on(id: DiscId) {
   forget_advice()
 }
 
-pub fn pointer_down(pointer: Int, spot: Spot) {
+pub fn pointer_down(pointer: Int, spot: Spot, pixel: F64) {
   if @press is some(held) and held.pointer != pointer { return }
   let_go()
   if @is_bending and gestures.beat_under(@groove, spot) is some(beat) { pick(beat) }
-  @press = Press { pointer, stroke: Stroke(spot), before: @groove }
+  @press = Press { pointer, stroke: Stroke(spot, pixel), before: @groove }
 }
 
 pub fn pointer_move(pointer: Int, spot: Spot) {

@@ -4,8 +4,10 @@ import ./bend { Bend, pickable_beats }
 import ./geometry { Spot }
 import ./groove { Groove, Layout }
 
-// A press that moves less than this, in the picture's units, is a tap.
+// A press is a tap while it stays within either of these, in the picture's units and in pixels.
+// The hundredth is for rounding in the pointer's position.
 const tap_slop = 14.0
+const tap_slop_pixels = 10.01
 
 // A drag has hold of the cutter from this far behind the groove's head to this far ahead, in beats.
 // Going back any further takes a beat off.
@@ -28,15 +30,19 @@ pub table Refusal | advice: Str {
 // One press of a pointer, from when it goes down until it's let go.
 pub type Stroke {
   start: Spot,
+  slop: F64,
   pub readonly last: Spot,
   pub readonly is_drag: Bool = false,
   found_groove: Bool = false,
 }
 
-pub fn Stroke.new(start: Spot) -> Stroke { Stroke { start, last: start } }
+// `pixel` is the size of one of the screen's pixels, in the picture's units.
+pub fn Stroke.new(start: Spot, pixel: F64) -> Stroke {
+  Stroke { start, slop: max(tap_slop, tap_slop_pixels * pixel), last: start }
+}
 
 fn Stroke.is_wobble(self, spot: Spot, layout: Layout) -> Bool {
-  spot.point(layout).distance_to(@start.point(layout)) < tap_slop
+  spot.point(layout).distance_to(@start.point(layout)) < @slop
 }
 
 pub fn Stroke.move_to(edit self, spot: Spot, edit groove: Groove) {

@@ -2,10 +2,13 @@ import ./groove { Layout }
 
 const layout = Layout { spokes: 12, rings: 6 }
 
+// These gestures are on a disc that's 1000 px wide.
+const pixel = 1.0
+
 // The path after a drag through these beats and rings, in one move from each to the next.
 fn dragged(path: [Int], spots: [(F64, F64)]) -> List<Int> {
   var groove = Groove.along(layout, path)
-  var stroke = Stroke(Spot { beat: spots[0].0, ring: spots[0].1 })
+  var stroke = Stroke(Spot { beat: spots[0].0, ring: spots[0].1 }, pixel)
   for (beat, ring) in spots[1..] { stroke.move_to(Spot { beat, ring }, edit groove) }
   expect stroke.is_drag and stroke.release(edit groove) is none
   groove.path
@@ -13,7 +16,7 @@ fn dragged(path: [Int], spots: [(F64, F64)]) -> List<Int> {
 
 fn tapped(path: [Int], spoke: Int, ring: Int) -> (List<Int>, Refusal?) {
   var groove = Groove.along(layout, path)
-  refusal = Stroke(Spot.at(spoke, ring)).release(edit groove)
+  refusal = Stroke(Spot.at(spoke, ring), pixel).release(edit groove)
   (groove.path, refusal)
 }
 
@@ -47,7 +50,7 @@ test "a drag that starts earlier on the groove carries on from there" {
 }
 
 test "a drag far from the cutter cuts nothing, and says why" {
-  var groove = Groove.along(layout, [0, 1]), stroke = Stroke(Spot.at(5, 3))
+  var groove = Groove.along(layout, [0, 1]), stroke = Stroke(Spot.at(5, 3), pixel)
   for spoke in [6, 8] { stroke.move_to(Spot.at(spoke, 3), edit groove) }
   expect stroke.release(edit groove) == :missed_cutter and groove.path == [0, 1]
 }
@@ -73,7 +76,7 @@ test "a tap that can't cut says why, and changes nothing" {
 }
 
 test "a tap with a slight wobble is still a tap" {
-  var groove = Groove(layout), stroke = Stroke(Spot.at(0, 1))
+  var groove = Groove(layout), stroke = Stroke(Spot.at(0, 1), pixel)
   stroke.move_to(Spot { beat: 0.02, ring: 1.1 }, edit groove)
   expect not stroke.is_drag and stroke.release(edit groove) is none and groove.path == [1]
 }
@@ -82,7 +85,7 @@ test "a tap with a slight wobble is still a tap" {
 fn bent_by_drag(path: [Int], beat: Int, spots: [(F64, F64)]) -> List<Int> {
   var groove = Groove.along(layout, path)
   bend = Bend.near(groove, beat) else panic("there's no beat to pick")
-  var stroke = Stroke(Spot { beat: spots[0].0, ring: spots[0].1 })
+  var stroke = Stroke(Spot { beat: spots[0].0, ring: spots[0].1 }, pixel)
   for spot in spots[1..] {
     stroke.bend_to(Spot { beat: spot.0, ring: spot.1 }, bend, edit groove)
   }
@@ -115,7 +118,7 @@ test "while bending, a tap on the hub's edge is refused, but only at the picked 
   bend = Bend.near(start, 2) else panic("there's no beat to pick")
   for (beat, ring, is_refused) in [(2.0, 6.0, true), (3.0, 6.0, false), (2.0, 7.0, false)] {
     var groove = copy start
-    refusal = Stroke(Spot { beat, ring }).end_bend(bend, edit groove)
+    refusal = Stroke(Spot { beat, ring }, pixel).end_bend(bend, edit groove)
     expect groove == start and refusal == if is_refused { :no_room } else { none }
   }
 }

@@ -55,7 +55,7 @@ fn press(event: PointerEvent) {
   if playback.is_spinning {
     playback.stop()
   } else if not playback.is_coasting and not presses.is_stray(event) {
-    game.pointer_down(event.id, spot_of(event))
+    game.pointer_down(event.id, spot_of(event), picture_size / event.width)
   }
 }
 
