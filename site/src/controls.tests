@@ -1,14 +1,10 @@
 import json
-import test_tabs { BrowserTab, css, open_blank_tab, open_tab, wait }
-import ./helpers { Listener, answer, cut_by_keys, drawn_rings, spin_through, status }
-import ./progress { Progress, Record }
+import test_tabs { css, open_blank_tab, open_tab, wait }
+import ./helpers { Listener, answer, cut_by_keys, drawn_rings, saved_record, spin_through, status }
+import ./progress { Record }
 import ./speaker { Speaker }
 
 with test_tabs, Speaker = Listener {}
-
-fn saved_record(tab: BrowserTab) -> Record {
-  json.decode<Progress>(tab.stored(:local, "spiral-groove") else "").record("lullaby-1")
-}
 
 test "a win that was cleared can be restored after a reload, in every tab, as one step to undo" {
   takes_hint = each(false, true)

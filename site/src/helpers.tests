@@ -2,6 +2,7 @@
 import json
 import math { tau }
 import test_tabs { BrowserTab, css, open_blank_tab, wait }
+import ./progress { Progress, Record }
 import ./speaker { Cue, Speaker }
 
 // It stands in for the synthesizer, so a test can read its calls, and needn't run in Chromium.
@@ -153,6 +154,10 @@ pub fn visit_with(tab: BrowserTab, rings: [Int], key: Str = "lullaby-1") {
   save = json.fill(`{"records": {"KEY": {"draft": ?}}}`, rings).replace("KEY", key)
   tab.store(:local, "spiral-groove", save)
   tab.visit("/?disc={key}")
+}
+
+pub fn saved_record(tab: BrowserTab, key: Str = "lullaby-1") -> Record {
+  json.decode<Progress>(tab.stored(:local, "spiral-groove") else "").record(key)
 }
 
 // Presses a beat in the score. The lap and the beat count from 1, as they do on the page.

@@ -2,10 +2,10 @@
 import json
 import test_tabs { BrowserTab, css, open_blank_tab, wait }
 import ./helpers {
-  Listener, answer, drawn_rings, open_with, point_to, press_keys, ring_by_ring, tap_site,
-  visit_with,
+  Listener, answer, drawn_rings, open_with, point_to, press_keys, ring_by_ring, saved_record,
+  tap_site, visit_with,
 }
-import ./progress { Progress, Record }
+import ./progress { Record }
 import ./speaker { Speaker }
 
 with test_tabs, Speaker = Listener {}
@@ -115,16 +115,12 @@ fn uncover(tab: BrowserTab, way: Uncovering) -> Text {
   tab.address().replace("/?disc=", "")
 }
 
-fn saved_record(tab: BrowserTab, key: Str) -> Record {
-  json.decode<Progress>(tab.stored(:local, "spiral-groove") else "").record(key)
-}
-
 // The buttons are found on the page, so one that's added later is tried too.
 test "for half a second, no press on the disc or on any button changes a groove or takes a hint" {
   set_time_limit(4m)
   tab = open_blank_tab()
   key = uncover(tab, each(Uncovering.same_disc, Uncovering.next_disc))
-  (before, hinted) = (saved_record(tab, key), tab.count(css(".pointer")))
+  (before, hinted) = (saved_record(tab, key: key), tab.count(css(".pointer")))
   buttons = css("main button:enabled:not(.beat:nth-child(n + 3))")
   wait(499ms)
   for is_bending in [false, true] {
@@ -137,14 +133,14 @@ test "for half a second, no press on the disc or on any button changes a groove 
     tab.pointer_down()
     for ring in 1..3 { point_to(tab, 0, ring) }
     tab.pointer_up()
-    expect saved_record(tab, key) == before
+    expect saved_record(tab, key: key) == before
 
     // The list is read afresh each time, since a press may move the buttons.
     var i = 0
     while tab.bounding_boxes(buttons).get(i) is some(box) {
       at = Pixel { x: box.x + box.width / 2.0, y: box.y + box.height / 2.0 }
       press_at(tab, at, is_touch: is_bending)
-      expect saved_record(tab, key) == before and tab.count(css(".pointer")) <= hinted
+      expect saved_record(tab, key: key) == before and tab.count(css(".pointer")) <= hinted
       i += 1
     }
 
@@ -157,15 +153,15 @@ test "a press goes by when it begins, however long it's held, and acts after hal
   set_time_limit(2m)
   tab = open_blank_tab()
   key = uncover(tab, each(Uncovering.all))
-  before = saved_record(tab, key).draft
+  before = saved_record(tab, key: key).draft
   wait(499ms)
   tab.hover("Back")
   tab.pointer_down()
   wait(2ms)
   tab.pointer_up()
-  expect saved_record(tab, key).draft == before
+  expect saved_record(tab, key: key).draft == before
   tab.click("Back")
-  expect saved_record(tab, key).draft == before[..before.size - 1]
+  expect saved_record(tab, key: key).draft == before[..before.size - 1]
 }
 
 test "straight after such a press, a key works any button, and Listen takes a press" {

@@ -3,8 +3,9 @@
 import test_tabs { BrowserTab, css, open_tab, wait }
 import ./helpers {
   Listener, answer, drawn_rings, open_with, pick_in_score, press_keys, ring_by_ring, rings_of,
-  spin_through, status, tap_site,
+  saved_record, spin_through, status, tap_site,
 }
+import ./progress { Record }
 import ./speaker { Speaker }
 
 with test_tabs, Speaker = Listener {}
@@ -149,10 +150,44 @@ test "a bend ends a spin from a lap, with no verdict" {
   expect status(tab) == "On lap 1, beat 3, your groove has G where the tune has D."
 }
 
-test "a winning groove wins from a later lap, and keeps its star, once the spin has run out" {
+const rings_true = "It rings true! Every note is on its beat."
+
+test "a new win is played from the rim, though the picked beat is in a lap with no notes" {
+  rings = rings_of("1 3 3 3 5 4 4 4 4 2 2 4 / 4 4 4 6 6 5 5 5 5 5 5 5 / 6 6 6 hub")
+  tab = open_with(rings, key: "lullaby-3")
+  if each(false, true) { tab.click("Play by ear") }
+  tab.set_frame_rate(25)
+  press_keys(tab, "b s")
+  (chimes, flute) = heard()
+  expect chimes == flute and chimes.starts_with("E 960,") and chimes.split(',').list().size == 15
+  wait(9919ms)
+  expect saved_record(tab, key: "lullaby-3") == Record { draft: rings }
+  expect_end(tab, 1ms, two_voices, rings_true)
+  expect saved_record(tab, key: "lullaby-3") == Record { draft: rings, winning: rings }
+}
+
+test "only a winning groove that isn't the saved win spins from the rim, and the beat stays picked" {
+  set_time_limit(2m)
+  other_win = answer[..5] + [1] + answer[6..]
   tab = open_with(answer)
-  spin_from(tab, 2, 10)
-  expect_end(tab, 4480ms, "From lap 2. {two_voices}", "It rings true! Every note is on its beat.")
+  spin_from(tab, 2, 5)
+  expect_end(tab, 8320ms, two_voices, rings_true)
+  expect tab.name_of(css(".beat.picked")).starts_with("lap 2, beat 5:")
+  tab.click("Spin")
+  expect_end(tab, 4480ms, "From lap 2. {two_voices}", rings_true)
+
+  pick_in_score(tab, 1, 6)
+  tab.press("down")
+  spin_from(tab, 2, 5)
+  wait(8319ms)
+  expect saved_record(tab) == Record { draft: other_win, winning: answer }
+  expect_end(tab, 1ms, two_voices, rings_true)
+  expect saved_record(tab) == Record { draft: other_win, winning: other_win }
+
+  pick_in_score(tab, 1, 3)
+  press_keys(tab, "down down")
+  spin_from(tab, 2, 5)
+  expect_end(tab, 4480ms, "From lap 2. {two_voices}", slip_verdict)
   tab.reload()
   tab.click("Discs")
   expect tab.name_of(css("a.solved")) == "Lullaby No. 1, Herons at Dusk, solved without a hint"
