@@ -21,12 +21,14 @@ const config = site.Config { base: "./" }
 
 with Speaker = Synthesizer {}
 
-// Only a spin of that very groove can record a win, once the browser's frames say that it's over.
+// Only a spin of that very groove can record a win, once the browser's frames say that every beat
+// from the rim has had its time.
 claim before saves.note(puzzle, event) {
   if event is :spun(groove) {
     any Spin.is_over(ended, start, now, lag_ms) returned true {
       ended.puzzle.id == puzzle.id
         and ended.groove == groove
+        and ended.first_beat == 0
         and was_a_frame(start)
         and was_a_frame(now)
         and any Synthesizer.lag_ms returned reported { reported == lag_ms }

@@ -1,5 +1,6 @@
 // Spinning from the picked beat's lap. playback.tests has the disc and the needle, and the
 // spins that start from the rim.
+import json
 import test_tabs { BrowserTab, css, open_tab, wait }
 import ./helpers {
   Listener, answer, drawn_rings, open_with, pick_in_score, press_keys, ring_by_ring, rings_of,
@@ -191,6 +192,16 @@ test "only a winning groove that isn't the saved win spins from the rim, and the
   tab.reload()
   tab.click("Discs")
   expect tab.name_of(css("a.solved")) == "Lullaby No. 1, Herons at Dusk, solved without a hint"
+}
+
+test "a spin from a lap saves no win, even if the saved one is erased while it runs" {
+  tab = open_with(answer)
+  spin_through(tab)
+  spin_from(tab, 2, 5, frame_rate: 5)
+  tab.store(:local, "spiral-groove", json.fill(`{"records": {"lullaby-1": {"draft": ?}}}`, answer))
+  expect status(tab) == "From lap 2. {two_voices}"
+  wait(5s)
+  expect status(tab) == rings_true and saved_record(tab) == Record { draft: answer }
 }
 
 test "whatever stops another spin stops one from a lap, which then wins nothing" {
