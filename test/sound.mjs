@@ -32,9 +32,9 @@ function notes(voice, tune, from, beatSeconds = 0.32) {
     letter in pitches ? [{ time: from + latency + beat * beatSeconds, hertz: voice * pitches[letter] }] : [])
 }
 
-// Opens a disc that has `draft` cut in it.
-async function openDisc(t, disc, draft) {
-  const saved = JSON.stringify({ records: { [disc]: { draft } } })
+// Opens a disc that has `draft` cut in it, and `winning` as its saved win.
+async function openDisc(t, disc, draft, winning = []) {
+  const saved = JSON.stringify({ records: { [disc]: { draft, winning } } })
   const tab = await browser.openTab(`/?disc=${disc}`, `${tapeScript}; localStorage["spiral-groove"] = '${saved}'`)
   t.after(tab.close)
   await tab.evaluate("tape.untilDrawn()")
@@ -42,8 +42,8 @@ async function openDisc(t, disc, draft) {
 }
 
 // Presses each key at its time, and records the rest.
-async function record(t, disc, draft, presses) {
-  const tab = await openDisc(t, disc, draft)
+async function record(t, disc, draft, presses, winning) {
+  const tab = await openDisc(t, disc, draft, winning)
   for (const [time, key] of presses) {
     if (time > 0) await tab.evaluate(`tape.windTo(${time})`)
     if (key) await tab.press(key)
@@ -103,7 +103,7 @@ test("a spin is silent for its run-up, and then sounds the groove beside the ori
 })
 
 test("a spin from a lap is silent for its run-up, and then sounds only that lap", async t => {
-  const recording = await record(t, "carillon-1", carillonAnswer, [[0, "b"], [0, "s"], [4]])
+  const recording = await record(t, "carillon-1", carillonAnswer, [[0, "b"], [0, "s"], [4]], carillonAnswer)
   const all = [
     ...notes(chime, carillon.slice(36), 0.75, 0.25),
     ...notes(flute, carillon.slice(36), 0.75, 0.25),

@@ -41,7 +41,7 @@ pub live played = @puzzle.disc.play(@groove)
 pub live wrong_beats = @puzzle.wrong_beats(@groove)
 
 // This is checked here, since the check of all the saved wins may not be done yet.
-live saved_win = saves.record_of(@puzzle.id).real_win(@puzzle)
+pub live saved_win = saves.record_of(@puzzle.id).real_win(@puzzle)
 
 pub live can_restore_win = @saved_win is some(win) and win != @groove
 
@@ -185,12 +185,13 @@ pub fn let_go() {
   if held.before != @groove { @history.record(held.before) }
 }
 
-// The verdict is on the groove that was spun, whatever is on the turntable by now.
+// The verdict is on the groove that was spun, whatever is on the turntable by now. Only a spin from
+// the rim has played all of it.
 pub fn judge(spin: Spin) {
   @judged = spin.groove
   forget_advice()
   @is_verdict_fresh = true
-  saves.note(spin.puzzle, :spun(spin.groove))
+  if spin.first_beat == 0 { saves.note(spin.puzzle, :spun(spin.groove)) }
 }
 
 pub fn toggle_bending() {

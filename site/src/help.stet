@@ -46,7 +46,9 @@ pub view Help(on.close) {
         </p>
         <p>
           "While a beat is picked, Spin starts at that beat’s lap, so you hear your change sooner."
-          " It still judges the whole groove. To spin from the rim, press Done first."
+          " It still judges the whole groove. To spin from the rim, press Done first. A new win has"
+          " to be played right through, so a groove that wins always spins from the rim, unless"
+          " it’s already this disc’s saved win."
         </p>
         <p>
           "On a phone, the row of buttons under the disc is the spoke you’re working on. Press one to bend or cut there."

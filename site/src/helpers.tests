@@ -143,15 +143,16 @@ pub fn press_keys(tab: BrowserTab, keys: Str) {
 // A groove of so many beats that keeps to ring 1 for a lap, then to ring 2, and so on.
 pub fn ring_by_ring(beats: Size) -> List<Int> { List.filled_by(beats, beat => beat / 12) }
 
-// Opens a disc with a groove that was saved on an earlier visit.
-pub fn open_with(rings: [Int], key: Str = "lullaby-1") -> BrowserTab {
+// Opens a disc with a groove that was saved on an earlier visit, and perhaps won then.
+pub fn open_with(rings: [Int], key: Str = "lullaby-1", has_won: Bool = false) -> BrowserTab {
   tab = open_blank_tab()
-  visit_with(tab, rings, key: key)
+  visit_with(tab, rings, key: key, has_won: has_won)
   tab
 }
 
-pub fn visit_with(tab: BrowserTab, rings: [Int], key: Str = "lullaby-1") {
-  save = json.fill(`{"records": {"KEY": {"draft": ?}}}`, rings).replace("KEY", key)
+pub fn visit_with(tab: BrowserTab, rings: [Int], key: Str = "lullaby-1", has_won: Bool = false) {
+  record = Record { draft: rings, winning: if has_won { rings } else { [] } }
+  save = json.fill(`{"records": {"KEY": ?}}`, record).replace("KEY", key)
   tab.store(:local, "spiral-groove", save)
   tab.visit("/?disc={key}")
 }

@@ -64,7 +64,12 @@ test "the help explains bending, and lists its keys" {
 test "the help explains spinning from a lap" {
   tab = open_tab("/")
   tab.click("How to play")
-  for words in ["Spin starts at that beat’s lap", "judges the whole groove", "press Done first"] {
+  for words in [
+    "Spin starts at that beat’s lap",
+    "judges the whole groove",
+    "press Done first",
+    "a groove that wins always spins from the rim",
+  ] {
     expect tab.has_text(role(:dialog), words)
   }
 }

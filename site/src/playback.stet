@@ -61,7 +61,7 @@ pub fn toggle_spinning() {
   stop()
   game.let_go()
   if not was_spinning and game.groove.beats() > 0 {
-    run_spin(Spin(game.puzzle, game.groove, game.picked_beat else 0))
+    run_spin(Spin(game.puzzle, game.groove, game.picked_beat else 0, game.saved_win))
   }
 }
 

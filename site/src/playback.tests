@@ -390,7 +390,7 @@ test "from each grade's last lap, the disc turns steadily with the needle in the
   sample = each(samples)
   dial = sample.pinned().dial()
   laps_skipped = (sample.rings.size - 2) / dial.spokes
-  tab = open_with(sample.rings, key: sample.key)
+  tab = open_with(sample.rings, key: sample.key, has_won: true)
   tab.set_frame_rate(5)
   tab.click("Bend")
   tab.click("Spin")
@@ -408,7 +408,7 @@ test "from each grade's last lap, the disc turns steadily with the needle in the
 }
 
 test "from a lap, the disc winds back as ever, while the needle comes in from the rim" {
-  (from_rim, from_lap) = (open_with(answer), open_tab("/"))
+  (from_rim, from_lap) = (open_with(answer, has_won: true), open_tab("/"))
   pick_in_score(from_lap, 2, 5)
   for tab in [from_rim, from_lap] {
     tab.set_frame_rate(25)

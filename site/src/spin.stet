@@ -14,13 +14,22 @@ pub type Spin {
   // It starts as a lap does, and always has some of the groove to play.
   claim @first_beat % @groove.layout.spokes == 0 and @first_beat < @groove.path.size
 
-// A spin from the start of the lap that has `beat` in it.
-pub fn Spin.new(take puzzle: Puzzle, take groove: Groove, beat: Size) -> Spin {
+// A spin from the start of the lap that has `beat` in it, or from the rim if it would be a new win.
+pub fn Spin.new(take puzzle: Puzzle, take groove: Groove, beat: Size, saved_win: Groove?) -> Spin {
   require beat < groove.beats()
   claim identical(result.puzzle, puzzle) and result.groove == groove
-  claim result.first_beat <= beat < result.first_beat + groove.layout.spokes
+  claim if puzzle.is_won_by(groove) and saved_win != groove {
+    result.first_beat == 0
+  } else {
+    result.first_beat <= beat < result.first_beat + groove.layout.spokes
+  }
 
-  Spin { first_beat: beat - beat % groove.layout.spokes, puzzle, groove }
+  is_new_win = puzzle.is_won_by(groove) and saved_win != groove
+  Spin {
+    first_beat: if is_new_win { 0 } else { beat - beat % groove.layout.spokes },
+    puzzle,
+    groove,
+  }
 }
 
 pub fn Spin.beat_ms(self) -> Int { @puzzle.id.grade.beat_ms }

@@ -4,7 +4,7 @@ import json
 import test_tabs { BrowserTab, css, open_tab, wait }
 import ./helpers {
   Listener, answer, drawn_rings, open_with, pick_in_score, press_keys, ring_by_ring, rings_of,
-  saved_record, spin_through, status, tap_site,
+  saved_record, status, tap_site,
 }
 import ./progress { Record }
 import ./speaker { Speaker }
@@ -195,8 +195,7 @@ test "only a winning groove that isn't the saved win spins from the rim, and the
 }
 
 test "a spin from a lap saves no win, even if the saved one is erased while it runs" {
-  tab = open_with(answer)
-  spin_through(tab)
+  tab = open_with(answer, has_won: true)
   spin_from(tab, 2, 5, frame_rate: 5)
   tab.store(:local, "spiral-groove", json.fill(`{"records": {"lullaby-1": {"draft": ?}}}`, answer))
   expect status(tab) == "From lap 2. {two_voices}"
@@ -204,10 +203,12 @@ test "a spin from a lap saves no win, even if the saved one is erased while it r
   expect status(tab) == rings_true and saved_record(tab) == Record { draft: answer }
 }
 
-test "whatever stops another spin stops one from a lap, which then wins nothing" {
-  (tab, other) = (open_with(answer), open_tab("/"))
+test "whatever stops another spin stops one with a beat picked, which then has no verdict" {
+  set_time_limit(2m)
+  (rings, last_moment) = each((rings_of(one_slip), 4400ms), (answer, 8200ms))
+  (tab, other) = (open_with(rings), open_tab("/"))
   spin_from(tab, 2, 5, frame_rate: 5)
-  wait(4400ms)
+  wait(last_moment)
   match each("Stop", "Listen", "Listen to lap 1", "Hint", "Back", "hand", "other tab") {
     "hand" => tap_site(tab, 3, 0)
     "other tab" => other.click("Back")
@@ -216,6 +217,7 @@ test "whatever stops another spin stops one from a lap, which then wins nothing"
 
   expect Speaker.hush.calls.size == 1 and tab.count(css(".needle")) == 0
   wait(2s)
+  expect status(tab) != slip_verdict and status(tab) != rings_true
   tab.click("Discs")
   expect tab.name_of(css("a[aria-current]")) == "Lullaby No. 1, Herons at Dusk, begun"
 }

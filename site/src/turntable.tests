@@ -1,6 +1,6 @@
 import math { tau }
 import random
-import test_tabs { BrowserTab, css, open_blank_tab, open_tab, wait }
+import test_tabs { BrowserTab, css, open_blank_tab, open_tab }
 import ./helpers {
   Listener, marks, open_with, pick_in_score, pinned_discs, rings_of, status, answer, cut_by_keys,
   disc, drag_through, drawn_rings, place, point_to, press_keys, spin_through, start_dragging,
@@ -214,11 +214,12 @@ test "a key or another tab's change ends a drag that's bending, which stays as a
   expect drawn_rings(tab) == [0, 0, 0] and tab.is_disabled("Undo")
 }
 
+// The first lullaby's answer shows as won.
 fn open_on_touch_screen(width: Int, height: Int, rings: [Int], browser: Str = "tab") -> BrowserTab {
   tab = open_blank_tab(browser: browser)
   tab.add_touch_screen()
   tab.resize(width, height)
-  visit_with(tab, rings)
+  visit_with(tab, rings, has_won: rings == answer)
   tab
 }
 
@@ -242,8 +243,6 @@ test "on a phone, a tap that slips only sounds a stud of a disc that shows as wo
   set_time_limit(2m)
   (width, height) = each((390, 844), (320, 640))
   tab = open_on_touch_screen(width, height, answer)
-  spin_through(tab)
-  wait(1s)
   for pixels in [6.0, 9.0] {
     for eighth in 0..8 {
       expect slip_on(tab, 1, 0, pixels, turn: F64(eighth) / 8.0) == [:chime(:c)]
@@ -277,8 +276,6 @@ test "on any screen, a press that stays within 10 px does just what a still one 
   var rng = random.new(width)
   tabs =
     ["still", "slipping"].map(name => open_on_touch_screen(width, height, answer, browser: name))
-  for tab in tabs { spin_through(tab) }
-  wait(1s)
 
   // The disc shows as won, is being bent, is being cut, and is being bent short of the hub.
   for keys in ["", "b left", "b left left left left left left", "b"] {
