@@ -5,6 +5,7 @@ import { mkdtemp, readFile, rm } from "node:fs/promises"
 import { createServer } from "node:http"
 import { tmpdir } from "node:os"
 import { extname, join } from "node:path"
+import { setTimeout as sleep } from "node:timers/promises"
 
 const contentTypes = { ".html": "text/html", ".js": "text/javascript", ".svg": "image/svg+xml" }
 
@@ -66,8 +67,14 @@ export async function startBrowser(siteFolder) {
     const command = (method, params) => send(method, params, sessionId)
     await command("Page.enable")
     await command("Page.addScriptToEvaluateOnNewDocument", { source: before })
-    await command("Page.navigate", { url: `http://127.0.0.1:${server.address().port}${address}` })
+    const visit = address => command("Page.navigate", { url: `http://127.0.0.1:${server.address().port}${address}` })
+    await visit(address)
     return {
+      visit,
+      async back() {
+        const { currentIndex, entries } = await command("Page.getNavigationHistory")
+        await command("Page.navigateToHistoryEntry", { entryId: entries[currentIndex - 1].id })
+      },
       async evaluate(expression) {
         const { result, exceptionDetails } =
           await command("Runtime.evaluate", { expression, awaitPromise: true, returnByValue: true })
@@ -90,4 +97,13 @@ export async function startBrowser(siteFolder) {
   }
 
   return { openTab, stop }
+}
+
+// Waits until an expression is true in a tab, whose page may be replaced meanwhile.
+export async function until(tab, expression) {
+  const deadline = Date.now() + 60_000
+  while (!await tab.evaluate(`Boolean(${expression})`).catch(() => false)) {
+    if (Date.now() > deadline) throw new Error(`this never came true: ${expression}`)
+    await sleep(20)
+  }
 }
