@@ -8,6 +8,10 @@
   const ends = new Map()
   let context, rendering, recording
   let stoppedAt = 0
+  let isHeld = false
+
+  // How long frames have gone on for while the tape stood still.
+  let idleSeconds = 0
 
   // Like a real one on a phone, it gives no sound until it has been resumed.
   window.AudioContext = class extends OfflineAudioContext {
@@ -20,7 +24,16 @@
     }
 
     get state() { return this.#state }
-    async resume() { this.#state = "running" }
+    async resume() {
+      if (isHeld) await new Promise(() => {})
+      this.become("running")
+    }
+
+    become(state) {
+      if (state === this.#state) return
+      this.#state = state
+      setTimeout(() => this.dispatchEvent(new Event("statechange")))
+    }
 
     roll() {
       if (this.#state !== "running") throw new Error("the page never resumed its AudioContext")
@@ -43,7 +56,7 @@
   }
 
   const onFrame = requestAnimationFrame.bind(window)
-  window.requestAnimationFrame = draw => onFrame(() => draw(1000 * stoppedAt))
+  window.requestAnimationFrame = draw => onFrame(() => draw(1000 * (stoppedAt + idleSeconds)))
   const nextFrame = () => new Promise(onFrame)
   async function settle() {
     for (let i = 0; i < 3; i++) await nextFrame()
@@ -60,6 +73,26 @@
 
     // Until this is called, it's like a browser that has no such property.
     reportDelay(seconds) { AudioContext.prototype.outputLatency = seconds },
+
+    // The browser keeps the sound from running, as for a phone call, until `release`.
+    async hold(state = "suspended") {
+      isHeld = true
+      context?.become(state)
+      await settle()
+    },
+
+    async release() {
+      isHeld = false
+      context.become("running")
+      await settle()
+    },
+
+    // Lets time pass for the frames alone.
+    async idle(seconds) {
+      await settle()
+      idleSeconds += seconds
+      await settle()
+    },
 
     async windTo(seconds) {
       await settle()
