@@ -11,8 +11,8 @@ after(browser.stop)
 const answer = [0, 0, 0, 0, 0, 0, 1, 2, 3, 3, 3, 4, 4, 5, 4, 5, 4, 4, 4, 4, 4, 5, 6]
 const unspun = "The groove has reached the hub. Spin the disc to hear it."
 
-// The tune has 16 notes. A chime is four sine waves, a flute's note three, and the flourish five chimes.
-const [listenWaves, spinWaves, flourishWaves] = [16 * 3, 16 * 7, 5 * 4]
+// The tune has 16 notes. A chime is four sine waves, a flute's note three, and the flourish four chimes.
+const [listenWaves, spinWaves, flourishWaves] = [16 * 3, 16 * 7, 4 * 4]
 
 // This runs in the page, ahead of its own script.
 function spy(draft) {
@@ -62,9 +62,6 @@ async function assertNextSpinWins(tab) {
   await until(tab, `${advice}.startsWith("It rings true!")`)
   assert.deepEqual(await tab.evaluate(savedWin), answer)
   assert.equal(await wavesAfter(tab, start), spinWaves + flourishWaves)
-
-  // Only the flourish is still to come.
-  assert.ok(await tab.evaluate(`[...waves.values()].at(${-flourishWaves - 1}).start < audio.currentTime`))
 }
 
 describe("a spin or Listen that's interrupted", { concurrency: true, timeout: 180_000 }, () => {

@@ -3,7 +3,7 @@
 // To run it by itself: stet build --dev && SITE=site/tmp/site test/sound.mjs
 import assert from "node:assert/strict"
 import { readFileSync } from "node:fs"
-import { after, test } from "node:test"
+import { after, describe, test } from "node:test"
 import { setTimeout as sleep } from "node:timers/promises"
 import { startBrowser, until } from "./studio/chromium.mjs"
 
@@ -230,27 +230,29 @@ const breaks = {
   "leaving the page": `dispatchEvent(new PageTransitionEvent("pagehide", { persisted: true })), tape.idle(9)`,
 }
 
-// These are in the run-up, just before a note, while notes ring, and after the last has been struck.
-for (const [key, time] of [["s", 0.5], ["s", 0.96], ["s", 2], ["s", 8.3], ["l", 0.3], ["l", 6.9]]) {
-  for (const [name, script] of Object.entries(breaks)) {
-    test(`after ${name}, ${time} s into ${key}, there's no verdict or sound until the next spin`, async t => {
-      const tab = await openDisc(t, "lullaby-1", lullabyAnswer)
-      await tab.press(key)
-      await tab.evaluate(`tape.windTo(${time})`)
-      await tab.evaluate(script)
-      await assertEndedUnjudged(tab)
-      await tab.evaluate("tape.windTo(10)")
-      await assertEndedUnjudged(tab)
+describe("a break in the sound", { concurrency: 3 }, () => {
+  // These are in the run-up, just before a note, while notes ring, and after the last has been struck.
+  for (const [key, time] of [["s", 0.5], ["s", 0.96], ["s", 2], ["s", 8.3], ["l", 0.3], ["l", 6.9]]) {
+    for (const [name, script] of Object.entries(breaks)) {
+      test(`after ${name}, ${time} s into ${key}, there's no verdict or sound until the next spin`, async t => {
+        const tab = await openDisc(t, "lullaby-1", lullabyAnswer)
+        await tab.press(key)
+        await tab.evaluate(`tape.windTo(${time})`)
+        await tab.evaluate(script)
+        await assertEndedUnjudged(tab)
+        await tab.evaluate("tape.windTo(10)")
+        await assertEndedUnjudged(tab)
 
-      await tab.press("s")
-      assert.deepEqual(await shownAt(tab, 18.31, ".advice.won"), [])
-      assert.deepEqual(await shownAt(tab, 18.33, ".advice.won"), [verdict])
-      const recording = await finish(tab)
-      await assertQuiet(recording, silence, time + 0.01, 10.96)
-      await assertHeard(recording, [...notes(chime, lullaby, 10.96), ...notes(flute, lullaby, 10.96)])
-    })
+        await tab.press("s")
+        assert.deepEqual(await shownAt(tab, 18.31, ".advice.won"), [])
+        assert.deepEqual(await shownAt(tab, 18.33, ".advice.won"), [verdict])
+        const recording = await finish(tab)
+        await assertQuiet(recording, silence, time + 0.01, 10.96)
+        await assertHeard(recording, [...notes(chime, lullaby, 10.96), ...notes(flute, lullaby, 10.96)])
+      })
+    }
   }
-}
+})
 
 // Plays a moment of the tune, and has the browser pause the sound.
 async function openPaused(t) {
@@ -271,6 +273,14 @@ for (const key of ["s", "l"]) {
     await assertQuiet(await finish(tab), silence, 1.01)
   })
 }
+
+test("a visit's first spin doesn't win in silence during a phone call", async t => {
+  const tab = await openDisc(t, "lullaby-1", lullabyAnswer)
+  await tab.evaluate("tape.hold()")
+  await tab.press("s")
+  await tab.evaluate(breaks["a phone call"])
+  await assertEndedUnjudged(tab)
+})
 
 test("a spin waits for paused sound that's slow to come back", async t => {
   const tab = await openPaused(t)

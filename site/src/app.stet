@@ -16,13 +16,14 @@ import ./spin { Spin }
 import ./spoke { Spoke }
 import ./synthesizer { Synthesizer }
 import ./turntable { Turntable }
+import ./playback
 
 const config = site.Config { base: "./" }
 
 with Speaker = Synthesizer {}
 
 // Only a spin of that very groove can record a win, once the browser's frames say that every beat
-// from the rim has had its time.
+// from the rim has had its time, with no break in the sound.
 claim before saves.note(puzzle, event) {
   if event is :spun(groove) {
     any Spin.is_over(ended, start, now, lag_ms) returned true {
@@ -31,6 +32,7 @@ claim before saves.note(puzzle, event) {
         and ended.first_beat == 0
         and was_a_frame(start)
         and was_a_frame(now)
+        and had_no_break(start, now)
         and any Synthesizer.lag_ms returned reported { reported == lag_ms }
     }
   }
@@ -49,6 +51,24 @@ claim before game.judge(spin) {
 // Nor is a spin judged unless it was played, from the same lap.
 claim before game.judge(spin) {
   any Synthesizer.play(cues: played) returned _ { played == spin.cues() }
+}
+
+// Nor if the sound broke off while it ran.
+claim before game.judge(spin) {
+  any Spin.is_over(ended, start, now) returned true {
+    identical(ended, spin) and had_no_break(start, now)
+  }
+}
+
+// The synthesizer's count of breaks was the same at both of these frames.
+spec fn had_no_break(start: F64, now: F64) -> Bool {
+  any Synthesizer.breaks returned count { had_breaks(start, count) and had_breaks(now, count) }
+}
+
+spec fn had_breaks(time: F64, count: Int) -> Bool {
+  any playback.unbroken_frame(breaks) returned frame {
+    breaks == count and identical(frame, some(time))
+  }
 }
 
 spec fn was_all_heard(spin: Spin, start: F64, now: F64, lag_ms: u32) -> Bool {

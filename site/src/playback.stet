@@ -97,18 +97,32 @@ fn wound_back(position: F64) -> F64 {
   geometry.smooth((position + F64(run_up_beats)) / F64(run_up_beats - 1))
 }
 
+// The next frame's time, or none if the sound has broken off since `breaks` was counted. It skips
+// frames while the sound is coming back from a pause, so that the picture can't get ahead.
+fn unbroken_frame(breaks: Int) -> F64? {
+  claim if result is not none { last Speaker.breaks returned breaks }
+
+  loop {
+    time = await Window.next_frame()
+    if Speaker.breaks() != breaks { return none }
+    if not Speaker.is_waking() { return time }
+  }
+}
+
 // The sound has all been scheduled, and goes on in a hidden tab, which gets no frames. So here and
-// in a spin, the picture goes by the time since the start, less the lag, and catches up.
+// in a spin, the picture goes by the time since the start, less the lag, and catches up. A break
+// in the sound has already silenced it, and ends the show at the next frame.
 action follow_tune(first: Int, end: Int) {
   restart if running
 
   lag_ms = F64(Speaker.lag_ms())
+  breaks = Speaker.breaks()
   @show = :listening
   @first_beat = first
   @position = F64(first) - lag_ms / F64(@beat_ms)
-  start = await Window.next_frame()
+  start = await unbroken_frame(breaks) else return end_show()
   while @position < F64(end) {
-    now = await Window.next_frame()
+    now = await unbroken_frame(breaks) else return end_show()
     @position = F64(first) + (now - start - lag_ms) / F64(@beat_ms)
   }
 
@@ -120,14 +134,15 @@ action run_spin(spin: Spin) {
 
   Speaker.play(spin.cues())
   lag_ms = Speaker.lag_ms()
+  breaks = Speaker.breaks()
   var is_flourish_due = spin.puzzle.is_won_by(spin.groove)
   @show = :spinning
   @first_beat = spin.first_beat
   @position = F64(spin.first_beat - run_up_beats)
   @turned = 0.0
-  start = await Window.next_frame()
+  start = await unbroken_frame(breaks) else return end_show()
   loop {
-    now = await Window.next_frame()
+    now = await unbroken_frame(breaks) else return end_show()
     beats_heard = max(0.0, now - start - F64(lag_ms)) / F64(spin.beat_ms())
     @position = F64(spin.first_beat - run_up_beats) + beats_heard
     beats_turned = turn_at(min(@position, F64(spin.end_beat())) - F64(spin.first_beat))

@@ -17,6 +17,14 @@ pub port Speaker {
 
   // How long a sound takes to be heard, as the browser reports it just now, or 0 if it doesn't.
   lag_ms() -> u32
+
+  // How many times the sound has broken off, because the page was left or the browser paused it.
+  // Each time, all that was sounding or still to come is dropped.
+  breaks() -> Int
+
+  // Whether what was just played is waiting for paused sound to come back. It soon does, or else
+  // that's another break.
+  is_waking() -> Bool
 }
 
 // The cues for the beats of a tune from `first` up to `end`, the first of them after `delay_ms`.

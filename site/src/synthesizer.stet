@@ -30,14 +30,29 @@ const tick: List<Partial> = [
 // A sine wave that has been scheduled, and the time at which it stops.
 data Wave { oscillator: OscillatorNode, end: F64 }
 
-// Sounds go into `bus`, and from there through `room` to the loudspeakers.
-data Rig { context: AudioContext, room: GainNode, bus: GainNode, waves: List<Wave> = [] }
+// Sounds go into `bus`, and from there through `room` and `limiter` to the loudspeakers.
+data Rig {
+  context: AudioContext,
+  limiter: DynamicsCompressorNode,
+  room: GainNode,
+  bus: GainNode,
+  waves: List<Wave> = [],
+}
 
 // By this many seconds after it's hushed, a sound has faded to nothing.
 const fade_time = 0.25
 
+// How long the browser is given to start the sound.
+const wake_time = 2s
+
 // A browser allows sound only after a click or a key press, so this is built for the first note.
 var built_rig: Rig? = none
+
+// Sound that has never run isn't paused unless the browser says so, since it may have none at all.
+type Flow = never_ran | running | paused
+
+var flow = Flow.never_ran
+var break_count = 0
 
 pub data Synthesizer {}
 
@@ -45,6 +60,18 @@ pub Synthesizer is Speaker {
   fn play(self, cues: [Cue]) { schedule(cues) }
   fn hush(self) { fade_out() }
   fn lag_ms(self) -> u32 { reported_lag_ms() }
+  fn breaks(self) -> Int { count_breaks() }
+  fn is_waking(self) -> Bool { is_coming_back() }
+}
+
+fn count_breaks() -> Int {
+  note_flow()
+  @break_count
+}
+
+fn is_coming_back() -> Bool {
+  note_flow()
+  @flow == :paused and wake.running
 }
 
 fn reported_lag_ms() -> u32 {
@@ -60,9 +87,13 @@ fn schedule(cues: [Cue]) {
     return
   }
 
-  if @built_rig is none and window.supports("AudioContext") { @built_rig = build_rig() }
+  if @built_rig is none and window.supports("AudioContext") {
+    @built_rig = build_rig(AudioContext())
+  }
+
+  note_flow()
+  if @flow != :running and @built_rig?.context is some(context) { wake(context) }
   if edit @built_rig is some(rig) {
-    if rig.context.state != :running { wake(rig.context) }
     now = rig.context.current_time + 0.01
     rig.waves.retain(wave => wave.end > now)
     for cue in cues { rig.sound(cue.sound, now + F64(cue.delay_ms) / 1000.0) }
@@ -80,15 +111,74 @@ fn fade_out() {
   }
 }
 
-// A phone suspends the sound for a call, or while the page is out of sight.
+// A fade or an echo would be paused too, and heard when the sound came back. So this leaves nothing
+// of the old rig.
+fn drop_sound() {
+  rig = @built_rig else return
+  rig.limiter.disconnect()
+  for wave in rig.waves {
+    wave.oscillator.stop(min(wave.end, rig.context.current_time))
+  }
+
+  @built_rig = build_rig(rig.context)
+}
+
+fn break_off() {
+  drop_sound()
+  @break_count += 1
+}
+
+// A phone suspends the sound for a call, or while the page is out of sight. The browser's event for
+// that comes a little later, so this is also called before anything that depends on the flow.
+fn note_flow() {
+  state = @built_rig?.context.state
+  if state == :running {
+    @flow = :running
+  } else if @flow == :running or (@flow == :never_ran and state == :interrupted) {
+    @flow = :paused
+    break_off()
+  }
+}
+
+// A hidden tab has no frames in which to notice a pause.
+task watch_flow {
+  run while @built_rig is not none
+
+  context = @built_rig?.context else return
+  loop {
+    await context.next_statechange()
+    note_flow()
+  }
+}
+
+task watch_for_leaving {
+  loop {
+    await Window.wait_for(["pagehide"])
+    break_off()
+  }
+}
+
+// If the sound doesn't start, the notes that are waiting for it mustn't come out later.
 action wake(context: AudioContext) {
+  restart if running
+
+  resume(context)
+  await sleep(wake_time)
+  note_flow()
+  match @flow {
+    :never_ran => drop_sound()
+    :paused => break_off()
+    :running => {}
+  }
+}
+
+action resume(context: AudioContext) {
   overlap if running
 
   await context.resume() catch _ { return }
 }
 
-fn build_rig() -> Rig {
-  context = AudioContext()
+fn build_rig(context: AudioContext) -> Rig {
   limiter = DynamicsCompressorNode(context, threshold: -10, knee: 8, ratio: 8)
   limiter.connect(context.destination)
   room = GainNode(context, gain: 0.8)
@@ -97,7 +187,7 @@ fn build_rig() -> Rig {
     .connect(ConvolverNode(context, buffer: echoes(context)))
     .connect(GainNode(context, gain: 0.3))
     .connect(limiter)
-  Rig { context, room, bus: new_bus(context, room) }
+  Rig { context, limiter, room, bus: new_bus(context, room) }
 }
 
 fn new_bus(context: AudioContext, room: GainNode) -> GainNode {
