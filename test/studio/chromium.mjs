@@ -59,10 +59,11 @@ export async function startBrowser(siteFolder) {
   }
   chromium.on("exit", giveUp)
 
-  // Opens the page with storage of its own, and runs the script `before` ahead of the page's.
-  async function openTab(address, before) {
-    const { browserContextId } = await send("Target.createBrowserContext")
-    const { targetId } = await send("Target.createTarget", { url: "about:blank", browserContextId })
+  // Opens the page with storage of its own, or else in a window `beside` another tab, whose storage
+  // it shares. It runs the script `before` ahead of the page's.
+  async function openTab(address, before, beside) {
+    const { browserContextId } = beside ?? await send("Target.createBrowserContext")
+    const { targetId } = await send("Target.createTarget", { url: "about:blank", browserContextId, newWindow: true })
     const { sessionId } = await send("Target.attachToTarget", { targetId, flatten: true })
     const command = (method, params) => send(method, params, sessionId)
     await command("Page.enable")
@@ -70,6 +71,7 @@ export async function startBrowser(siteFolder) {
     const visit = address => command("Page.navigate", { url: `http://127.0.0.1:${server.address().port}${address}` })
     await visit(address)
     return {
+      browserContextId,
       visit,
       async back() {
         const { currentIndex, entries } = await command("Page.getNavigationHistory")
