@@ -88,8 +88,14 @@ claim before hint_for(puzzle, groove) {
 // Nothing else asks the solver, apart from the foundry as it makes a disc.
 claim never uses solver.finish except [hint_for, foundry.cast]
 
-// There's no other way to save anything about a disc.
-claim never uses Storage.set except [saves.note, saves.remember_disc, saves.set_by_ear]
+// There's no other way to save anything about a disc. Settling only puts back what a receipt holds.
+claim never uses Storage.set except [
+  saves.note,
+  saves.remember_disc,
+  saves.set_by_ear,
+  saves.settle_receipts,
+]
+
 claim never uses Progress.note except [saves.note]
 
 view Page() {

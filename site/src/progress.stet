@@ -94,7 +94,8 @@ fn members(text: Str) -> List<(Text, Text)> {
 
 pub fn Progress.record(self, key: Str) -> Record { @records.get(key) else Record {} }
 
-pub fn Progress.note(edit self, puzzle: Puzzle, event: Event) {
+// It gives a receipt for anything that's been earned.
+pub fn Progress.note(edit self, puzzle: Puzzle, event: Event) -> ignorable Receipt? {
   spec key = puzzle.id.key()
   spec before = (old self).record(key)
   spec was_won = is_win(puzzle, before.winning)
@@ -132,12 +133,66 @@ pub fn Progress.note(edit self, puzzle: Puzzle, event: Event) {
     @record(key).needed_hint and not @record(key).has_star()
   }
 
+  // There's a receipt just when the win or the hint's cost has changed, and it has both.
+  claim (result is none)
+    == (@record(key).winning == before.winning and @record(key).needed_hint == before.needed_hint)
+  claim if result is some(receipt) {
+    receipt.key == key
+      and receipt.is_for_win == (event is :spun(_))
+      and receipt.winning == @record(key).winning
+      and receipt.needed_hint == @record(key).needed_hint
+  }
+
   edit record = @records.get_or_insert(puzzle.id.key(), Record {})
+  was = copy record
   match event {
     :drew(groove) => record.draft = groove.path
     :took_hint => if not is_win(puzzle, record.winning) { record.needed_hint = true }
     :spun(groove) => if puzzle.is_won_by(groove) { record.winning = groove.path }
   }
+
+  if record.winning == was.winning and record.needed_hint == was.needed_hint { return none }
+  Receipt {
+    key: puzzle.id.key(),
+    is_for_win: event is :spun(_),
+    winning: record.winning,
+    needed_hint: record.needed_hint,
+  }
+}
+
+// How a disc stood just after a win or a costly hint, from which a save that has missed that can be
+// put right.
+pub type Receipt { key: Text, is_for_win: Bool, winning: List<Int>, needed_hint: Bool }
+  where if is_for_win { not winning.is_empty() } else { needed_hint }
+
+pub Receipt is Json
+
+// A later receipt of the same name takes an earlier one's place.
+pub fn Receipt.name(self) -> Text { "{@key}/{if @is_for_win { "win" } else { "hint" }}" }
+
+pub fn Progress.honor(edit self, receipt: Receipt) {
+  spec before = (old self).record(receipt.key)
+
+  // A win and its star come back, whatever the save holds. So does a hint's cost, unless there's a
+  // win that the hint knew nothing of, which it can't have helped.
+  claim @record(receipt.key)
+    == if receipt.is_for_win or before.winning == receipt.winning {
+      Record { ..before, winning: receipt.winning, needed_hint: receipt.needed_hint }
+    } else {
+      before
+    }
+
+  // No disc stops being solved, a hint never solves one, and nothing else changes.
+  claim @record(receipt.key).is_solved() == (before.is_solved() or receipt.is_for_win)
+  claim every other: Text {
+    other == receipt.key or @record(other) == (old self).record(other)
+  }
+
+  claim @last_disc == old @last_disc and @is_by_ear == old @is_by_ear
+
+  edit record = @records.get_or_insert(receipt.key, Record {})
+  if receipt.is_for_win { record.winning = receipt.winning }
+  if record.winning == receipt.winning { record.needed_hint = receipt.needed_hint }
 }
 
 // What a record says: that these rings win the disc that has this key.

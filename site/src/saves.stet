@@ -1,9 +1,10 @@
 // The player's progress, kept in the browser.
+import json
 import storage
 import worker
 import widgets/toasts
 import ./catalog { DiscId }
-import ./progress { Event, Progress, Record, SavedWin }
+import ./progress { Event, Progress, Receipt, Record, SavedWin }
 import ./puzzle { Puzzle }
 
 const slot_key = "spiral-groove"
@@ -22,7 +23,57 @@ var mended_text: Text? = none
 live needs_mending =
   @slot.is_unreadable and not (@slot.has_failed and @slot_text.value == @mended_text)
 
-live readable = if @needs_mending { Progress.salvage(@slot_text.value) } else { @slot.value }
+live in_slot = if @needs_mending { Progress.salvage(@slot_text.value) } else { @slot.value }
+
+// Storage has no lock, so another window may write the slot without having heard of a change. A
+// win or a hint's cost therefore gets a receipt too, under a key that other play doesn't write.
+const receipt_prefix = "spiral-groove.receipt/"
+
+// By this long after a save, every window has heard of it.
+const receipt_life = 1m
+
+var receipts = read_receipts()
+live receipt_watch = storage.watch(receipt_prefix, on.outside_change: @receipts = read_receipts())
+
+fn read_receipts() -> List<Receipt> {
+  Storage.keys(:local)
+    .filter(key => key.starts_with(receipt_prefix))
+    .filter_map(key => json.try_decode<Receipt>(try Storage.get(:local, key)))
+}
+
+fn honoring(take progress: Progress, receipts: [Receipt]) -> Progress {
+  for receipt in receipts { progress.honor(receipt) }
+  progress
+}
+
+live readable = honoring(@in_slot, @receipts)
+live is_slot_behind = not @receipts.is_empty() and @readable != @in_slot
+
+task settle_receipts {
+  run while not @receipts.is_empty()
+  restart on @receipts, @is_slot_behind
+
+  if @is_slot_behind {
+    // A window that's being played in will do this with its next save, and mustn't be saved over.
+    await sleep(250ms)
+    change(_ => {})
+  } else {
+    await sleep(receipt_life)
+    retire_receipts()
+  }
+}
+
+fn retire_receipts() {
+  // A tab that was frozen may not have heard of a newer receipt, or of a save that lacks one.
+  due = copy @receipts
+  read_again()
+  if @receipts != due or @is_slot_behind or @slot.has_failed { return }
+  for receipt in due {
+    _ = Storage.set(:local, receipt_prefix + receipt.name(), none)
+  }
+
+  @receipts = []
+}
 
 // The saved wins that have been checked on this visit, and those of them that don't win. A false
 // one is ignored but not erased, so that a release with a mistake in it can't destroy real ones.
@@ -47,23 +98,40 @@ fn false_among(wins: [SavedWin]) -> List<SavedWin> { wins.filter(win => not win.
 
 pub fn record_of(id: DiscId) -> Record { @saved.record(id.key()) }
 
-pub fn note(puzzle: Puzzle, event: Event) { change(it => it.note(puzzle, event)) }
+pub fn note(puzzle: Puzzle, event: Event) {
+  receipt = change(it => it.note(puzzle, event)) else return
+  key = receipt_prefix + receipt.name()
+
+  // If there's no room for it, an older one mustn't be left to undo the change.
+  if not Storage.set(:local, key, json.encode(receipt)) { _ = Storage.set(:local, key, none) }
+  @receipts = read_receipts()
+}
 
 pub fn remember_disc(id: DiscId) { change(it => it.last_disc = id.key()) }
 
 pub fn set_by_ear(is_by_ear: Bool) { change(it => it.is_by_ear = is_by_ear) }
 
-// Before the slot saves over damaged text, it copies that to "spiral-groove.unread".
-fn change(make_change: pure fn(edit Progress)) {
-  // A tab that was frozen may not have heard of the damage.
-  @slot.read_again()
-  @slot_text.read_again()
+// Every save includes what the receipts hold. Before the slot saves over damaged text, it copies
+// that to "spiral-groove.unread".
+fn change<R: Owned>(make_change: pure fn(edit Progress) -> R) -> R {
+  // A tab that was frozen may not have heard of the damage, or of a receipt.
+  read_again()
   if @needs_mending {
     @mended_text = @slot_text.value
     @slot.set(Progress.salvage(@slot_text.value))
   }
 
-  @slot.change(make_change)
+  owed = @receipts
+  @slot.change(it => {
+    for receipt in owed { it.honor(receipt) }
+    make_change(edit it)
+  })
+}
+
+fn read_again() {
+  @slot.read_again()
+  @slot_text.read_again()
+  @receipts = read_receipts()
 }
 
 task tell_of_damage {

@@ -1,7 +1,9 @@
 // Two windows that save at the same moment, so that neither has heard of the other's change.
 import json
-import test_tabs { BrowserTab, open_blank_tab, open_tab, wait }
-import ./helpers { Listener, answer, press_keys, rings_of, saved_record, spin_through }
+import test_tabs { BrowserTab, css, open_blank_tab, open_tab, wait }
+import ./helpers {
+  Listener, answer, pick_in_score, press_keys, rings_of, saved_record, spin_through,
+}
 import ./progress { Record }
 import ./speaker { Speaker }
 
@@ -71,4 +73,82 @@ test "whatever two windows save at once, each win, star and hint's cost is kept,
 
     expect saved_record(tab, key: key) == expected
   }
+}
+
+const win = Turn { deed: :win, key: "lullaby-1" }
+const won = Record { draft: answer, winning: answer }
+
+test "a window that hasn't heard of a hint still pays for it" {
+  records = starting_records(Record {})
+  hinted = take_turn(Turn { deed: :hint, key: "lullaby-1" }, records, "hinted")
+  tab = take_turn(Turn { deed: :open_disc, key: "lullaby-1" }, records, "deaf")
+  stale = tab.stored(:local, "spiral-groove")
+  save_over(tab, hinted, is_heard: false)
+  tab.store(:local, "spiral-groove", stale, is_heard: false)
+  spin_through(tab)
+  expect saved_record(tab) == Record { ..won, needed_hint: true }
+}
+
+test "a win comes back as often as it's saved over, and a minute later only the save is left" {
+  tab = take_turn(win, starting_records(Record {}), "tab")
+  for _ in 0..3 {
+    wait(40s)
+    tab.store(
+      :local,
+      "spiral-groove",
+      json.fill(`{"records": {"lullaby-1": {"draft": ?}}}`, answer),
+    )
+    expect tab.is_visible("Next disc")
+    wait(1s)
+    expect saved_record(tab) == won
+  }
+
+  wait(1m)
+  expect tab.stored_keys(:local) == ["spiral-groove"] and saved_record(tab) == won
+}
+
+test "the window that saved over a win puts it back, once it hears of the receipt" {
+  records = starting_records(Record {})
+  tab = take_turn(Turn { deed: :cut, key: "lullaby-3" }, records, "tab")
+  winner = take_turn(win, records, "winner")
+  key = "spiral-groove.receipt/lullaby-1/win"
+  tab.store(:local, key, winner.stored(:local, key))
+  wait(1s)
+  expect saved_record(tab) == won and saved_record(tab, key: "lullaby-3").draft.size == 27
+}
+
+test "a win outlasts a save that's made while the winner's tab is frozen" {
+  tab = take_turn(win, starting_records(Record {}), "tab")
+  tab.store(:local, "spiral-groove", `{}`, is_heard: false)
+  wait(2m)
+  expect saved_record(tab).winning == answer
+}
+
+test "a newer win isn't undone by the last one's receipt, even if storage is full" {
+  is_full = each(false, true)
+  other_win = answer[..5] + [1] + answer[6..]
+  tab = take_turn(win, starting_records(Record {}), "tab")
+  pick_in_score(tab, 1, 6)
+  tab.press("down")
+  tab.set_storage_full(is_full)
+  spin_through(tab)
+  expect not tab.is_visible("Restore win")
+  tab.set_storage_full(false)
+  tab.press("up")
+  tab.reload()
+  tab.click("Restore win")
+  expect saved_record(tab) == Record { draft: other_win, winning: other_win }
+}
+
+test "a receipt that can't be read, or whose win is false, solves nothing" {
+  tab = open_blank_tab()
+  text = each(
+    "oops",
+    `{"key": "lullaby-1", "is_for_win": true, "winning": [], "needed_hint": false}`,
+    `{"key": "lullaby-1", "is_for_win": true, "winning": [0, 2], "needed_hint": false}`,
+  )
+  tab.store(:local, "spiral-groove.receipt/lullaby-1/win", text)
+  tab.visit("/")
+  tab.click("Discs")
+  expect tab.name_of(css("a[aria-current]")) == "Lullaby No. 1, Herons at Dusk, uncut"
 }
