@@ -51,6 +51,19 @@ describe("a break in the sound", { concurrency: 3 }, () => {
   }
 })
 
+for (const isPaused of [true, false]) {
+  test(`a spin that has played out in a hidden tab ${isPaused ? "is ended by a pause" : "wins"}`, async t => {
+    const tab = await openDisc(t, "lullaby-1", lullabyAnswer)
+    await tab.press("s")
+    await tab.evaluate("tape.windTo(0.5).then(tape.hide).then(() => tape.windTo(10))")
+    if (isPaused) await tab.evaluate("tape.hold().then(tape.release)")
+    await tab.evaluate("tape.show()")
+    if (isPaused) await assertEndedUnjudged(tab)
+    else assert.deepEqual(await tab.evaluate(`[${advice}, ${savedWin}]`), [verdict, lullabyAnswer])
+    assert.deepEqual(await tab.evaluate(`JSON.parse(localStorage["spiral-groove"]).records["lullaby-1"].draft`), lullabyAnswer)
+  })
+}
+
 // Plays a moment of the tune, and has the browser pause the sound.
 async function openPaused(t) {
   const tab = await openDisc(t, "lullaby-1", lullabyAnswer)

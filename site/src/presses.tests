@@ -3,7 +3,7 @@ import json
 import test_tabs { BrowserTab, css, open_blank_tab, wait }
 import ./helpers {
   Listener, answer, drawn_rings, open_with, point_to, press_keys, ring_by_ring, saved_record,
-  tap_site, visit_with,
+  status, tap_site, visit_with,
 }
 import ./progress { Record }
 import ./speaker { Speaker }
@@ -183,4 +183,22 @@ test "a press acts at once after a key has closed a dialog or opened a disc" {
 
   tab.click("Hint")
   expect tab.count(css(".pointer")) == 1
+}
+
+test "a stray press on the disc stops a spin, and Bend takes one though Back doesn't" {
+  tab = open_with(answer[..8])
+  tab.set_frame_rate(10)
+  for label in ["Spin", "How to play"] { tab.click(label) }
+  wait(1s)
+  tab.click("Close")
+  wait(100ms)
+  expect tab.count(css(".needle")) == 1 and Speaker.hush.calls.size == 0
+  tap_site(tab, 1, 0)
+  expect tab.count(css(".needle")) == 0 and drawn_rings(tab) == answer[..8]
+
+  for label in ["How to play", "Close"] { tab.click(label) }
+  wait(499ms)
+  for label in ["Bend", "Back"] { tab.click(label) }
+  expect status(tab) == "Bending lap 1, beat 8, at the C on ring 3."
+  expect drawn_rings(tab) == answer[..8]
 }

@@ -1,5 +1,9 @@
-import test_tabs { css, open_tab }
-import ./helpers { answer, drag_through, drawn_rings, status, tap_site }
+import test_tabs { BrowserTab, css, open_tab, wait }
+import ./helpers {
+  Listener, answer, cut_by_keys, drag_through, drawn_rings, open_with, rings_of, spin_through,
+  status, tap_site,
+}
+import ./speaker { Speaker }
 
 with test_tabs
 
@@ -41,4 +45,63 @@ test "the advice says when the next note is out of reach, but not by ear" {
     == "The tune needs E on lap 2, beat 1, and the cutter can’t reach one. Go back, and try another way."
   tab.click("Play by ear")
   expect status(tab) == "Next is a note, on lap 2, beat 1."
+}
+
+test "a hint on a groove that already wins stops its spin, and is free" with Speaker = Listener {} {
+  tab = open_tab("/")
+  cut_by_keys(tab, answer)
+  tab.set_frame_rate(2)
+  tab.press("s")
+  wait(1s)
+  tab.press("h")
+  expect tab.count(css(".needle")) == 0 and Speaker.hush.calls.size == 1
+  expect status(tab) == "There’s nothing left to cut. Spin the disc."
+  spin_through(tab)
+  tab.click("Discs")
+  expect tab.name_of(css("a.solved")) == "Lullaby No. 1, Herons at Dusk, solved without a hint"
+}
+
+test "at a dead end, the advice, the verdict and the hint each have their say"
+    with Speaker = Listener {} {
+  tab = open_tab("/")
+  cut_by_keys(tab, rings_of("1 1 1 1 1 1 2 3 5 4 4 5 / 5 6 5 6 5 5 5 5"))
+  expect status(tab)
+    == "The tune needs D on lap 2, beat 9, and the cutter can’t reach one. Go back, and try another way."
+  spin_through(tab)
+  expect status(tab) == "So far it plays the tune. Carry on to the hub."
+  tab.click("Hint")
+  expect status(tab) == "There’s no way to win once lap 1, beat 9 goes to the D on ring 5."
+}
+
+// The advice, the styles that it has, and the links to other discs that are beside it.
+fn status_line(tab: BrowserTab) -> (Text, List<Text>, List<Text>) {
+  styles: List<Text> = ["won", "refused"]
+  (
+    status(tab),
+    styles.filter(name => tab.count(css(".advice.{name}")) > 0),
+    tab.texts(css("nav a")),
+  )
+}
+
+test "on a won disc, each message has its own style, and only a spin hides the links onward"
+    with Speaker = Listener {} {
+  onward: List<Text> = ["Next disc", "Try a reel"]
+  win = "It rings true! Every note is on its beat."
+  refusal = "There’s no room to bend it that far."
+  spinning = "From lap 2. Your groove is the chimes, and the original is the flute beside them."
+  tab = open_with(answer)
+  spin_through(tab)
+  expect status_line(tab) == (win, ["won"], onward)
+  tab.press("b")
+  expect status_line(tab) == ("Bending lap 2, beat 10, at the C on ring 6.", [], onward)
+  tab.press("down")
+  expect status_line(tab) == (refusal, ["refused"], onward)
+  tab.press("s")
+  expect status_line(tab) == (spinning, [], [])
+  tab.press("s")
+  expect status_line(tab) == (refusal, ["refused"], onward)
+  tab.press("s")
+  expect status_line(tab) == (spinning, [], [])
+  wait(5s)
+  expect status_line(tab) == (win, ["won"], onward)
 }

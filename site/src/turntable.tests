@@ -2,9 +2,9 @@ import math { tau }
 import random
 import test_tabs { BrowserTab, css, open_blank_tab, open_tab }
 import ./helpers {
-  Listener, marks, open_with, pick_in_score, pinned_discs, rings_of, status, answer, cut_by_keys,
-  disc, drag_through, drawn_rings, place, point_to, press_keys, spin_through, start_dragging,
-  tap_site, visit_with,
+  Listener, letters, marks, open_with, pick_in_score, pinned_discs, rings_of, status, answer,
+  cut_by_keys, disc, drag_through, drawn_rings, place, point_to, press_keys, spin_through,
+  start_dragging, tap_site, visit_with,
 }
 import ./speaker { Sound, Speaker }
 
@@ -54,6 +54,29 @@ test "a pointer that isn't down cuts nothing" {
   point_to(tab, 1, 1)
   point_to(tab, 2, 1)
   expect drawn_rings(tab) == [1]
+}
+
+test "a right click on the disc sounds nothing, changes nothing and lets a spin go on"
+    with Speaker = Listener {} {
+  tab = open_with(answer[..8])
+  point_to(tab, 1, 0)
+  tab.right_click(disc())
+  expect Speaker.play.calls.size == 0 and drawn_rings(tab) == answer[..8]
+  tab.press("s")
+  point_to(tab, 1, 0)
+  tab.right_click(disc())
+  expect tab.count(css(".needle")) == 1 and Speaker.hush.calls.size == 0
+  expect Speaker.play.calls.size == 1 and drawn_rings(tab) == answer[..8]
+}
+
+test "a mouse that hovers takes aim, until it leaves the disc" with Speaker = Listener {} {
+  tab = open_with(answer[..8])
+  point_to(tab, 8, 3)
+  expect letters(tab, ".aim[role=status]") == "Aiming at the D on ring 4."
+  tab.hover("Listen")
+  expect letters(tab, ".aim[role=status]") == ""
+  tab.press("right")
+  expect drawn_rings(tab) == answer[..8] + [2]
 }
 
 test "a touch that's interrupted keeps what it cut, and a second finger is ignored" {

@@ -2,7 +2,8 @@
 import json
 import test_tabs { BrowserTab, css, open_blank_tab, open_tab, wait }
 import ./helpers {
-  Listener, answer, pick_in_score, press_keys, rings_of, saved_record, spin_through,
+  Listener, answer, cut_by_keys, drawn_rings, open_with, pick_in_score, press_keys, rings_of,
+  saved_record, spin_through,
 }
 import ./progress { Record }
 import ./speaker { Speaker }
@@ -151,4 +152,28 @@ test "a receipt that can't be read, or whose win is false, solves nothing" {
   tab.visit("/")
   tab.click("Discs")
   expect tab.name_of(css("a[aria-current]")) == "Lullaby No. 1, Herons at Dusk, uncut"
+}
+
+test "a save that's cut short gets back a win that still has its receipt, and nothing else" {
+  has_receipt = each(true, false)
+  winner = open_with([0, 0], key: "reel-1")
+  winner.visit("/?disc=lullaby-1")
+  cut_by_keys(winner, answer)
+  spin_through(winner)
+  wait(if has_receipt { 55s } else { 61s })
+  winner.close()
+
+  tab = open_blank_tab()
+  whole = tab.stored(:local, "spiral-groove") else panic("nothing was saved")
+  damaged = whole[..whole.size - 1]
+  tab.store(:local, "spiral-groove", damaged)
+  tab.visit("/?disc=lullaby-1")
+  expect tab.is_visible("Some saved progress couldn’t be read.")
+  expect tab.stored(:local, "spiral-groove.unread") == damaged
+  expect drawn_rings(tab) == [] and saved_record(tab, key: "reel-1") == Record {}
+  expect tab.is_visible("Restore win") == has_receipt
+  tab.click("Discs")
+  expect tab.name_of(css("a[aria-current]"))
+    == "Lullaby No. 1, Herons at Dusk, {if has_receipt { "solved without a hint" } else { "uncut" }}"
+  expect tab.name_of(css(`li > a[href="?disc=reel-1"]`)).ends_with(", uncut")
 }

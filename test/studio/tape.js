@@ -13,6 +13,9 @@
   // How long frames have gone on for while the tape stood still.
   let idleSeconds = 0
 
+  // While the tab is hidden, these are the frames that the page is waiting for.
+  let hiddenFrames = null
+
   // Like a real one on a phone, it gives no sound until it has been resumed.
   window.AudioContext = class extends OfflineAudioContext {
     #state = "suspended"
@@ -56,7 +59,8 @@
   }
 
   const onFrame = requestAnimationFrame.bind(window)
-  window.requestAnimationFrame = draw => onFrame(() => draw(1000 * (stoppedAt + idleSeconds)))
+  window.requestAnimationFrame = draw =>
+    onFrame(() => hiddenFrames ? hiddenFrames.push(draw) : draw(1000 * (stoppedAt + idleSeconds)))
   const nextFrame = () => new Promise(onFrame)
   async function settle() {
     for (let i = 0; i < 3; i++) await nextFrame()
@@ -84,6 +88,18 @@
     async release() {
       isHeld = false
       context.become("running")
+      await settle()
+    },
+
+    // A hidden tab gets no frames, though its sound goes on.
+    async hide() {
+      hiddenFrames = []
+      await settle()
+    },
+
+    async show() {
+      for (const draw of hiddenFrames) requestAnimationFrame(draw)
+      hiddenFrames = null
       await settle()
     },
 
