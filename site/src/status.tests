@@ -1,7 +1,7 @@
 import test_tabs { BrowserTab, css, open_tab, wait }
 import ./helpers {
-  Listener, answer, cut_by_keys, drag_through, drawn_rings, open_with, rings_of, spin_through,
-  status, tap_site,
+  Listener, answer, cut_by_keys, drag_through, drawn_rings, open_with, point_to, rings_of,
+  spin_through, status, tap_site,
 }
 import ./speaker { Speaker }
 
@@ -104,4 +104,42 @@ test "on a won disc, each message has its own style, and only a spin hides the l
   expect status_line(tab) == (spinning, [], [])
   wait(5s)
   expect status_line(tab) == (win, ["won"], onward)
+}
+
+test "a press that changes nothing takes a refusal away, unless the player is bending"
+    with Speaker = Listener {} {
+  is_bending = each(false, true)
+  tab = open_with(answer[..3])
+  if is_bending { tab.press("b") }
+
+  // These are a far stud, a place outside the rings, and a drag from the cutter that gets nowhere.
+  for press in 0..3 {
+    tap_site(tab, 2, 6)
+    refusal = status_line(tab)
+    expect refusal.1 == ["refused"]
+    match press {
+      0 => tap_site(tab, 7, 0)
+      1 => tap_site(tab, 2, -1)
+      else => {
+        point_to(tab, 2, 1)
+        tab.pointer_down()
+        point_to(tab, 2, 2)
+        tab.pointer_up()
+      }
+    }
+
+    expect drawn_rings(tab) == answer[..3]
+    expect status_line(tab)
+      == if is_bending { refusal } else { ("Next is G, on lap 1, beat 4.", [], []) }
+  }
+}
+
+test "a hint that's showing when another tab wins the disc stays, styled as the win"
+    with Speaker = Listener {} {
+  hint = "There’s nothing left to cut. Spin the disc."
+  (tab, other) = (open_with(answer), open_tab("/"))
+  tab.press("h")
+  expect status_line(tab) == (hint, [], [])
+  spin_through(other)
+  expect status_line(tab) == (hint, ["won"], ["Next disc", "Try a reel"])
 }
