@@ -5,7 +5,7 @@ import ./bend { Bend }
 import ./catalog { DiscId }
 import ./foundry
 import ./geometry { Spot }
-import ./gestures { Refusal, Stroke }
+import ./gestures { Outcome, Refusal, Stroke }
 import ./groove { Groove }
 import ./hint { Hint, hint_for }
 import ./saves
@@ -72,9 +72,7 @@ pub live aimed_ring = if @groove.is_finished() {
 live course = @aimed_ring else @groove.nearest_open(@groove.head())
 
 // Where a drag is pulling the cutter.
-pub live pull: Spot? = if not @is_bending
-    and @press is some(held)
-    and held.stroke.is_cutting(@groove) {
+pub live pull: Spot? = if @press is some(held) and held.stroke.is_cutting(@groove) {
   held.stroke.last
 } else {
   none
@@ -132,18 +130,14 @@ pub fn pointer_down(pointer: Int, spot: Spot, pixel: F64) {
   if @press is some(held) and held.pointer != pointer { return }
   let_go()
   if @is_bending and gestures.beat_under(@groove, spot) is some(beat) { pick(beat) }
-  @press = Press { pointer, stroke: Stroke(spot, pixel), before: @groove }
+  @press = Press { pointer, stroke: Stroke(spot, pixel, bend: @bending), before: @groove }
 }
 
 pub fn pointer_move(pointer: Int, spot: Spot) {
   if edit @press is some(held) {
     if held.pointer != pointer { return }
     var moved = copy @groove
-    match @bending {
-      some(bend) => held.stroke.bend_to(spot, bend, edit moved)
-      none => held.stroke.move_to(spot, edit moved)
-    }
-
+    held.stroke.move_to(spot, edit moved)
     set_groove(moved)
   }
 
@@ -154,23 +148,31 @@ pub fn pointer_move(pointer: Int, spot: Spot) {
 pub fn pointer_up(pointer: Int) {
   held = @press else return
   if held.pointer != pointer { return }
-  var released = copy @groove
+  if held.stroke.is_drag { carry_out(held.stroke.release(@groove)) } else { end_tap(held.stroke) }
+  let_go()
+}
+
+fn end_tap(tap: Stroke) {
+  site = tap.last.nearest_site(@layout)
+  is_on_stud = @puzzle.disc.studs.has(site)
 
   // On a disc that shows as won, a tap is only for listening.
-  if held.stroke.is_drag or not @is_won {
-    @refusal = match @bending {
-      some(bend) => held.stroke.end_bend(bend, edit released) else @refusal
-      none => held.stroke.release(edit released)
-    }
-  }
+  outcome = if @is_won { Outcome.ignored } else { tap.release(@groove, is_on_stud: is_on_stud) }
 
-  // A tap that cuts or moves a beat is sounded by `set_groove`.
-  if not held.stroke.is_drag and @groove.path.starts_with(released.path) {
-    audition(held.stroke.last)
-  }
+  // A beat that's placed is sounded as the groove changes.
+  if is_on_stud and outcome is not :placed(_) { sound_site(site.spoke, site.ring) }
+  carry_out(outcome)
+}
 
-  set_groove(released)
-  let_go()
+fn carry_out(take outcome: Outcome) {
+  match take outcome {
+    :placed(groove) | :went_back(groove) => set_groove(groove)
+    :refused(refusal) => @refusal = refusal
+    :allowed => @refusal = none
+
+    // The player has tried nothing new, so the last refusal still stands.
+    :ignored => {}
+  }
 }
 
 pub fn pointer_cancel(pointer: Int) {
@@ -307,12 +309,4 @@ fn sound_site(beat: Int, ring: Int) {
       sound: if @puzzle.disc.note_at(beat, ring) is some(note) { :chime(note) } else { :scratch },
     },
   ])
-}
-
-// Any stud can be tapped to hear it, so for a stud there's no wrong spoke.
-fn audition(spot: Spot) {
-  site = spot.nearest_site(@layout)
-  if not @puzzle.disc.studs.has(site) { return }
-  sound_site(site.spoke, site.ring)
-  if @refusal == :wrong_spoke { @refusal = none }
 }

@@ -27,8 +27,18 @@ pub table Refusal | advice: Str {
   no_room         | "There’s no room to bend it that far."
 }
 
-// One press of a pointer, from when it goes down until it's let go.
+// What comes of a press as it's let go.
+pub type Outcome =
+  | placed(Groove)  // A beat is cut or moved.
+  | went_back(Groove)
+  | refused(Refusal)
+  | allowed  // It was for the cutter, and leaves nothing to do or to refuse.
+  | ignored  // It wasn't for the cutter, and asks for no bend.
+
+// One press of a pointer, from when it goes down until it's let go. It bends if it begins with a
+// `bend`, and otherwise it cuts.
 pub type Stroke {
+  bend: Bend?,
   start: Spot,
   slop: F64,
   pub readonly last: Spot,
@@ -37,18 +47,39 @@ pub type Stroke {
 }
 
 // `pixel` is the size of one of the screen's pixels, in the picture's units.
-pub fn Stroke.new(start: Spot, pixel: F64) -> Stroke {
-  Stroke { start, slop: max(tap_slop, tap_slop_pixels * pixel), last: start }
+pub fn Stroke.new(start: Spot, pixel: F64, take bend: Bend? = none) -> Stroke {
+  Stroke { bend, start, slop: max(tap_slop, tap_slop_pixels * pixel), last: start }
+}
+
+pub fn Stroke.move_to(edit self, spot: Spot, edit groove: Groove) {
+  if not @is_drag and @is_wobble(spot, groove.layout) { return }
+  match @bend {
+    some(bend) => @drag_picked_beat(spot, bend, edit groove)
+    none => @drag_cutter(spot, edit groove)
+  }
+
+  @is_drag = true
+  @last = spot
+}
+
+pub fn Stroke.release(self, groove: Groove, is_on_stud: Bool = false) -> Outcome {
+  match @bend {
+    some(bend) => if @is_drag { :ignored } else { tap_to_bend(groove, @start, bend) }
+    none => if @is_drag { @drop_cutter(groove) } else { tap_to_cut(groove, @start, is_on_stud) }
+  }
+}
+
+// Whether it's a drag that has hold of the cutter.
+pub fn Stroke.is_cutting(self, groove: Groove) -> Bool {
+  @bend is none and @is_drag and not groove.is_finished() and is_in_grip(groove, @last)
 }
 
 fn Stroke.is_wobble(self, spot: Spot, layout: Layout) -> Bool {
   spot.point(layout).distance_to(@start.point(layout)) < @slop
 }
 
-pub fn Stroke.move_to(edit self, spot: Spot, edit groove: Groove) {
+fn Stroke.drag_cutter(edit self, spot: Spot, edit groove: Groove) {
   if not @is_drag {
-    if @is_wobble(spot, groove.layout) { return }
-    @is_drag = true
     @found_groove = is_in_grip(groove, @start) or rewind_to(edit groove, @start)
   }
 
@@ -58,40 +89,20 @@ pub fn Stroke.move_to(edit self, spot: Spot, edit groove: Groove) {
     @found_groove = true
     follow(edit groove, @last, spot)
   }
-
-  @last = spot
 }
 
-pub fn Stroke.release(self, edit groove: Groove) -> Refusal? {
-  if not @is_drag { return tap(edit groove, @start) }
-  if not @found_groove and not groove.is_finished() { return :missed_cutter }
+fn Stroke.drop_cutter(self, groove: Groove) -> Outcome {
+  if not @found_groove and not groove.is_finished() { return :refused(:missed_cutter) }
   if @is_cutting(groove) and lead(groove, @last) >= nearly_there {
-    groove.cut(groove.nearest_open(@last.nearest_ring()))
+    return cut_or_refuse(groove, groove.nearest_open(@last.nearest_ring()))
   }
 
-  none
+  :allowed
 }
 
-pub fn Stroke.is_cutting(self, groove: Groove) -> Bool {
-  @is_drag and not groove.is_finished() and is_in_grip(groove, @last)
-}
-
-// While bending, this is the beat that a press picks, if it's on the groove.
-pub fn beat_under(groove: Groove, spot: Spot) -> Size? {
-  beat = try groove.beat_at(spot.nearest_site(groove.layout))
-  if beat < pickable_beats(groove) { beat } else { none }
-}
-
-// While bending, a drag from the groove takes the picked beat as near to the pointer's ring as it
-// can go.
-pub fn Stroke.bend_to(edit self, spot: Spot, bend: Bend, edit groove: Groove) {
-  if not @is_drag {
-    if @is_wobble(spot, groove.layout) { return }
-    @is_drag = true
-    @found_groove = beat_under(groove, @start) == bend.beat
-  }
-
-  @last = spot
+// A drag from the groove takes the picked beat as near to the pointer's ring as it can go.
+fn Stroke.drag_picked_beat(edit self, spot: Spot, bend: Bend, edit groove: Groove) {
+  if not @is_drag { @found_groove = beat_under(groove, @start) == bend.beat }
 
   // A drag that overshoots the spindle is heading outward again, which isn't what it meant.
   is_far_side = beats_past(groove.layout, bend.beat, spot).abs() > F64(groove.layout.spokes) / 4.0
@@ -100,15 +111,10 @@ pub fn Stroke.bend_to(edit self, spot: Spot, bend: Bend, edit groove: Groove) {
   }
 }
 
-// While bending, a tap elsewhere on the picked beat's spoke moves it there.
-pub fn Stroke.end_bend(self, bend: Bend, edit groove: Groove) -> Refusal? {
-  site = @start.nearest_site(groove.layout)
-  is_on_spoke = site == groove.layout.site(bend.beat, site.ring)
-    and site.ring >= 0
-    and not is_deep_in_hub(groove, @start)
-  if @is_drag or not is_on_spoke or beat_under(groove, @start) is not none { return none }
-  groove = bend.to(site.ring) else return :no_room
-  none
+// While bending, this is the beat that a press picks, if it's on the groove.
+pub fn beat_under(groove: Groove, spot: Spot) -> Size? {
+  beat = try groove.beat_at(spot.nearest_site(groove.layout))
+  if beat < pickable_beats(groove) { beat } else { none }
 }
 
 // How many beats past a beat's spoke a spot is, going the shorter way round.
@@ -146,36 +152,46 @@ fn follow(edit groove: Groove, from: Spot, to: Spot) {
   }
 }
 
-fn tap(edit groove: Groove, spot: Spot) -> Refusal? {
-  layout = groove.layout
+// A tap elsewhere on the picked beat's spoke moves it there.
+fn tap_to_bend(groove: Groove, spot: Spot, bend: Bend) -> Outcome {
+  site = spot.nearest_site(groove.layout)
+  is_on_spoke = site == groove.layout.site(bend.beat, site.ring)
+    and site.ring >= 0
+    and not is_deep_in_hub(groove, spot)
+  if not is_on_spoke or beat_under(groove, spot) is not none { return :ignored }
+  if bend.to(site.ring) is some(bent) { :placed(bent) } else { :refused(:no_room) }
+}
+
+fn tap_to_cut(groove: Groove, spot: Spot, is_on_stud: Bool) -> Outcome {
+  (layout, beats) = (groove.layout, groove.beats())
   site = spot.nearest_site(layout)
-  if site.ring < 0 { return none }
+  if site.ring < 0 { return :allowed }
   if site.ring >= layout.hub() {
-    return if groove.is_finished() or groove.cut(layout.hub()) { none } else { :hub_too_far }
+    if groove.is_finished() { return :allowed }
+    if not groove.can_cut(layout.hub()) { return :refused(:hub_too_far) }
+    return cut_or_refuse(groove, layout.hub())
   }
 
-  if not groove.is_finished() and site == layout.site(groove.beats(), site.ring) {
-    return cut_or_refuse(edit groove, site.ring)
+  if not groove.is_finished() and site == layout.site(beats, site.ring) {
+    return cut_or_refuse(groove, site.ring)
   }
 
-  if rewind_to(edit groove, spot) { return none }
-  if groove.beats() > 0 and site == layout.site(groove.beats() - 1, site.ring) {
-    return move_head(edit groove, site.ring)
+  if groove.beat_at(site) is some(beat) {
+    return if beat + 1 < beats { :went_back(groove.first_beats(beat + 1)) } else { :allowed }
   }
 
-  if groove.is_finished() { none } else { :wrong_spoke }
+  // On the last beat's spoke, that beat is cut again on another ring.
+  if beats > 0 and site == layout.site(beats - 1, site.ring) {
+    return cut_or_refuse(groove.first_beats(beats - 1), site.ring)
+  }
+
+  // Any stud can be tapped to hear it, so for a stud there's no wrong spoke.
+  if groove.is_finished() or is_on_stud { :allowed } else { :refused(:wrong_spoke) }
 }
 
-fn cut_or_refuse(edit groove: Groove, ring: Int) -> Refusal? {
-  if groove.cut(ring) { none } else if ring <= groove.wall() { :would_cross } else { :too_far }
-}
-
-// Cuts the last beat again, on another ring.
-fn move_head(edit groove: Groove, ring: Int) -> Refusal? {
-  var moved = groove.first_beats(groove.beats() - 1)
-  refusal = cut_or_refuse(edit moved, ring)
-  if refusal is none { groove = moved }
-  refusal
+fn cut_or_refuse(take groove: Groove, ring: Int) -> Outcome {
+  if groove.cut(ring) { return :placed(groove) }
+  :refused(if ring <= groove.wall() { :would_cross } else { :too_far })
 }
 
 // Takes the groove back to where it passes `spot`, or returns false if it doesn't.

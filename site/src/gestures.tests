@@ -5,19 +5,27 @@ const layout = Layout { spokes: 12, rings: 6 }
 // These gestures are on a disc that's 1000 px wide.
 const pixel = 1.0
 
+// The path once a press has been let go, and its refusal if there is one.
+fn released(stroke: Stroke, groove: Groove) -> (List<Int>, Refusal?) {
+  match stroke.release(groove) {
+    :placed(changed) | :went_back(changed) => (changed.path, none)
+    :refused(refusal) => (groove.path, refusal)
+    :allowed | :ignored => (groove.path, none)
+  }
+}
+
 // The path after a drag through these beats and rings, in one move from each to the next.
-fn dragged(path: [Int], spots: [(F64, F64)]) -> List<Int> {
+fn dragged(path: [Int], spots: [(F64, F64)], bend: Bend? = none) -> List<Int> {
   var groove = Groove.along(layout, path)
-  var stroke = Stroke(Spot { beat: spots[0].0, ring: spots[0].1 }, pixel)
+  var stroke = Stroke(Spot { beat: spots[0].0, ring: spots[0].1 }, pixel, bend: bend)
   for (beat, ring) in spots[1..] { stroke.move_to(Spot { beat, ring }, edit groove) }
-  expect stroke.is_drag and stroke.release(edit groove) is none
-  groove.path
+  (rings, refusal) = released(stroke, groove)
+  expect stroke.is_drag and refusal is none
+  rings
 }
 
 fn tapped(path: [Int], spoke: Int, ring: Int) -> (List<Int>, Refusal?) {
-  var groove = Groove.along(layout, path)
-  refusal = Stroke(Spot.at(spoke, ring), pixel).release(edit groove)
-  (groove.path, refusal)
+  released(Stroke(Spot.at(spoke, ring), pixel), Groove.along(layout, path))
 }
 
 const one_lap: List<Int> = [0, 1, 2, 2, 1, 1, 1, 1, 1, 1, 1, 1]
@@ -52,7 +60,7 @@ test "a drag that starts earlier on the groove carries on from there" {
 test "a drag far from the cutter cuts nothing, and says why" {
   var groove = Groove.along(layout, [0, 1]), stroke = Stroke(Spot.at(5, 3), pixel)
   for spoke in [6, 8] { stroke.move_to(Spot.at(spoke, 3), edit groove) }
-  expect stroke.release(edit groove) == :missed_cutter and groove.path == [0, 1]
+  expect released(stroke, groove) == ([0, 1], :missed_cutter)
 }
 
 test "a drag into the hub finishes the groove, if it's in reach" {
@@ -78,20 +86,13 @@ test "a tap that can't cut says why, and changes nothing" {
 test "a tap with a slight wobble is still a tap" {
   var groove = Groove(layout), stroke = Stroke(Spot.at(0, 1), pixel)
   stroke.move_to(Spot { beat: 0.02, ring: 1.1 }, edit groove)
-  expect not stroke.is_drag and stroke.release(edit groove) is none and groove.path == [1]
+  expect not stroke.is_drag and released(stroke, groove) == ([1], none)
 }
 
 // The path after a drag through these beats and rings, while `beat` is the picked one.
 fn bent_by_drag(path: [Int], beat: Int, spots: [(F64, F64)]) -> List<Int> {
-  var groove = Groove.along(layout, path)
-  bend = Bend.near(groove, beat) else panic("there's no beat to pick")
-  var stroke = Stroke(Spot { beat: spots[0].0, ring: spots[0].1 }, pixel)
-  for spot in spots[1..] {
-    stroke.bend_to(Spot { beat: spot.0, ring: spot.1 }, bend, edit groove)
-  }
-
-  expect stroke.is_drag and stroke.end_bend(bend, edit groove) is none
-  groove.path
+  bend = Bend.near(Groove.along(layout, path), beat) else panic("there's no beat to pick")
+  dragged(path, spots, bend: bend)
 }
 
 test "a drag that bends goes by the pointer's ring, even off the spoke or past the spindle" {
@@ -117,8 +118,7 @@ test "while bending, a tap on the hub's edge is refused, but only at the picked 
   start = Groove.along(layout, [1, 3, 5])
   bend = Bend.near(start, 2) else panic("there's no beat to pick")
   for (beat, ring, is_refused) in [(2.0, 6.0, true), (3.0, 6.0, false), (2.0, 7.0, false)] {
-    var groove = copy start
-    refusal = Stroke(Spot { beat, ring }, pixel).end_bend(bend, edit groove)
-    expect groove == start and refusal == if is_refused { :no_room } else { none }
+    expect Stroke(Spot { beat, ring }, pixel, bend: bend).release(start)
+      == if is_refused { :refused(:no_room) } else { :ignored }
   }
 }
