@@ -1,7 +1,9 @@
 // The keyboard, with which the whole game can be played.
 import widgets/shortcuts { Command }
+import ./cursor
 import ./game
 import ./playback
+import ./steering { steer }
 
 pub type Action =
   | aim_out
@@ -41,16 +43,12 @@ pub fn press_key(event: KeyEvent) {
   // A key that's held down would start and stop the music, or bending, many times a second.
   if event.repeat and chosen is :listen | :spin | :bend { return }
   match chosen {
-    :aim_out => game.steer(-1)
-    :aim_in => game.steer(1)
-    :cut => if game.picked_beat is some(beat) { game.pick(beat + 1) } else { game.cut_as_aimed() }
-    :step_back => if game.picked_beat is some(beat) {
-      game.pick(beat - 1)
-    } else {
-      game.step_back()
-    }
+    :aim_out => steer(:outward)
+    :aim_in => steer(:inward)
+    :cut => steer(:forward)
+    :step_back => steer(:backward)
     :bend => game.toggle_bending()
-    :stop_bending => if game.is_bending { game.stop_bending() }
+    :stop_bending => if cursor.is_bending { game.stop_bending() }
     :listen => playback.toggle_listening()
     :spin => playback.toggle_spinning()
     :hint => game.ask_for_hint()

@@ -1,8 +1,10 @@
 import icons { Icon }
+import ./cursor
 import ./game
 import ./playback
 import ./presses
 import ./saves
+import ./steering { steer }
 
 pub view Transport() {
   live is_new = game.groove.beats() == 0
@@ -23,8 +25,8 @@ pub view Transport() {
         <Icon name={icons.disc_3}/>"Spin"
       }
     </button>
-    <button class.bending={game.is_bending} disabled={@is_new} on.click={game.toggle_bending()}>
-      if game.is_bending {
+    <button class.bending={cursor.is_bending} disabled={@is_new} on.click={game.toggle_bending()}>
+      if cursor.is_bending {
         <Icon name={icons.check}/>"Done"
       } else {
         <Icon name={icons.spline}/>"Bend"
@@ -82,17 +84,17 @@ pub view Tools() {
 
 // The rings of a small disc are narrower than a fingertip, so a touch screen gets these too.
 pub view Steering() {
-  live can_steer = game.is_bending or not game.groove.is_finished()
-  live can_cut = not game.is_bending and not game.groove.is_finished()
+  live can_steer = cursor.is_bending or not game.groove.is_finished()
+  live can_cut = not cursor.is_bending and not game.groove.is_finished()
 
   <div class="steering">
-    <button disabled={not @can_steer} on.click={if presses.is_meant(event) { game.steer(-1) }}>
+    <button disabled={not @can_steer} on.click={if presses.is_meant(event) { steer(:outward) }}>
       <Icon name={icons.maximize_2}/>"Outward"
     </button>
-    <button disabled={not @can_steer} on.click={if presses.is_meant(event) { game.steer(1) }}>
+    <button disabled={not @can_steer} on.click={if presses.is_meant(event) { steer(:inward) }}>
       <Icon name={icons.minimize_2}/>"Inward"
     </button>
-    <button disabled={not @can_cut} on.click={if presses.is_meant(event) { game.cut_as_aimed() }}>
+    <button disabled={not @can_cut} on.click={if presses.is_meant(event) { steer(:forward) }}>
       <Icon name={icons.redo}/>"Cut"
     </button>
   </div>

@@ -1,13 +1,15 @@
 // The marks on the disc: the cutter or the picked beat, where it can go, and any hint.
+import ./cursor
 import ./face { move_to }
 import ./game
 import ./geometry { Spot, hub_radius }
+import ./remarks
 
 pub view Cutter() {
   live next_beat = game.groove.beats()
 
   <Openings/>
-  if game.pull is none and game.aimed_ring is some(ring) {
+  if game.pull is none and cursor.aimed_ring is some(ring) {
     // It stops short, so as not to hide the letter of the stud that it leads to.
     plan = geometry.toward(game.groove, 1.0, F64(ring))[..geometry.pieces - 1]
     <path class="plan" d={geometry.line_through(game.layout, plan)}/>
@@ -34,7 +36,7 @@ pub view Bender(picked: Size) {
   live radius = geometry.stud_radius(game.layout) + 5.0
 
   <Openings/>
-  for beat in game.gave_way {
+  for beat in cursor.gave_way {
     <circle class="gave-way" transform={move_to_beat(beat)} r={@radius}/>
   }
   <circle class="picked" transform={move_to_beat(picked)} r={@radius}/>
@@ -45,7 +47,7 @@ fn move_to_beat(beat: Int) -> Text {
 }
 
 view Openings() {
-  for ring in game.open_rings { <Opening beat={game.working_beat} ring={ring}/> }
+  for ring in cursor.open_rings { <Opening beat={cursor.working_beat} ring={ring}/> }
 }
 
 // A place where the next beat can be cut, or that the picked one can reach.
@@ -54,14 +56,14 @@ view Opening(beat: Int, ring: Int) {
 
   <circle
     class="opening"
-    class.aimed={game.aimed_ring == ring}
+    class.aimed={cursor.aimed_ring == ring}
     transform={if not @is_hub { move_to(Spot.at(beat, ring).point(game.layout)) }}
     r={if @is_hub { hub_radius - 8.0 } else { geometry.ring_gap(game.layout) / 2.0 }}
   />
 }
 
 pub view HintMark() {
-  match game.shown_hint {
+  match remarks.shown_hint {
     some(:take_ring(ring)) => <Pointer beat={game.groove.beats()} ring={ring} is_warning={false}/>
     some(:went_wrong(beat)) => <Pointer
       beat={beat}

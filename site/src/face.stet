@@ -1,4 +1,5 @@
 // The face of the disc: everything that turns with it.
+import ./cursor
 import ./disc { Note }
 import ./game
 import ./geometry { Point, Spot, along_spoke, hub_radius, rim_radius }
@@ -34,9 +35,9 @@ pub view Face() {
 // beat that's being bent can still get to those in its reach.
 fn is_passed(site: Site) -> Bool {
   groove = game.groove
-  if game.picked_beat is some(beat)
+  if cursor.picked_beat is some(beat)
       and site == groove.layout.site(beat, site.ring)
-      and game.open_rings.has(site.ring) {
+      and cursor.open_rings.has(site.ring) {
     return false
   }
 

@@ -3,11 +3,13 @@ import router
 import extra/undo
 import ./bend { Bend }
 import ./catalog { DiscId }
+import ./cursor
 import ./foundry
 import ./geometry { Spot }
-import ./gestures { Outcome, Refusal, Stroke }
+import ./gestures { Outcome, Stroke }
 import ./groove { Groove }
-import ./hint { Hint, hint_for }
+import ./hint { hint_for }
+import ./remarks
 import ./saves
 import ./speaker { Cue, Speaker }
 import ./spin { Spin }
@@ -18,18 +20,8 @@ data Press { pointer: Int, stroke: Stroke, before: Groove }
 pub var puzzle = foundry.cast(wanted_disc())
 pub var groove = saved_groove(wanted_disc())
 pub var history = undo.History<Groove>.new()
-pub var refusal: Refusal? = none
-pub var shown_hint: Hint? = none
 pub var hints_asked = 0
 
-// This is none unless the player is bending.
-pub var bending: Bend? = none
-
-// Whether a verdict has come since the last pick or change.
-pub var is_verdict_fresh = false
-
-// The ring that the pointer or the keys are pointing to on the next spoke.
-var aim: Int? = none
 var press: Press? = none
 
 // The groove that was last spun right through.
@@ -51,25 +43,6 @@ pub live is_judged = @judged == @groove or @is_won
 
 // By ear, the page shows the tune's rhythm, but keeps its notes to itself until the disc is won.
 pub live is_tune_hidden = saves.saved.is_by_ear and not @is_won
-
-pub live is_bending = @bending is not none
-pub live picked_beat: Size? = @bending?.beat
-
-// The beats that have given way to the picked one.
-pub live gave_way: List<Int> = if @bending is some(bend) { bend.gave_way(@groove) } else { [] }
-
-// The spoke being worked on is this beat's, which is the picked one or else the next.
-pub live working_beat: Size = @picked_beat else @groove.beats()
-pub live open_rings = if @bending is some(bend) { bend.open_rings() } else { @groove.open_rings() }
-
-pub live aimed_ring = if @groove.is_finished() {
-  none
-} else {
-  @aim.map(ring => @groove.nearest_open(ring))
-}
-
-// With no aim, the cutter goes straight on if it can.
-live course = @aimed_ring else @groove.nearest_open(@groove.head())
 
 // Where a drag is pulling the cutter.
 pub live pull: Spot? = if @press is some(held) and held.stroke.is_cutting(@groove) {
@@ -113,7 +86,7 @@ task follow_other_tabs {
   stop_bending()
   @history.record(@groove)
   @groove = @draft
-  forget_advice()
+  remarks.forget()
 }
 
 fn put_on(id: DiscId) {
@@ -121,16 +94,16 @@ fn put_on(id: DiscId) {
   @groove = saved_groove(id)
   @history.clear()
   @press = none
-  @bending = none
+  cursor.set_bending(none)
   @judged = none
-  forget_advice()
+  remarks.forget()
 }
 
 pub fn pointer_down(pointer: Int, spot: Spot, pixel: F64) {
   if @press is some(held) and held.pointer != pointer { return }
   let_go()
-  if @is_bending and gestures.beat_under(@groove, spot) is some(beat) { pick(beat) }
-  @press = Press { pointer, stroke: Stroke(spot, pixel, bend: @bending), before: @groove }
+  if cursor.is_bending and gestures.beat_under(@groove, spot) is some(beat) { pick(beat) }
+  @press = Press { pointer, stroke: Stroke(spot, pixel, bend: cursor.bending), before: @groove }
 }
 
 pub fn pointer_move(pointer: Int, spot: Spot) {
@@ -142,7 +115,7 @@ pub fn pointer_move(pointer: Int, spot: Spot) {
   }
 
   is_ahead = gestures.is_in_grip(@groove, spot) and gestures.lead(@groove, spot) > 0.5
-  @aim = if is_ahead and not @is_bending { spot.nearest_ring() } else { none }
+  cursor.aim_at(if is_ahead { spot.nearest_ring() } else { none })
 }
 
 pub fn pointer_up(pointer: Int) {
@@ -167,8 +140,8 @@ fn end_tap(tap: Stroke) {
 fn carry_out(take outcome: Outcome) {
   match take outcome {
     :placed(groove) | :went_back(groove) => set_groove(groove)
-    :refused(refusal) => @refusal = refusal
-    :allowed => @refusal = none
+    :refused(refusal) => remarks.refuse(refusal)
+    :allowed => remarks.withdraw_refusal()
 
     // The player has tried nothing new, so the last refusal still stands.
     :ignored => {}
@@ -179,7 +152,7 @@ pub fn pointer_cancel(pointer: Int) {
   if @press?.pointer == pointer { let_go() }
 }
 
-pub fn pointer_leave() { @aim = none }
+pub fn pointer_leave() { cursor.aim_at(none) }
 
 // Ends the press, if there is one. What it has cut so far stays, as one step to undo.
 pub fn let_go() {
@@ -191,13 +164,12 @@ pub fn let_go() {
 // the rim has played all of it.
 pub fn judge(spin: Spin) {
   @judged = spin.groove
-  forget_advice()
-  @is_verdict_fresh = true
+  remarks.show_verdict()
   if spin.first_beat == 0 { saves.note(spin.puzzle, :spun(spin.groove)) }
 }
 
 pub fn toggle_bending() {
-  if @is_bending { stop_bending() } else { pick(@groove.beats() - 1) }
+  if cursor.is_bending { stop_bending() } else { pick(@groove.beats() - 1) }
 }
 
 // Starts bending at the nearest beat to `beat` that can be picked. If that's picked already, those
@@ -205,48 +177,22 @@ pub fn toggle_bending() {
 pub fn pick(beat: Int) {
   bend = Bend.near(@groove, beat) else return
   let_go()
-  if @picked_beat != bend.beat { @bending = bend }
-  forget_advice()
+  if cursor.picked_beat != bend.beat { cursor.set_bending(bend) }
+  remarks.forget()
 }
 
 pub fn stop_bending() {
   let_go()
-  @bending = none
-  if @refusal == :no_room { @refusal = none }
-}
-
-pub fn bend_to(ring: Int) {
-  bend = @bending else return
-  match bend.to(ring) {
-    some(bent) => change(groove => groove = bent)
-    none => @refusal = :no_room
-  }
-}
-
-// Moves the picked beat, or else the aim, by a number of rings, inward if that's positive, and
-// sounds what's there.
-pub fn steer(rings: Int) {
-  if @picked_beat is some(beat) { return bend_to(@groove.path[beat] + rings) }
-  if @groove.is_finished() { return }
-  ring = @groove.nearest_open(@course + rings)
-  @aim = ring
-  sound_site(@groove.beats(), ring)
-}
-
-pub fn cut_at(ring: Int) { change(groove => _ = groove.cut(ring)) }
-
-pub fn cut_as_aimed() {
-  cut_at(@course)
-  @aim = @groove.head()
+  cursor.set_bending(none)
+  if remarks.refusal == :no_room { remarks.withdraw_refusal() }
 }
 
 pub fn ask_for_hint() {
   if @is_won { return }
   let_go()
-  @refusal = none
   (asked, so_far) = (copy @puzzle, copy @groove)
   if not asked.is_won_by(so_far) { saves.note(asked, :took_hint) }
-  @shown_hint = hint_for(asked, so_far)
+  remarks.show_hint(hint_for(asked, so_far))
   @hints_asked += 1
 }
 
@@ -274,11 +220,11 @@ pub fn redo_change() {
 
 // If bending goes on after an Undo or a Redo, it starts afresh from that groove.
 fn return_to(take groove: Groove) {
-  if @picked_beat is some(beat) { @bending = Bend.near(groove, beat) }
+  if cursor.picked_beat is some(beat) { cursor.set_bending(Bend.near(groove, beat)) }
   set_groove(groove)
 }
 
-fn change(make_change: fn(edit Groove)) {
+pub fn change(make_change: fn(edit Groove)) {
   let_go()
   var changed = copy @groove
   @history.change(edit changed, make_change)
@@ -288,22 +234,15 @@ fn change(make_change: fn(edit Groove)) {
 // Every change that's made to the groove in this tab comes through here.
 fn set_groove(take changed: Groove) {
   if changed == @groove { return }
-  if changed.beats() != @groove.beats() { @bending = none }
-  beat = @picked_beat else changed.beats() - 1
+  if changed.beats() != @groove.beats() { cursor.set_bending(none) }
+  beat = cursor.picked_beat else changed.beats() - 1
   if changed.beats() >= @groove.beats() { sound_site(beat, changed.path[beat]) }
   @groove = changed
   saves.note(@puzzle, :drew(@groove))
-  forget_advice()
+  remarks.forget()
 }
 
-fn forget_advice() {
-  @refusal = none
-  @shown_hint = none
-  @is_verdict_fresh = false
-  @aim = none
-}
-
-fn sound_site(beat: Int, ring: Int) {
+pub fn sound_site(beat: Int, ring: Int) {
   Speaker.play([
     Cue {
       sound: if @puzzle.disc.note_at(beat, ring) is some(note) { :chime(note) } else { :scratch },

@@ -1,4 +1,5 @@
 // Listening to the tune, and spinning the disc.
+import ./cursor
 import ./game
 import ./geometry
 import ./groove { rim }
@@ -61,7 +62,7 @@ pub fn toggle_spinning() {
   stop()
   game.let_go()
   if not was_spinning and game.groove.beats() > 0 {
-    run_spin(Spin(game.puzzle, game.groove, game.picked_beat else 0, game.saved_win))
+    run_spin(Spin(game.puzzle, game.groove, cursor.picked_beat else 0, game.saved_win))
   }
 }
 

@@ -1,6 +1,7 @@
 // The tune written out a lap at a time, with the groove's own tune under it.
 import icons { Icon }
 import ./bend { pickable_beats }
+import ./cursor
 import ./disc { Note }
 import ./game
 import ./playback
@@ -11,7 +12,7 @@ pub view Score() {
   live last_stray = game.played.beats.find_last_where(sound => sound is not none) else 0
 
   // So may a silent beat, since a bend can pick it or move it.
-  live bendable = if game.is_bending { pickable_beats(game.groove) } else { 0 }
+  live bendable = if cursor.is_bending { pickable_beats(game.groove) } else { 0 }
   live beats = max(game.puzzle.tune.beats.size, max(@last_stray + 1, @bendable))
   live laps = @beats.ceil_div(game.layout.spokes)
 
@@ -44,7 +45,7 @@ view Beat(beat: Int) {
   live is_wrong = game.wrong_beats.has(beat) and (@was_heard or not game.is_tune_hidden)
   live theirs = sound_name(@wanted, is_hidden: game.is_tune_hidden)
   live yours = if @is_cut { sound_name(@played) } else { "not cut" }
-  live gave_way = game.gave_way.has(beat)
+  live gave_way = cursor.gave_way.has(beat)
 
   <button
     class="beat plain"
@@ -52,11 +53,11 @@ view Beat(beat: Int) {
     class.next={beat == game.groove.beats() and not game.groove.is_finished()}
     class.sounding={beat == playback.sounding_beat}
     class.wrong={@is_wrong}
-    class.picked={beat == game.picked_beat}
+    class.picked={beat == cursor.picked_beat}
     class.gave-way={@gave_way}
     aria-label="{beat_name(game.layout, beat)}: tune {@theirs}, yours {@yours}"
     aria-description={
-      if beat == game.picked_beat { "picked" } else if @gave_way { "gave way" } else { none }
+      if beat == cursor.picked_beat { "picked" } else if @gave_way { "gave way" } else { none }
     }
     disabled={beat >= pickable_beats(game.groove)}
     on.click={game.pick(beat)}

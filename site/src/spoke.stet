@@ -1,18 +1,20 @@
 // The spoke being worked on, enlarged for a phone, where its studs are too small to press.
 import icons { Icon }
+import ./cursor
 import ./game
 import ./presses
+import ./steering { steer }
 import ./wording { beat_name, place_name }
 
 pub view Spoke() {
   <div class="spoke">
-    if game.is_bending or not game.groove.is_finished() {
+    if cursor.is_bending or not game.groove.is_finished() {
       <div
         class="rings"
         role="group"
-        aria-label="The spoke of {beat_name(game.layout, game.working_beat)}"
+        aria-label="The spoke of {beat_name(game.layout, cursor.working_beat)}"
       >
-        for ring in 0..=game.layout.hub() { <Ring beat={game.working_beat} ring={ring}/> }
+        for ring in 0..=game.layout.hub() { <Ring beat={cursor.working_beat} ring={ring}/> }
       </div>
     }
   </div>
@@ -21,14 +23,11 @@ pub view Spoke() {
 view Ring(beat: Size, ring: Int) {
   <button
     class="plain"
-    class.aimed={ring == game.aimed_ring}
+    class.aimed={ring == cursor.aimed_ring}
     class.picked={ring == game.groove.path.get(beat)}
-    aria-label="{if game.is_bending { "Bend" } else { "Cut" }} to {place_name(game.puzzle, beat, ring)}"
-    disabled={not game.open_rings.has(ring)}
-    on.click={
-      if not presses.is_meant(event) { return }
-      if game.is_bending { game.bend_to(ring) } else { game.cut_at(ring) }
-    }
+    aria-label="{if cursor.is_bending { "Bend" } else { "Cut" }} to {place_name(game.puzzle, beat, ring)}"
+    disabled={not cursor.open_rings.has(ring)}
+    on.click={if presses.is_meant(event) { steer(:to_ring(ring)) }}
   >
     if ring == game.layout.hub() {
       <span class="boss"><Icon name={icons.flower}/></span>

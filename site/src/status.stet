@@ -1,19 +1,21 @@
 // The one thing that the player most needs to be told just now.
 import ./catalog { Grade }
+import ./cursor
 import ./game
 import ./playback
 import ./presses
+import ./remarks
 import ./saves
 import ./wording
 
 live advice: Text = if playback.is_spinning {
   wording.spin_text(game.layout, playback.first_beat)
-} else if game.refusal is some(refusal) {
+} else if remarks.refusal is some(refusal) {
   refusal.advice
-} else if game.shown_hint is some(hint) {
+} else if remarks.shown_hint is some(hint) {
   wording.hint_text(game.puzzle, game.groove, hint)
-} else if not game.is_verdict_fresh and game.picked_beat is some(beat) {
-  wording.bend_text(game.puzzle, game.groove, beat, game.gave_way.size)
+} else if not remarks.is_verdict_fresh and cursor.picked_beat is some(beat) {
+  wording.bend_text(game.puzzle, game.groove, beat, cursor.gave_way.size)
 } else if game.is_judged {
   wording.verdict(game.puzzle, game.groove, game.is_tune_hidden)
 } else {
@@ -23,20 +25,20 @@ live advice: Text = if playback.is_spinning {
 // A disc can show as won while the advice is about bending it.
 live tells_of_win = game.is_won
   and not playback.is_spinning
-  and game.refusal is none
-  and (game.is_verdict_fresh or not game.is_bending)
+  and remarks.refusal is none
+  and (remarks.is_verdict_fresh or not cursor.is_bending)
 
 pub view Status() {
   <div class="status-line">
     <p
       class="advice"
       class.won={@tells_of_win}
-      class.refused={game.refusal is not none and not playback.is_spinning}
+      class.refused={remarks.refusal is not none and not playback.is_spinning}
       role="status"
     >
       {@advice}
     </p>
-    if game.shown_hint is some(:went_wrong(beat)) {
+    if remarks.shown_hint is some(:went_wrong(beat)) {
       <button class="small" on.click={if presses.is_meant(event) { game.rewind(beat) }}>
         "Go back there"
       </button>
@@ -44,7 +46,7 @@ pub view Status() {
     if game.is_won and not playback.is_spinning { <Onward/> }
   </div>
   <p class="aim sr-only" role="status">
-    if game.aimed_ring is some(ring) {
+    if cursor.aimed_ring is some(ring) {
       "Aiming at {wording.place_name(game.puzzle, game.groove.beats(), ring)}."
     }
   </p>

@@ -1,4 +1,5 @@
 // The disc on its turntable.
+import ./cursor
 import ./face { Face }
 import ./bezel { Bezel }
 import ./cutter { Bender, Cutter, HintMark }
@@ -23,7 +24,7 @@ pub view Turntable() {
       <svg viewBox={view_box}><Face/></svg>
       <svg viewBox={view_box}>
         <Ripples/>
-        if game.picked_beat is some(beat) {
+        if cursor.picked_beat is some(beat) {
           <Bender picked={beat}/>
         } else if not playback.is_spinning and not game.is_won {
           <Cutter/>
