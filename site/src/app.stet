@@ -1,6 +1,8 @@
 import site
+import ./address  // Its task opens the disc that the address names.
 import ./commands
 import ./controls { EarSwitch, Steering, Tools, Transport }
+import ./judging
 import ./score { Score }
 import ./status { Status }
 import ./foundry
@@ -39,7 +41,7 @@ claim before saves.note(puzzle, event) {
 }
 
 // No verdict shows before the last note has been heard, by the lag that the browser reported.
-claim before game.judge(spin) {
+claim before judging.judge(spin) {
   any Spin.is_over(ended, start, now) returned true {
     identical(ended, spin)
       and was_a_frame(start)
@@ -49,12 +51,12 @@ claim before game.judge(spin) {
 }
 
 // Nor is a spin judged unless it was played, from the same lap.
-claim before game.judge(spin) {
+claim before judging.judge(spin) {
   any Synthesizer.play(cues: played) returned _ { played == spin.cues() }
 }
 
 // Nor if the sound broke off while it ran.
-claim before game.judge(spin) {
+claim before judging.judge(spin) {
   any Spin.is_over(ended, start, now) returned true {
     identical(ended, spin) and had_no_break(start, now)
   }

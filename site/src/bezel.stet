@@ -2,6 +2,7 @@
 import ./face { move_to }
 import ./game
 import ./geometry { along_spoke }
+import ./judging
 import ./playback
 
 const cue_radius = 471.0
@@ -30,7 +31,7 @@ pub view Bezel() {
 view Cue(beat: Int) {
   match game.puzzle.tune.note_on(beat) {
     none => <g class="note-rest"><circle r="21"/><text>"–"</text></g>
-    some(_) if game.is_tune_hidden => <g class="note-hidden"><circle r="21"/><text>"?"</text></g>
+    some(_) if judging.is_tune_hidden => <g class="note-hidden"><circle r="21"/><text>"?"</text></g>
     some(note) => <g class="note-{note.name}"><circle r="21"/><text>{note.letter}</text></g>
   }
 }

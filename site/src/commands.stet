@@ -1,7 +1,8 @@
 // The keyboard, with which the whole game can be played.
 import widgets/shortcuts { Command }
 import ./cursor
-import ./game
+import ./edits
+import ./hinting
 import ./playback
 import ./steering { steer }
 
@@ -47,12 +48,12 @@ pub fn press_key(event: KeyEvent) {
     :aim_in => steer(:inward)
     :cut => steer(:forward)
     :step_back => steer(:backward)
-    :bend => game.toggle_bending()
-    :stop_bending => if cursor.is_bending { game.stop_bending() }
+    :bend => edits.toggle_bending()
+    :stop_bending => if cursor.is_bending { edits.stop_bending() }
     :listen => playback.toggle_listening()
     :spin => playback.toggle_spinning()
-    :hint => game.ask_for_hint()
-    :undo => game.undo_change()
-    :redo => game.redo_change()
+    :hint => hinting.ask_for_hint()
+    :undo => edits.undo_change()
+    :redo => edits.redo_change()
   }
 }

@@ -1,6 +1,9 @@
 import icons { Icon }
 import ./cursor
+import ./edits
 import ./game
+import ./hinting
+import ./judging
 import ./playback
 import ./presses
 import ./saves
@@ -8,7 +11,7 @@ import ./steering { steer }
 
 pub view Transport() {
   live is_new = game.groove.beats() == 0
-  live is_ready = game.groove.is_finished() and not game.is_judged
+  live is_ready = game.groove.is_finished() and not judging.is_judged
 
   <div class="transport">
     <button class.primary={@is_new} on.click={playback.toggle_listening()}>
@@ -25,7 +28,7 @@ pub view Transport() {
         <Icon name={icons.disc_3}/>"Spin"
       }
     </button>
-    <button class.bending={cursor.is_bending} disabled={@is_new} on.click={game.toggle_bending()}>
+    <button class.bending={cursor.is_bending} disabled={@is_new} on.click={edits.toggle_bending()}>
       if cursor.is_bending {
         <Icon name={icons.check}/>"Done"
       } else {
@@ -42,41 +45,41 @@ pub view Tools() {
     <button
       class="ghost"
       disabled={@is_blank}
-      on.click={if presses.is_meant(event) { game.step_back() }}
+      on.click={if presses.is_meant(event) { edits.step_back() }}
     >
       <Icon name={icons.step_back}/>"Back"
     </button>
     <button
       class="ghost"
-      disabled={not game.history.can_undo()}
-      on.click={if presses.is_meant(event) { game.undo_change() }}
+      disabled={not edits.history.can_undo()}
+      on.click={if presses.is_meant(event) { edits.undo_change() }}
     >
       <Icon name={icons.undo_2}/>"Undo"
     </button>
     <button
       class="ghost"
-      disabled={not game.history.can_redo()}
-      on.click={if presses.is_meant(event) { game.redo_change() }}
+      disabled={not edits.history.can_redo()}
+      on.click={if presses.is_meant(event) { edits.redo_change() }}
     >
       <Icon name={icons.redo_2}/>"Redo"
     </button>
     <button
       class="ghost"
       disabled={@is_blank}
-      on.click={if presses.is_meant(event) { game.clear() }}
+      on.click={if presses.is_meant(event) { edits.clear() }}
     >
       <Icon name={icons.eraser}/>"Clear"
     </button>
     <button
       class="ghost"
-      disabled={game.is_won}
-      on.click={if presses.is_meant(event) { game.ask_for_hint() }}
+      disabled={judging.is_won}
+      on.click={if presses.is_meant(event) { hinting.ask_for_hint() }}
     >
       <Icon name={icons.lightbulb}/>"Hint"
     </button>
   </div>
-  if game.can_restore_win {
-    <button class="restore small" on.click={if presses.is_meant(event) { game.restore_win() }}>
+  if judging.can_restore_win {
+    <button class="restore small" on.click={if presses.is_meant(event) { edits.restore_win() }}>
       <Icon name={icons.trophy}/>"Restore win"
     </button>
   }

@@ -3,27 +3,28 @@ import ./cursor
 import ./face { move_to }
 import ./game
 import ./geometry { Spot, hub_radius }
+import ./pointer
 import ./remarks
 
 pub view Cutter() {
   live next_beat = game.groove.beats()
 
   <Openings/>
-  if game.pull is none and cursor.aimed_ring is some(ring) {
+  if pointer.pull is none and cursor.aimed_ring is some(ring) {
     // It stops short, so as not to hide the letter of the stud that it leads to.
     plan = geometry.toward(game.groove, 1.0, F64(ring))[..geometry.pieces - 1]
     <path class="plan" d={geometry.line_through(game.layout, plan)}/>
-  } else if game.pull is none and @next_beat == 0 {
+  } else if pointer.pull is none and @next_beat == 0 {
     <path class="plan" d={geometry.line_through(game.layout, geometry.setting_out())}/>
   }
-  if game.trail.last() is some(tip) {
+  if pointer.trail.last() is some(tip) {
     <g
       class="cutter"
-      class.waiting={@next_beat == 0 and game.pull is none}
+      class.waiting={@next_beat == 0 and pointer.pull is none}
       transform={move_to(tip.point(game.layout))}
     >
       <circle class="halo" r={geometry.stud_radius(game.layout) + 5.0}/>
-      if game.pull is not none
+      if pointer.pull is not none
           or game.puzzle.disc.note_at(@next_beat - 1, game.groove.head()) is none {
         <path class="diamond" d="M0 -14L11 0L0 14L-11 0Z"/>
       }

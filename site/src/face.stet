@@ -4,6 +4,7 @@ import ./disc { Note }
 import ./game
 import ./geometry { Point, Spot, along_spoke, hub_radius, rim_radius }
 import ./groove { Layout, Site }
+import ./pointer
 
 pub view Face() {
   <defs>
@@ -18,7 +19,7 @@ pub view Face() {
     <path class="used-room" d={geometry.used_room(game.groove)}/>
   }
   <g class="groove"><Cut outline={geometry.outline(game.groove)}/></g>
-  <Cut outline={geometry.line_through(game.layout, game.trail)}/>
+  <Cut outline={geometry.line_through(game.layout, pointer.trail)}/>
   <Hub/>
   for site, note in game.puzzle.disc.studs key site {
     <g

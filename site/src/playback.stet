@@ -1,8 +1,10 @@
 // Listening to the tune, and spinning the disc.
 import ./cursor
+import ./edits
 import ./game
 import ./geometry
 import ./groove { rim }
+import ./judging
 import ./speaker { Cue, Speaker, cues_for }
 import ./spin { Spin, run_up_beats }
 
@@ -60,10 +62,14 @@ fn listen(first: Int, end: Int) {
 pub fn toggle_spinning() {
   was_spinning = @is_spinning
   stop()
-  game.let_go()
+  edits.let_go()
   if not was_spinning and game.groove.beats() > 0 {
-    run_spin(Spin(game.puzzle, game.groove, cursor.picked_beat else 0, game.saved_win))
+    run_spin(Spin(game.puzzle, game.groove, cursor.picked_beat else 0, judging.saved_win))
   }
+}
+
+pub fn stop_spinning() {
+  if @is_spinning { stop() }
 }
 
 pub fn stop() {
@@ -159,7 +165,7 @@ action run_spin(spin: Spin) {
   }
 
   end_show()
-  game.judge(spin)
+  judging.judge(spin)
 }
 
 fn celebrate() {
@@ -170,11 +176,11 @@ fn celebrate() {
   }))
 }
 
-// A spin is of one groove, so it can't go on once that has changed. It would also hide a hint.
+// A spin is of one groove, so it can't go on once that has changed.
 task stop_stale_spin {
-  restart on game.groove, game.hints_asked
+  restart on game.groove
 
-  if @is_spinning { stop() }
+  stop_spinning()
 }
 
 task stop_for_new_disc {

@@ -3,7 +3,9 @@ import icons { Icon }
 import ./bend { pickable_beats }
 import ./cursor
 import ./disc { Note }
+import ./edits
 import ./game
+import ./judging
 import ./playback
 import ./wording { beat_name, sound_name }
 
@@ -41,9 +43,9 @@ view Beat(beat: Int) {
   live played = game.played.note_on(beat)
   live is_cut = beat < game.groove.beats()
   live was_reached = playback.first_beat <= beat and F64(beat) <= playback.position
-  live was_heard = game.is_judged or (playback.is_spinning and @was_reached)
-  live is_wrong = game.wrong_beats.has(beat) and (@was_heard or not game.is_tune_hidden)
-  live theirs = sound_name(@wanted, is_hidden: game.is_tune_hidden)
+  live was_heard = judging.is_judged or (playback.is_spinning and @was_reached)
+  live is_wrong = game.wrong_beats.has(beat) and (@was_heard or not judging.is_tune_hidden)
+  live theirs = sound_name(@wanted, is_hidden: judging.is_tune_hidden)
   live yours = if @is_cut { sound_name(@played) } else { "not cut" }
   live gave_way = cursor.gave_way.has(beat)
 
@@ -60,9 +62,9 @@ view Beat(beat: Int) {
       if beat == cursor.picked_beat { "picked" } else if @gave_way { "gave way" } else { none }
     }
     disabled={beat >= pickable_beats(game.groove)}
-    on.click={game.pick(beat)}
+    on.click={edits.pick(beat)}
   >
-    <span class="wanted"><Chip sound={@wanted} is_hidden={game.is_tune_hidden}/></span>
+    <span class="wanted"><Chip sound={@wanted} is_hidden={judging.is_tune_hidden}/></span>
     <span class="played">
       if @is_cut { <Chip sound={@played}/> }
     </span>

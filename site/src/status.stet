@@ -1,7 +1,9 @@
 // The one thing that the player most needs to be told just now.
 import ./catalog { Grade }
 import ./cursor
+import ./edits
 import ./game
+import ./judging
 import ./playback
 import ./presses
 import ./remarks
@@ -16,14 +18,14 @@ live advice: Text = if playback.is_spinning {
   wording.hint_text(game.puzzle, game.groove, hint)
 } else if not remarks.is_verdict_fresh and cursor.picked_beat is some(beat) {
   wording.bend_text(game.puzzle, game.groove, beat, cursor.gave_way.size)
-} else if game.is_judged {
-  wording.verdict(game.puzzle, game.groove, game.is_tune_hidden)
+} else if judging.is_judged {
+  wording.verdict(game.puzzle, game.groove, judging.is_tune_hidden)
 } else {
-  wording.guidance(game.puzzle, game.groove, game.is_tune_hidden)
+  wording.guidance(game.puzzle, game.groove, judging.is_tune_hidden)
 }
 
 // A disc can show as won while the advice is about bending it.
-live tells_of_win = game.is_won
+live tells_of_win = judging.is_won
   and not playback.is_spinning
   and remarks.refusal is none
   and (remarks.is_verdict_fresh or not cursor.is_bending)
@@ -39,11 +41,11 @@ pub view Status() {
       {@advice}
     </p>
     if remarks.shown_hint is some(:went_wrong(beat)) {
-      <button class="small" on.click={if presses.is_meant(event) { game.rewind(beat) }}>
+      <button class="small" on.click={if presses.is_meant(event) { edits.rewind(beat) }}>
         "Go back there"
       </button>
     }
-    if game.is_won and not playback.is_spinning { <Onward/> }
+    if judging.is_won and not playback.is_spinning { <Onward/> }
   </div>
   <p class="aim sr-only" role="status">
     if cursor.aimed_ring is some(ring) {

@@ -1,6 +1,7 @@
 // The keys and buttons that steer the cutter, or the picked beat while bending.
 import ./bend { Bend }
 import ./cursor
+import ./edits
 import ./game
 import ./remarks
 
@@ -21,7 +22,7 @@ fn steer_cutter(move: Move) {
       cut_at(cursor.course)
       cursor.aim_at(game.groove.head())
     }
-    :backward => game.step_back()
+    :backward => edits.step_back()
     :to_ring(ring) => cut_at(ring)
   }
 }
@@ -33,21 +34,21 @@ fn aim_near(ring: Int) {
   game.sound_site(game.groove.beats(), open_ring)
 }
 
-fn cut_at(ring: Int) { game.change(groove => _ = groove.cut(ring)) }
+fn cut_at(ring: Int) { edits.change(groove => _ = groove.cut(ring)) }
 
 fn steer_picked_beat(move: Move, bend: Bend) {
   match move {
     :outward => bend_to(game.groove.path[bend.beat] - 1, bend)
     :inward => bend_to(game.groove.path[bend.beat] + 1, bend)
-    :forward => game.pick(bend.beat + 1)
-    :backward => game.pick(bend.beat - 1)
+    :forward => edits.pick(bend.beat + 1)
+    :backward => edits.pick(bend.beat - 1)
     :to_ring(ring) => bend_to(ring, bend)
   }
 }
 
 fn bend_to(ring: Int, bend: Bend) {
   match bend.to(ring) {
-    some(bent) => game.change(groove => groove = bent)
+    some(bent) => edits.change(groove => groove = bent)
     none => remarks.refuse(:no_room)
   }
 }

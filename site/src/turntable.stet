@@ -5,8 +5,10 @@ import ./bezel { Bezel }
 import ./cutter { Bender, Cutter, HintMark }
 import ./game
 import ./geometry { Point, Spot, picture_size }
+import ./judging
 import ./needle { Needle, Ripples }
 import ./playback
+import ./pointer
 import ./presses
 
 const view_box = "{-picture_size / 2.0} {-picture_size / 2.0} {picture_size} {picture_size}"
@@ -15,7 +17,7 @@ pub view Turntable() {
   <div
     class="turntable"
     class.spinning={playback.is_spinning}
-    class.won={game.is_won}
+    class.won={judging.is_won}
     style.--coast="{playback.coast_ms}ms"
   >
     // The light on the bronze stays where it is while the disc turns, so it's a layer of its own.
@@ -26,10 +28,10 @@ pub view Turntable() {
         <Ripples/>
         if cursor.picked_beat is some(beat) {
           <Bender picked={beat}/>
-        } else if not playback.is_spinning and not game.is_won {
+        } else if not playback.is_spinning and not judging.is_won {
           <Cutter/>
         }
-        if not playback.is_spinning and not game.is_won { <HintMark/> }
+        if not playback.is_spinning and not judging.is_won { <HintMark/> }
       </svg>
     </div>
     <svg
@@ -38,11 +40,11 @@ pub view Turntable() {
       role="img"
       aria-label="The disc"
       on.pointerdown={press(event)}
-      on.pointermove={game.pointer_move(event.id, spot_of(event))}
-      on.pointerup={game.pointer_up(event.id)}
-      on.pointercancel={game.pointer_cancel(event.id)}
+      on.pointermove={pointer.move(event.id, spot_of(event))}
+      on.pointerup={pointer.up(event.id)}
+      on.pointercancel={pointer.cancel(event.id)}
       on.contextmenu.prevent={}
-      on.pointerleave={game.pointer_leave()}
+      on.pointerleave={pointer.leave()}
     >
       if playback.is_spinning { <Needle/> } else { <Bezel/> }
     </svg>
@@ -56,7 +58,7 @@ fn press(event: PointerEvent) {
   if playback.is_spinning {
     playback.stop()
   } else if not playback.is_coasting and not presses.is_stray(event) {
-    game.pointer_down(event.id, spot_of(event), picture_size / event.width)
+    pointer.down(event.id, spot_of(event), picture_size / event.width)
   }
 }
 
