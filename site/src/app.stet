@@ -26,7 +26,7 @@ with Speaker = Synthesizer {}
 
 // Only a spin of that very groove can record a win, once the browser's frames say that every beat
 // from the rim has had its time, with no break in the sound.
-claim before saves.note(puzzle, event) {
+claim before saves.save_event(puzzle, event) {
   if event is :spun(groove) {
     any Spin.is_over(ended, start, now, lag_ms) returned true {
       ended.puzzle.id == puzzle.id
@@ -83,8 +83,9 @@ spec fn was_a_frame(time: F64) -> Bool {
 
 // No hint is worked out until it has been recorded, unless the groove already wins.
 claim before hint_for(puzzle, groove) {
-  puzzle.is_won_by(groove)
-    or any saves.note(noted, event) returned _ { noted.id == puzzle.id and event == :took_hint }
+  puzzle.is_won_by(groove) or any saves.save_event(hinted, event) returned _ {
+    hinted.id == puzzle.id and event == :took_hint
+  }
 }
 
 // Nothing else asks the solver, apart from the foundry as it makes a disc.
@@ -92,13 +93,13 @@ claim never uses solver.finish except [hint_for, foundry.cast]
 
 // There's no other way to save anything about a disc. Settling only puts back what a receipt holds.
 claim never uses Storage.set except [
-  saves.note,
+  saves.save_event,
   saves.remember_disc,
   saves.set_by_ear,
   saves.settle_receipts,
 ]
 
-claim never uses Progress.note except [saves.note]
+claim never uses Progress.apply except [saves.save_event]
 
 view Page() {
   <title>"{game.puzzle.id.title()} · Cut the Spiral Groove"</title>

@@ -7,6 +7,7 @@ import ./groove { Groove }
 import ./progress { Record }
 import ./saves
 import ./sheet { Sheet }
+import ./shelves
 
 pub view Cabinet(on.close) {
   <Sheet title="The cabinet" on.close={on.close()}>
@@ -21,7 +22,7 @@ pub view Cabinet(on.close) {
           </small>
         </h3>
         <ul>
-          for id in saves.saved.shelf(grade) key id.number {
+          for id in shelves.shelf(saves.saved, grade) key id.number {
             <li><Sleeve id={id} on.choose={on.close()}/></li>
           }
         </ul>

@@ -16,7 +16,12 @@ pub live gave_way: List<Int> = if @bending is some(bend) { bend.gave_way(game.gr
 
 // The spoke being worked on is this beat's, which is the picked one or else the next.
 pub live working_beat: Size = @picked_beat else game.groove.beats()
-pub live open_rings = if @bending is some(bend) { bend.open_rings() } else { game.groove.open_rings() }
+
+pub live open_rings = if @bending is some(bend) {
+  bend.open_rings()
+} else {
+  game.groove.open_rings()
+}
 
 pub live aimed_ring = if game.groove.is_finished() {
   none
@@ -30,4 +35,6 @@ pub live course = @aimed_ring else game.groove.nearest_open(game.groove.head())
 pub fn set_bending(take bending: Bend?) { @bending = bending }
 
 // There's no cutter to aim while bending.
-pub fn aim_at(ring: Int?) { @aim = if @is_bending { none } else { ring } }
+pub fn aim_at(ring: Int?) {
+  @aim = if @is_bending { none } else { ring }
+}

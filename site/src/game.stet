@@ -33,7 +33,7 @@ pub fn load_groove() { @groove = saved_groove(@puzzle.id) }
 
 pub fn save_groove(take groove: Groove) {
   @groove = groove
-  saves.note(@puzzle, :drew(@groove))
+  saves.save_event(@puzzle, :drew(@groove))
 }
 
 pub fn sound_site(beat: Int, ring: Int) {

@@ -11,7 +11,7 @@ pub fn ask_for_hint() {
   if judging.is_won { return }
   edits.let_go()
   (asked, so_far) = (copy game.puzzle, copy game.groove)
-  if not asked.is_won_by(so_far) { saves.note(asked, :took_hint) }
+  if not asked.is_won_by(so_far) { saves.save_event(asked, :took_hint) }
   remarks.show_hint(hint_for(asked, so_far))
 
   // A spin would hide the hint.

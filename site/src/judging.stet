@@ -26,7 +26,7 @@ pub live is_tune_hidden = saves.saved.is_by_ear and not @is_won
 pub fn judge(spin: Spin) {
   @last_spun = spin.groove
   remarks.show_verdict()
-  if spin.first_beat == 0 { saves.note(spin.puzzle, :spun(spin.groove)) }
+  if spin.first_beat == 0 { saves.save_event(spin.puzzle, :spun(spin.groove)) }
 }
 
 pub fn forget_last_spin() { @last_spun = none }

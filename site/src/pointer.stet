@@ -50,7 +50,12 @@ pub fn move(id: Int, spot: Spot) {
 pub fn up(id: Int) {
   held = @press else return
   if held.pointer != id { return }
-  if held.stroke.is_drag { carry_out(held.stroke.release(game.groove)) } else { end_tap(held.stroke) }
+  if held.stroke.is_drag {
+    carry_out(held.stroke.release(game.groove))
+  } else {
+    end_tap(held.stroke)
+  }
+
   edits.let_go()
 }
 
@@ -65,7 +70,11 @@ fn end_tap(tap: Stroke) {
   is_on_stud = game.puzzle.disc.studs.has(site)
 
   // On a disc that shows as won, a tap is only for listening.
-  outcome = if judging.is_won { Outcome.ignored } else { tap.release(game.groove, is_on_stud: is_on_stud) }
+  outcome = if judging.is_won {
+    Outcome.ignored
+  } else {
+    tap.release(game.groove, is_on_stud: is_on_stud)
+  }
 
   // A beat that's placed is sounded as the groove changes.
   if is_on_stud and outcome is not :placed(_) { game.sound_site(site.spoke, site.ring) }

@@ -1,6 +1,6 @@
-// What the player has done so far, which is all that's saved.
+// What the player has done so far, which is all that's saved, and the rules on wins and stars.
 import json { Json }
-import ./catalog { DiscId, DiscNumber, Grade }
+import ./catalog { DiscId }
 import ./foundry
 import ./groove { Groove }
 import ./puzzle { Puzzle }
@@ -44,58 +44,16 @@ pub Progress is Json
 
 pub fn Progress.new() -> Progress { Progress {} }
 
-// Every record and setting that can be read, from a save that can't be read as a whole.
-pub fn Progress.salvage(text: Str) -> Progress {
-  var progress = Progress {}
-  for (name, value) in members(text) {
-    match name {
-      "records" => progress.records = readable_records(members(value))
-      "last_disc" => progress.last_disc = json.try_decode<Text>(value) else continue
-      "is_by_ear" => progress.is_by_ear = json.try_decode<Bool>(value) else continue
-      else => {}
-    }
-  }
-
-  progress
+pub fn Progress.with_records(self, take records: Map<Text, Record>) -> Progress {
+  Progress { ..self, records }
 }
 
-fn readable_records(texts: [(Text, Text)]) -> Map<Text, Record> {
-  // A record that can be read is kept, whatever the others are like, and none is made up.
-  claim every (key, text) in texts {
-    if json.try_decode<Record>(text) is not none { result.has(key) }
-  }
-
-  claim every key, record in result {
-    any (name, text) in texts { name == key and json.try_decode<Record>(text) == record }
-  }
-
-  var records = Map<Text, Record>()
-  for (key, text) in texts {
-    if json.try_decode<Record>(text) is some(record) { records[key] = record }
-  }
-
-  records
-}
-
-// The name and the text of each member of a JSON object. Any other text has none. The values are
-// left unread, so that nothing in one can spoil the rest.
-fn members(text: Str) -> List<(Text, Text)> {
-  options = json.Options { max_depth: 1, keep_deeper_raw: true, allow_duplicates: true }
-  var found = List<(Text, Text)>()
-  {
-    object = json.parse_with(text, options)
-    for member in object.root().entries() { found.push((member.name, member.value.raw().text())) }
-  } catch _ {
-    return []
-  }
-
-  found
-}
+pub fn Progress.keys(self) -> List<Text> { @records.keys() }
 
 pub fn Progress.record(self, key: Str) -> Record { @records.get(key) else Record {} }
 
 // It gives a receipt for anything that's been earned.
-pub fn Progress.note(edit self, puzzle: Puzzle, event: Event) -> ignorable Receipt? {
+pub fn Progress.apply(edit self, puzzle: Puzzle, event: Event) -> ignorable Receipt? {
   spec key = puzzle.id.key()
   spec before = (old self).record(key)
   spec was_won = is_win(puzzle, before.winning)
@@ -238,28 +196,4 @@ pub fn Progress.without(self, wins: [SavedWin]) -> Progress {
   }
 
   rest
-}
-
-pub fn Progress.first_unsolved(self, grade: Grade) -> DiscId {
-  claim result.grade == grade and not @record(result.key()).is_solved()
-  claim every number: DiscNumber {
-    if number < result.number { @record(DiscId { grade, number }.key()).is_solved() }
-  }
-
-  var id = DiscId { grade, number: 1 }
-  while @record(id.key()).is_solved() { id.number += 1 }
-  id
-}
-
-const shelf_width = 6
-
-// The discs of a grade to offer: whole rows as far as the first that's unsolved, and then any later
-// ones that have been played.
-pub fn Progress.shelf(self, grade: Grade) -> List<DiscId> {
-  count = @first_unsolved(grade).number.ceil_div(shelf_width) * shelf_width
-  later = @records.keys()
-    .filter(key => DiscId.parse(key)?.key() == key)
-    .filter_map(key => DiscId.parse(key))
-    .filter(id => id.grade == grade and id.number > count)
-  List.filled_by(count, i => DiscId { grade, number: i + 1 }) + later.sorted_by(id => id.number)
 }

@@ -6,6 +6,7 @@ import widgets/toasts
 import ./catalog { DiscId }
 import ./progress { Event, Progress, Receipt, Record, SavedWin }
 import ./puzzle { Puzzle }
+import ./salvage
 
 const slot_key = "spiral-groove"
 
@@ -23,7 +24,7 @@ var mended_text: Text? = none
 live needs_mending =
   @slot.is_unreadable and not (@slot.has_failed and @slot_text.value == @mended_text)
 
-live in_slot = if @needs_mending { Progress.salvage(@slot_text.value) } else { @slot.value }
+live in_slot = if @needs_mending { salvage.progress_in(@slot_text.value) } else { @slot.value }
 
 // Storage has no lock, so another window may write the slot without having heard of a change. A
 // win or a hint's cost therefore gets a receipt too, under a key that other play doesn't write.
@@ -98,8 +99,8 @@ fn false_among(wins: [SavedWin]) -> List<SavedWin> { wins.filter(win => not win.
 
 pub fn record_of(id: DiscId) -> Record { @saved.record(id.key()) }
 
-pub fn note(puzzle: Puzzle, event: Event) {
-  receipt = change(it => it.note(puzzle, event)) else return
+pub fn save_event(puzzle: Puzzle, event: Event) {
+  receipt = change(it => it.apply(puzzle, event)) else return
   key = receipt_prefix + receipt.name()
 
   // If there's no room for it, an older one mustn't be left to undo the change.
@@ -118,7 +119,7 @@ fn change<R: Owned>(make_change: pure fn(edit Progress) -> R) -> R {
   read_again()
   if @needs_mending {
     @mended_text = @slot_text.value
-    @slot.set(Progress.salvage(@slot_text.value))
+    @slot.set(salvage.progress_in(@slot_text.value))
   }
 
   owed = @receipts

@@ -8,6 +8,7 @@ import ./playback
 import ./presses
 import ./remarks
 import ./saves
+import ./shelves
 import ./wording
 
 live advice: Text = if playback.is_spinning {
@@ -60,7 +61,7 @@ view Onward() {
   <nav aria-label="More discs">
     <a
       class="button primary small"
-      href="?disc={saves.saved.first_unsolved(@grade).key()}"
+      href="?disc={shelves.first_unsolved(saves.saved, @grade).key()}"
       on.click={presses.note_uncovering(event)}
     >
       "Next disc"
@@ -68,7 +69,7 @@ view Onward() {
     if Grade.all.get(Int(@grade) + 1) is some(harder) {
       <a
         class="button small"
-        href="?disc={saves.saved.first_unsolved(harder).key()}"
+        href="?disc={shelves.first_unsolved(saves.saved, harder).key()}"
         on.click={presses.note_uncovering(event)}
       >
         "Try a {harder.name}"
