@@ -3,6 +3,7 @@ import ./address  // Its task opens the disc that the address names.
 import ./commands
 import ./controls { EarSwitch, Steering, Tools, Transport }
 import ./judging
+import ./receipts
 import ./score { Score }
 import ./status { Status }
 import ./foundry
@@ -96,7 +97,7 @@ claim never uses Storage.set except [
   saves.save_event,
   saves.remember_disc,
   saves.set_by_ear,
-  saves.settle_receipts,
+  receipts.settle,
 ]
 
 claim never uses Progress.apply except [saves.save_event]

@@ -22,7 +22,7 @@ pub view Cabinet(on.close) {
           </small>
         </h3>
         <ul>
-          for id in shelves.shelf(saves.saved, grade) key id.number {
+          for id in shelves.shelf(saves.progress, grade) key id.number {
             <li><Sleeve id={id} on.choose={on.close()}/></li>
           }
         </ul>

@@ -108,7 +108,7 @@ pub view EarSwitch() {
     <input
       type="checkbox"
       role="switch"
-      checked={saves.saved.is_by_ear}
+      checked={saves.progress.is_by_ear}
       on.change={saves.set_by_ear(checked)}
     />
     <span>"Play by ear"</span>

@@ -16,7 +16,7 @@ pub live wrong_beats = @puzzle.wrong_beats(@groove)
 
 // The address says which disc to play. Without one, it's the disc that was played last.
 pub fn wanted_disc() -> DiscId {
-  DiscId.parse(router.query("disc") else saves.saved.last_disc)
+  DiscId.parse(router.query("disc") else saves.progress.last_disc)
     else DiscId { grade: :lullaby, number: 1 }
 }
 

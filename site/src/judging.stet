@@ -19,7 +19,7 @@ pub live is_won =
 pub live is_judged = @last_spun == game.groove or @is_won
 
 // By ear, the page shows the tune's rhythm, but keeps its notes to itself until the disc is won.
-pub live is_tune_hidden = saves.saved.is_by_ear and not @is_won
+pub live is_tune_hidden = saves.progress.is_by_ear and not @is_won
 
 // The verdict is on the groove that was spun, whatever is on the turntable by now. Only a spin from
 // the rim has played all of it.

@@ -61,7 +61,7 @@ view Onward() {
   <nav aria-label="More discs">
     <a
       class="button primary small"
-      href="?disc={shelves.first_unsolved(saves.saved, @grade).key()}"
+      href="?disc={shelves.first_unsolved(saves.progress, @grade).key()}"
       on.click={presses.note_uncovering(event)}
     >
       "Next disc"
@@ -69,7 +69,7 @@ view Onward() {
     if Grade.all.get(Int(@grade) + 1) is some(harder) {
       <a
         class="button small"
-        href="?disc={shelves.first_unsolved(saves.saved, harder).key()}"
+        href="?disc={shelves.first_unsolved(saves.progress, harder).key()}"
         on.click={presses.note_uncovering(event)}
       >
         "Try a {harder.name}"
