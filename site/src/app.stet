@@ -10,13 +10,13 @@ import ./foundry
 import ./game
 import ./hint { hint_for }
 import ./masthead { Masthead }
-import ./presses
 import ./progress { Progress }
 import ./saves
 import ./solver
 import ./speaker { Speaker }
 import ./spin { Spin }
 import ./spoke { Spoke }
+import ./strays
 import ./synthesizer { Synthesizer }
 import ./turntable { Turntable }
 import ./playback
@@ -107,7 +107,7 @@ view Page() {
   <div
     class="page dark"
     on.keydown={commands.press_key(event)}
-    on.pointerdown={presses.note_press(event)}
+    on.pointerdown={strays.watch(event)}
   >
     <Masthead/>
     <main>

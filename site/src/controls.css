@@ -12,7 +12,7 @@
 .transport .bending { border-color: var(--picked); color: var(--picked) }
 
 .steering { display: none; gap: 0.4rem }
-.steering button { flex: 1; padding-inline: 0.25rem; touch-action: manipulation }
+.steer { flex: 1; padding-inline: 0.25rem; touch-action: manipulation }
 
 @media (pointer: coarse) {
   .steering { display: flex }

@@ -5,9 +5,9 @@ import ./game
 import ./hinting
 import ./judging
 import ./playback
-import ./presses
 import ./saves
 import ./steering { steer }
+import ./strays { EditButton }
 
 pub view Transport() {
   live is_new = game.groove.beats() == 0
@@ -42,46 +42,26 @@ pub view Tools() {
   live is_blank = game.groove.beats() == 0
 
   <div class="tools">
-    <button
-      class="ghost"
-      disabled={@is_blank}
-      on.click={if presses.is_meant(event) { edits.step_back() }}
-    >
+    <EditButton class="ghost" disabled={@is_blank} on.use={edits.step_back()}>
       <Icon name={icons.step_back}/>"Back"
-    </button>
-    <button
-      class="ghost"
-      disabled={not edits.history.can_undo()}
-      on.click={if presses.is_meant(event) { edits.undo_change() }}
-    >
+    </EditButton>
+    <EditButton class="ghost" disabled={not edits.history.can_undo()} on.use={edits.undo_change()}>
       <Icon name={icons.undo_2}/>"Undo"
-    </button>
-    <button
-      class="ghost"
-      disabled={not edits.history.can_redo()}
-      on.click={if presses.is_meant(event) { edits.redo_change() }}
-    >
+    </EditButton>
+    <EditButton class="ghost" disabled={not edits.history.can_redo()} on.use={edits.redo_change()}>
       <Icon name={icons.redo_2}/>"Redo"
-    </button>
-    <button
-      class="ghost"
-      disabled={@is_blank}
-      on.click={if presses.is_meant(event) { edits.clear() }}
-    >
+    </EditButton>
+    <EditButton class="ghost" disabled={@is_blank} on.use={edits.clear()}>
       <Icon name={icons.eraser}/>"Clear"
-    </button>
-    <button
-      class="ghost"
-      disabled={judging.is_won}
-      on.click={if presses.is_meant(event) { hinting.ask_for_hint() }}
-    >
+    </EditButton>
+    <EditButton class="ghost" disabled={judging.is_won} on.use={hinting.ask_for_hint()}>
       <Icon name={icons.lightbulb}/>"Hint"
-    </button>
+    </EditButton>
   </div>
   if judging.can_restore_win {
-    <button class="restore small" on.click={if presses.is_meant(event) { edits.restore_win() }}>
+    <EditButton class="restore small" on.use={edits.restore_win()}>
       <Icon name={icons.trophy}/>"Restore win"
-    </button>
+    </EditButton>
   }
 }
 
@@ -91,15 +71,15 @@ pub view Steering() {
   live can_cut = not cursor.is_bending and not game.groove.is_finished()
 
   <div class="steering">
-    <button disabled={not @can_steer} on.click={if presses.is_meant(event) { steer(:outward) }}>
+    <EditButton class="steer" disabled={not @can_steer} on.use={steer(:outward)}>
       <Icon name={icons.maximize_2}/>"Outward"
-    </button>
-    <button disabled={not @can_steer} on.click={if presses.is_meant(event) { steer(:inward) }}>
+    </EditButton>
+    <EditButton class="steer" disabled={not @can_steer} on.use={steer(:inward)}>
       <Icon name={icons.minimize_2}/>"Inward"
-    </button>
-    <button disabled={not @can_cut} on.click={if presses.is_meant(event) { steer(:forward) }}>
+    </EditButton>
+    <EditButton class="steer" disabled={not @can_cut} on.use={steer(:forward)}>
       <Icon name={icons.redo}/>"Cut"
-    </button>
+    </EditButton>
   </div>
 }
 

@@ -37,7 +37,8 @@ pub type Outcome =
 
 // One press of a pointer, from when it goes down until it's let go. It bends if it begins with a
 // `bend`, and otherwise it cuts.
-pub type Stroke {
+pub type Press {
+  pub readonly pointer: Int,
   bend: Bend?,
   start: Spot,
   slop: F64,
@@ -47,11 +48,11 @@ pub type Stroke {
 }
 
 // `pixel` is the size of one of the screen's pixels, in the picture's units.
-pub fn Stroke.new(start: Spot, pixel: F64, take bend: Bend? = none) -> Stroke {
-  Stroke { bend, start, slop: max(tap_slop, tap_slop_pixels * pixel), last: start }
+pub fn Press.new(start: Spot, pixel: F64, pointer: Int = 0, take bend: Bend? = none) -> Press {
+  Press { pointer, bend, start, slop: max(tap_slop, tap_slop_pixels * pixel), last: start }
 }
 
-pub fn Stroke.move_to(edit self, spot: Spot, edit groove: Groove) {
+pub fn Press.move_to(edit self, spot: Spot, edit groove: Groove) {
   if not @is_drag and @is_wobble(spot, groove.layout) { return }
   match @bend {
     some(bend) => @drag_picked_beat(spot, bend, edit groove)
@@ -62,7 +63,7 @@ pub fn Stroke.move_to(edit self, spot: Spot, edit groove: Groove) {
   @last = spot
 }
 
-pub fn Stroke.release(self, groove: Groove, is_on_stud: Bool = false) -> Outcome {
+pub fn Press.release(self, groove: Groove, is_on_stud: Bool = false) -> Outcome {
   match @bend {
     some(bend) => if @is_drag { :ignored } else { tap_to_bend(groove, @start, bend) }
     none => if @is_drag { @drop_cutter(groove) } else { tap_to_cut(groove, @start, is_on_stud) }
@@ -70,15 +71,15 @@ pub fn Stroke.release(self, groove: Groove, is_on_stud: Bool = false) -> Outcome
 }
 
 // Whether it's a drag that has hold of the cutter.
-pub fn Stroke.is_cutting(self, groove: Groove) -> Bool {
+pub fn Press.is_cutting(self, groove: Groove) -> Bool {
   @bend is none and @is_drag and not groove.is_finished() and is_in_grip(groove, @last)
 }
 
-fn Stroke.is_wobble(self, spot: Spot, layout: Layout) -> Bool {
+fn Press.is_wobble(self, spot: Spot, layout: Layout) -> Bool {
   spot.point(layout).distance_to(@start.point(layout)) < @slop
 }
 
-fn Stroke.drag_cutter(edit self, spot: Spot, edit groove: Groove) {
+fn Press.drag_cutter(edit self, spot: Spot, edit groove: Groove) {
   if not @is_drag {
     @found_groove = is_in_grip(groove, @start) or rewind_to(edit groove, @start)
   }
@@ -91,7 +92,7 @@ fn Stroke.drag_cutter(edit self, spot: Spot, edit groove: Groove) {
   }
 }
 
-fn Stroke.drop_cutter(self, groove: Groove) -> Outcome {
+fn Press.drop_cutter(self, groove: Groove) -> Outcome {
   if not @found_groove and not groove.is_finished() { return :refused(:missed_cutter) }
   if @is_cutting(groove) and lead(groove, @last) >= nearly_there {
     return cut_or_refuse(groove, groove.nearest_open(@last.nearest_ring()))
@@ -101,7 +102,7 @@ fn Stroke.drop_cutter(self, groove: Groove) -> Outcome {
 }
 
 // A drag from the groove takes the picked beat as near to the pointer's ring as it can go.
-fn Stroke.drag_picked_beat(edit self, spot: Spot, bend: Bend, edit groove: Groove) {
+fn Press.drag_picked_beat(edit self, spot: Spot, bend: Bend, edit groove: Groove) {
   if not @is_drag { @found_groove = beat_under(groove, @start) == bend.beat }
 
   // A drag that overshoots the spindle is heading outward again, which isn't what it meant.

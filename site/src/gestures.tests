@@ -6,8 +6,8 @@ const layout = Layout { spokes: 12, rings: 6 }
 const pixel = 1.0
 
 // The path once a press has been let go, and its refusal if there is one.
-fn released(stroke: Stroke, groove: Groove) -> (List<Int>, Refusal?) {
-  match stroke.release(groove) {
+fn released(press: Press, groove: Groove) -> (List<Int>, Refusal?) {
+  match press.release(groove) {
     :placed(changed) | :went_back(changed) => (changed.path, none)
     :refused(refusal) => (groove.path, refusal)
     :allowed | :ignored => (groove.path, none)
@@ -17,15 +17,15 @@ fn released(stroke: Stroke, groove: Groove) -> (List<Int>, Refusal?) {
 // The path after a drag through these beats and rings, in one move from each to the next.
 fn dragged(path: [Int], spots: [(F64, F64)], bend: Bend? = none) -> List<Int> {
   var groove = Groove.along(layout, path)
-  var stroke = Stroke(Spot { beat: spots[0].0, ring: spots[0].1 }, pixel, bend: bend)
-  for (beat, ring) in spots[1..] { stroke.move_to(Spot { beat, ring }, edit groove) }
-  (rings, refusal) = released(stroke, groove)
-  expect stroke.is_drag and refusal is none
+  var press = Press(Spot { beat: spots[0].0, ring: spots[0].1 }, pixel, bend: bend)
+  for (beat, ring) in spots[1..] { press.move_to(Spot { beat, ring }, edit groove) }
+  (rings, refusal) = released(press, groove)
+  expect press.is_drag and refusal is none
   rings
 }
 
 fn tapped(path: [Int], spoke: Int, ring: Int) -> (List<Int>, Refusal?) {
-  released(Stroke(Spot.at(spoke, ring), pixel), Groove.along(layout, path))
+  released(Press(Spot.at(spoke, ring), pixel), Groove.along(layout, path))
 }
 
 const one_lap: List<Int> = [0, 1, 2, 2, 1, 1, 1, 1, 1, 1, 1, 1]
@@ -58,9 +58,9 @@ test "a drag that starts earlier on the groove carries on from there" {
 }
 
 test "a drag far from the cutter cuts nothing, and says why" {
-  var groove = Groove.along(layout, [0, 1]), stroke = Stroke(Spot.at(5, 3), pixel)
-  for spoke in [6, 8] { stroke.move_to(Spot.at(spoke, 3), edit groove) }
-  expect released(stroke, groove) == ([0, 1], :missed_cutter)
+  var groove = Groove.along(layout, [0, 1]), press = Press(Spot.at(5, 3), pixel)
+  for spoke in [6, 8] { press.move_to(Spot.at(spoke, 3), edit groove) }
+  expect released(press, groove) == ([0, 1], :missed_cutter)
 }
 
 test "a drag into the hub finishes the groove, if it's in reach" {
@@ -84,9 +84,9 @@ test "a tap that can't cut says why, and changes nothing" {
 }
 
 test "a tap with a slight wobble is still a tap" {
-  var groove = Groove(layout), stroke = Stroke(Spot.at(0, 1), pixel)
-  stroke.move_to(Spot { beat: 0.02, ring: 1.1 }, edit groove)
-  expect not stroke.is_drag and released(stroke, groove) == ([1], none)
+  var groove = Groove(layout), press = Press(Spot.at(0, 1), pixel)
+  press.move_to(Spot { beat: 0.02, ring: 1.1 }, edit groove)
+  expect not press.is_drag and released(press, groove) == ([1], none)
 }
 
 // The path after a drag through these beats and rings, while `beat` is the picked one.
@@ -118,7 +118,7 @@ test "while bending, a tap on the hub's edge is refused, but only at the picked 
   start = Groove.along(layout, [1, 3, 5])
   bend = Bend.near(start, 2) else panic("there's no beat to pick")
   for (beat, ring, is_refused) in [(2.0, 6.0, true), (3.0, 6.0, false), (2.0, 7.0, false)] {
-    expect Stroke(Spot { beat, ring }, pixel, bend: bend).release(start)
+    expect Press(Spot { beat, ring }, pixel, bend: bend).release(start)
       == if is_refused { :refused(:no_room) } else { :ignored }
   }
 }

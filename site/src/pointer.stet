@@ -2,12 +2,12 @@
 import ./cursor
 import ./edits
 import ./game
-import ./geometry { Spot }
-import ./gestures { Outcome, Stroke }
+import ./geometry { Point, Spot, picture_size }
+import ./gestures { Outcome, Press }
 import ./judging
+import ./playback
 import ./remarks
-
-data Press { pointer: Int, stroke: Stroke }
+import ./strays
 
 var latest_press: Press? = none
 
@@ -15,8 +15,8 @@ var latest_press: Press? = none
 live press = if edits.is_held { @latest_press } else { none }
 
 // Where a drag is pulling the cutter.
-pub live pull: Spot? = if @press is some(held) and held.stroke.is_cutting(game.groove) {
-  held.stroke.last
+pub live pull: Spot? = if @press is some(press) and press.is_cutting(game.groove) {
+  press.last
 } else {
   none
 }
@@ -28,18 +28,25 @@ pub live trail: List<Spot> = match @pull {
   none => [Spot.at(game.groove.beats() - 1, game.groove.head())]
 }
 
-pub fn down(id: Int, spot: Spot, pixel: F64) {
-  if @press is some(held) and held.pointer != id { return }
+// A hand on a spinning disc stops it. It cuts nothing until the disc is upright, since `spot_of`
+// takes it to be.
+pub fn down(event: PointerEvent) {
+  if event.button != 0 { return }
+  if playback.is_spinning { return playback.stop() }
+  if playback.is_coasting or strays.is_stray(event) or is_second_finger(event) { return }
+
+  spot = spot_of(event)
   if cursor.is_bending and gestures.beat_under(game.groove, spot) is some(beat) { edits.pick(beat) }
   edits.take_hold()
-  @latest_press = Press { pointer: id, stroke: Stroke(spot, pixel, bend: cursor.bending) }
+  @latest_press = Press(spot, picture_size / event.width, pointer: event.id, bend: cursor.bending)
 }
 
-pub fn move(id: Int, spot: Spot) {
-  if edits.is_held and edit @latest_press is some(held) {
-    if held.pointer != id { return }
+pub fn move(event: PointerEvent) {
+  if is_second_finger(event) { return }
+  spot = spot_of(event)
+  if edits.is_held and edit @latest_press is some(press) {
     var moved = copy game.groove
-    held.stroke.move_to(spot, edit moved)
+    press.move_to(spot, edit moved)
     edits.set_groove(moved)
   }
 
@@ -47,25 +54,31 @@ pub fn move(id: Int, spot: Spot) {
   cursor.aim_at(if is_ahead { spot.nearest_ring() } else { none })
 }
 
-pub fn up(id: Int) {
-  held = @press else return
-  if held.pointer != id { return }
-  if held.stroke.is_drag {
-    carry_out(held.stroke.release(game.groove))
-  } else {
-    end_tap(held.stroke)
+pub fn up(event: PointerEvent) {
+  if @press is some(press) and press.pointer == event.id {
+    if press.is_drag { carry_out(press.release(game.groove)) } else { end_tap(press) }
+    edits.let_go()
   }
-
-  edits.let_go()
 }
 
-pub fn cancel(id: Int) {
-  if @press?.pointer == id { edits.let_go() }
+pub fn cancel(event: PointerEvent) {
+  if @press?.pointer == event.id { edits.let_go() }
 }
 
 pub fn leave() { cursor.aim_at(none) }
 
-fn end_tap(tap: Stroke) {
+fn is_second_finger(event: PointerEvent) -> Bool {
+  @press is some(press) and press.pointer != event.id
+}
+
+fn spot_of(event: PointerEvent) -> Spot {
+  Point {
+    x: (event.x / event.width - 0.5) * picture_size,
+    y: (event.y / event.height - 0.5) * picture_size,
+  }.spot(game.layout)
+}
+
+fn end_tap(tap: Press) {
   site = tap.last.nearest_site(game.layout)
   is_on_stud = game.puzzle.disc.studs.has(site)
 

@@ -1,7 +1,7 @@
 // A dialog with a title and a button that closes it.
 import icons { Icon }
 import widgets/dialog
-import ./presses
+import ./strays
 
 pub view Sheet(title: Str, children: view(), on.close) {
   // Any click here may be the one that closes it, and that includes one outside.
@@ -9,7 +9,7 @@ pub view Sheet(title: Str, children: view(), on.close) {
     class="leaf"
     aria-label={title}
     on.close={on.close()}
-    on.click={presses.note_uncovering(event)}
+    on.click={strays.expect_after(event)}
   >
     <header>
       <h2>{title}</h2>

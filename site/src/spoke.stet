@@ -2,8 +2,8 @@
 import icons { Icon }
 import ./cursor
 import ./game
-import ./presses
 import ./steering { steer }
+import ./strays { EditButton }
 import ./wording { beat_name, place_name }
 
 pub view Spoke() {
@@ -21,13 +21,13 @@ pub view Spoke() {
 }
 
 view Ring(beat: Size, ring: Int) {
-  <button
+  <EditButton
     class="plain"
     class.aimed={ring == cursor.aimed_ring}
     class.picked={ring == game.groove.path.get(beat)}
     aria-label="{if cursor.is_bending { "Bend" } else { "Cut" }} to {place_name(game.puzzle, beat, ring)}"
     disabled={not cursor.open_rings.has(ring)}
-    on.click={if presses.is_meant(event) { steer(:to_ring(ring)) }}
+    on.use={steer(:to_ring(ring))}
   >
     if ring == game.layout.hub() {
       <span class="boss"><Icon name={icons.flower}/></span>
@@ -36,5 +36,5 @@ view Ring(beat: Size, ring: Int) {
     } else {
       <span class="dimple"></span>
     }
-  </button>
+  </EditButton>
 }

@@ -5,10 +5,10 @@ import ./edits
 import ./game
 import ./judging
 import ./playback
-import ./presses
 import ./remarks
 import ./saves
 import ./shelves
+import ./strays { EditButton }
 import ./wording
 
 live advice: Text = if playback.is_spinning {
@@ -42,9 +42,7 @@ pub view Status() {
       {@advice}
     </p>
     if remarks.shown_hint is some(:went_wrong(beat)) {
-      <button class="small" on.click={if presses.is_meant(event) { edits.rewind(beat) }}>
-        "Go back there"
-      </button>
+      <EditButton class="small" on.use={edits.rewind(beat)}>"Go back there"</EditButton>
     }
     if judging.is_won and not playback.is_spinning { <Onward/> }
   </div>
@@ -62,7 +60,7 @@ view Onward() {
     <a
       class="button primary small"
       href="?disc={shelves.first_unsolved(saves.progress, @grade).key()}"
-      on.click={presses.note_uncovering(event)}
+      on.click={strays.expect_after(event)}
     >
       "Next disc"
     </a>
@@ -70,7 +68,7 @@ view Onward() {
       <a
         class="button small"
         href="?disc={shelves.first_unsolved(saves.progress, harder).key()}"
-        on.click={presses.note_uncovering(event)}
+        on.click={strays.expect_after(event)}
       >
         "Try a {harder.name}"
       </a>
