@@ -15,8 +15,8 @@ pub const coast_ms = 700
 
 pub var show: Show? = none
 
-// How far the show has got, in beats. A beat is heard as this reaches its number.
-pub var position = 0.0
+// How long the show's sound has been heard for. It's negative until the first of it arrives.
+var heard_ms = 0.0
 
 // The beat that the show plays from. No earlier one is lit while the picture waits for the sound.
 pub var first_beat = 0
@@ -27,6 +27,14 @@ pub var turned = 0.0
 pub live is_listening = @show == :listening
 pub live is_spinning = @show == :spinning
 pub live is_coasting = coast.running
+
+// How far the show has got, in beats. A beat is heard as this reaches its number. Until a spin's
+// sound arrives, it waits at the start of its run-up.
+pub live position: F64 = if @is_spinning {
+  F64(@first_beat - run_up_beats) + max(0.0, @heard_ms) / F64(@beat_ms)
+} else {
+  F64(@first_beat) + @heard_ms / F64(@beat_ms)
+}
 
 pub live sounding_beat: Int? = if @show is not none and @position >= F64(@first_beat) {
   @position.floor().to_int()
@@ -55,8 +63,7 @@ pub fn listen_to_lap(lap: Int) {
 
 fn listen(first: Int, end: Int) {
   stop()
-  Speaker.play(cues_for(game.puzzle.tune, note => :flute(note), first, end, @beat_ms, 0))
-  follow_tune(first, end)
+  run_listen(first, end)
 }
 
 pub fn toggle_spinning() {
@@ -74,7 +81,7 @@ pub fn stop_spinning() {
 
 pub fn stop() {
   if @show is none { return }
-  follow_tune.stop()
+  run_listen.stop()
   run_spin.stop()
   Speaker.hush()
   end_show()
@@ -116,21 +123,37 @@ fn unbroken_frame(breaks: Int) -> F64? {
   }
 }
 
-// The sound has all been scheduled, and goes on in a hidden tab, which gets no frames. So here and
-// in a spin, the picture goes by the time since the start, less the lag, and catches up. A break
-// in the sound has already silenced it, and ends the show at the next frame.
-action follow_tune(first: Int, end: Int) {
+// How a show's sound was getting on as its picture began. `start` is the time of its first frame.
+data Timing { lag_ms: u32, breaks: Int, start: F64 }
+
+// Plays a show's cues, and waits for its first frame. It's none if the sound breaks off first.
+fn begin_show(show: Show, first_beat: Int, cues: [Cue]) -> Timing? {
+  Speaker.play(cues)
+  (lag_ms, breaks) = (Speaker.lag_ms(), Speaker.breaks())
+  @show = show
+  @first_beat = first_beat
+  @heard_ms = -F64(lag_ms)
+  Timing { lag_ms, breaks, start: try await unbroken_frame(breaks) }
+}
+
+// Moves the show on at the next frame, and gives that frame's time. It's none after a break, which
+// has already silenced the show.
+//
+// The sound has all been scheduled, and goes on in a hidden tab, which gets no frames. So the
+// picture goes by the time since the start, less the lag, and catches up.
+fn advance(timing: Timing) -> F64? {
+  now = try await unbroken_frame(timing.breaks)
+  @heard_ms = now - timing.start - F64(timing.lag_ms)
+  now
+}
+
+action run_listen(first: Int, end: Int) {
   restart if running
 
-  lag_ms = F64(Speaker.lag_ms())
-  breaks = Speaker.breaks()
-  @show = :listening
-  @first_beat = first
-  @position = F64(first) - lag_ms / F64(@beat_ms)
-  start = await unbroken_frame(breaks) else return end_show()
+  cues = cues_for(game.puzzle.tune, note => :flute(note), first, end, @beat_ms, 0)
+  timing = await begin_show(:listening, first, cues) else return end_show()
   while @position < F64(end) {
-    now = await unbroken_frame(breaks) else return end_show()
-    @position = F64(first) + (now - start - lag_ms) / F64(@beat_ms)
+    if await advance(timing) is none { break }
   }
 
   end_show()
@@ -139,29 +162,21 @@ action follow_tune(first: Int, end: Int) {
 action run_spin(spin: Spin) {
   restart if running
 
-  Speaker.play(spin.cues())
-  lag_ms = Speaker.lag_ms()
-  breaks = Speaker.breaks()
   var is_flourish_due = spin.puzzle.is_won_by(spin.groove)
-  @show = :spinning
-  @first_beat = spin.first_beat
-  @position = F64(spin.first_beat - run_up_beats)
   @turned = 0.0
-  start = await unbroken_frame(breaks) else return end_show()
+  timing = await begin_show(:spinning, spin.first_beat, spin.cues()) else return end_show()
   loop {
-    now = await unbroken_frame(breaks) else return end_show()
-    beats_heard = max(0.0, now - start - F64(lag_ms)) / F64(spin.beat_ms())
-    @position = F64(spin.first_beat - run_up_beats) + beats_heard
+    now = await advance(timing) else return end_show()
     beats_turned = turn_at(min(@position, F64(spin.end_beat())) - F64(spin.first_beat))
     @turned = beats_turned / F64(spin.groove.layout.spokes)
 
     // The flourish is sound, which lags by itself, so it doesn't wait for the verdict.
-    if is_flourish_due and spin.is_over(start, now, 0) {
+    if is_flourish_due and spin.is_over(timing.start, now, 0) {
       celebrate()
       is_flourish_due = false
     }
 
-    if spin.is_over(start, now, lag_ms) { break }
+    if spin.is_over(timing.start, now, timing.lag_ms) { break }
   }
 
   end_show()

@@ -11,35 +11,43 @@ import ./shelves
 import ./strays { EditButton }
 import ./wording
 
-live advice: Text = if playback.is_spinning {
-  wording.spin_text(game.layout, playback.first_beat)
+type Tone = plain | won | refused
+
+data Advice { text: Text, tone: Tone = :plain }
+
+live advice: Advice = if playback.is_spinning {
+  Advice { text: wording.spin_text(game.layout, playback.first_beat) }
 } else if remarks.refusal is some(refusal) {
-  refusal.advice
+  Advice { text: refusal.advice, tone: :refused }
 } else if remarks.shown_hint is some(hint) {
-  wording.hint_text(game.puzzle, game.groove, hint)
-} else if not remarks.is_verdict_fresh and cursor.picked_beat is some(beat) {
-  wording.bend_text(game.puzzle, game.groove, beat, cursor.gave_way.size)
-} else if judging.is_judged {
-  wording.verdict(game.puzzle, game.groove, judging.is_tune_hidden)
+  // Another tab can win the disc while a hint shows.
+  Advice { text: wording.hint_text(game.puzzle, game.groove, hint), tone: @standing_advice.tone }
 } else {
-  wording.guidance(game.puzzle, game.groove, judging.is_tune_hidden)
+  @standing_advice
 }
 
-// A disc can show as won while the advice is about bending it.
-live tells_of_win = judging.is_won
-  and not playback.is_spinning
-  and remarks.refusal is none
-  and (remarks.is_verdict_fresh or not cursor.is_bending)
+// What there is to say about the groove itself. A disc can show as won while this is about bending.
+live standing_advice: Advice = if not remarks.is_verdict_fresh
+    and cursor.picked_beat is some(beat) {
+  Advice { text: wording.bend_text(game.puzzle, game.groove, beat, cursor.gave_way.size) }
+} else if judging.is_judged {
+  Advice {
+    text: wording.verdict(game.puzzle, game.groove, judging.is_tune_hidden),
+    tone: if judging.is_won { :won } else { :plain },
+  }
+} else {
+  Advice { text: wording.guidance(game.puzzle, game.groove, judging.is_tune_hidden) }
+}
 
 pub view Status() {
   <div class="status-line">
     <p
       class="advice"
-      class.won={@tells_of_win}
-      class.refused={remarks.refusal is not none and not playback.is_spinning}
+      class.won={@advice.tone == :won}
+      class.refused={@advice.tone == :refused}
       role="status"
     >
-      {@advice}
+      {@advice.text}
     </p>
     if remarks.shown_hint is some(:went_wrong(beat)) {
       <EditButton class="small" on.use={edits.rewind(beat)}>"Go back there"</EditButton>
