@@ -65,7 +65,9 @@ claim before judging.judge(spin) {
 
 // The synthesizer's count of breaks was the same at both of these frames.
 spec fn had_no_break(start: F64, now: F64) -> Bool {
-  any Synthesizer.breaks returned count { had_breaks(start, count) and had_breaks(now, count) }
+  any Synthesizer.check_for_breaks returned count {
+    had_breaks(start, count) and had_breaks(now, count)
+  }
 }
 
 spec fn had_breaks(time: F64, count: Int) -> Bool {

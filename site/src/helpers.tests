@@ -12,7 +12,7 @@ pub Listener is Speaker {
   fn play(self, _cues: [Cue]) {}
   fn hush(self) {}
   fn lag_ms(self) -> u32 { 0 }
-  fn breaks(self) -> Int { 0 }
+  fn check_for_breaks(self) -> Int { 0 }
   fn is_waking(self) -> Bool { false }
 }
 

@@ -114,11 +114,11 @@ fn wound_back(position: F64) -> F64 {
 // The next frame's time, or none if the sound has broken off since `breaks` was counted. It skips
 // frames while the sound is coming back from a pause, so that the picture can't get ahead.
 fn unbroken_frame(breaks: Int) -> F64? {
-  claim if result is not none { last Speaker.breaks returned breaks }
+  claim if result is not none { last Speaker.check_for_breaks returned breaks }
 
   loop {
     time = await Window.next_frame()
-    if Speaker.breaks() != breaks { return none }
+    if Speaker.check_for_breaks() != breaks { return none }
     if not Speaker.is_waking() { return time }
   }
 }
@@ -129,7 +129,7 @@ data Timing { lag_ms: u32, breaks: Int, start: F64 }
 // Plays a show's cues, and waits for its first frame. It's none if the sound breaks off first.
 fn begin_show(show: Show, first_beat: Int, cues: [Cue]) -> Timing? {
   Speaker.play(cues)
-  (lag_ms, breaks) = (Speaker.lag_ms(), Speaker.breaks())
+  (lag_ms, breaks) = (Speaker.lag_ms(), Speaker.check_for_breaks())
   @show = show
   @first_beat = first_beat
   @heard_ms = -F64(lag_ms)

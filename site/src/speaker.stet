@@ -18,12 +18,12 @@ pub port Speaker {
   // How long a sound takes to be heard, as the browser reports it just now, or 0 if it doesn't.
   lag_ms() -> u32
 
-  // How many times the sound has broken off, because the page was left or the browser paused it.
-  // Each time, all that was sounding or still to come is dropped.
-  breaks() -> Int
+  // Breaks off the sound if the browser has just paused it, and gives how many times it has broken
+  // off, for that or because the page was left. A break drops all that was sounding or to come.
+  check_for_breaks() -> Int
 
-  // Whether what was just played is waiting for paused sound to come back. It soon does, or else
-  // that's another break.
+  // Whether, at that check, what was just played was waiting for paused sound to come back. It soon
+  // does, or else that's another break.
   is_waking() -> Bool
 }
 

@@ -1,46 +1,8 @@
-// Makes every sound out of sine waves, with Web Audio.
+// The browser's sound: starting it, and breaking it off when it's paused or the page is left.
+// instruments.stet makes the sounds themselves.
 import browser
-import random
-import ./disc { Note }
-import ./speaker { Cue, Sound, Speaker }
-
-// One of the sine waves in a sound. `ratio` is its pitch over the note's, and the times are
-// seconds.
-data Partial { ratio: F64, level: F64, attack: F64, decay: F64 }
-
-// A struck bar rings with overtones that aren't in tune with it, and that die away first.
-const struck_bronze: List<Partial> = [
-  Partial { ratio: 1.0, level: 0.26, attack: 0.003, decay: 2.2 },
-  Partial { ratio: 2.003, level: 0.06, attack: 0.003, decay: 1.1 },
-  Partial { ratio: 2.76, level: 0.04, attack: 0.002, decay: 0.4 },
-  Partial { ratio: 5.4, level: 0.025, attack: 0.001, decay: 0.14 },
-]
-
-const breath: List<Partial> = [
-  Partial { ratio: 1.0, level: 0.27, attack: 0.03, decay: 1.2 },
-  Partial { ratio: 2.0, level: 0.1, attack: 0.04, decay: 0.9 },
-  Partial { ratio: 3.0, level: 0.045, attack: 0.04, decay: 0.6 },
-]
-
-const tick: List<Partial> = [
-  Partial { ratio: 1.0, level: 0.07, attack: 0.001, decay: 0.06 },
-  Partial { ratio: 9.3, level: 0.02, attack: 0.001, decay: 0.03 },
-]
-
-// A sine wave that has been scheduled, and the time at which it stops.
-data Wave { oscillator: OscillatorNode, end: F64 }
-
-// Sounds go into `bus`, and from there through `room` and `limiter` to the loudspeakers.
-data Rig {
-  context: AudioContext,
-  limiter: DynamicsCompressorNode,
-  room: GainNode,
-  bus: GainNode,
-  waves: List<Wave> = [],
-}
-
-// By this many seconds after it's hushed, a sound has faded to nothing.
-const fade_time = 0.25
+import ./instruments { Rig }
+import ./speaker { Cue, Speaker }
 
 // How long the browser is given to start the sound.
 const wake_time = 2s
@@ -58,20 +20,19 @@ pub data Synthesizer {}
 
 pub Synthesizer is Speaker {
   fn play(self, cues: [Cue]) { schedule(cues) }
-  fn hush(self) { fade_out() }
+
+  fn hush(self) {
+    if edit synthesizer.built_rig is some(rig) { rig.fade_out() }
+  }
+
   fn lag_ms(self) -> u32 { reported_lag_ms() }
-  fn breaks(self) -> Int { count_breaks() }
-  fn is_waking(self) -> Bool { is_coming_back() }
-}
 
-fn count_breaks() -> Int {
-  note_flow()
-  @break_count
-}
+  fn check_for_breaks(self) -> Int {
+    break_off_if_paused()
+    synthesizer.break_count
+  }
 
-fn is_coming_back() -> Bool {
-  note_flow()
-  @flow == :paused and wake.running
+  fn is_waking(self) -> Bool { synthesizer.flow == :paused and give_up_unless_woken.running }
 }
 
 fn reported_lag_ms() -> u32 {
@@ -87,50 +48,38 @@ fn schedule(cues: [Cue]) {
     return
   }
 
-  if @built_rig is none and window.supports("AudioContext") {
-    @built_rig = build_rig(AudioContext())
+  if @built_rig is none and window.supports("AudioContext") { @built_rig = Rig(AudioContext()) }
+  break_off_if_paused()
+  if @flow != :running and @built_rig?.context is some(context) {
+    ask_for_sound(context)
+    give_up_unless_woken()
   }
 
-  note_flow()
-  if @flow != :running and @built_rig?.context is some(context) { wake(context) }
-  if edit @built_rig is some(rig) {
-    now = rig.context.current_time + 0.01
-    rig.waves.retain(wave => wave.end > now)
-    for cue in cues { rig.sound(cue.sound, now + F64(cue.delay_ms) / 1000.0) }
+  if edit @built_rig is some(rig) { rig.play(cues) }
+}
+
+action ask_for_sound(context: AudioContext) {
+  overlap if running
+
+  await context.resume() catch _ { return }
+}
+
+// If the sound doesn't start, the notes that are waiting for it mustn't come out later.
+action give_up_unless_woken() {
+  restart if running
+
+  await sleep(wake_time)
+  break_off_if_paused()
+  match @flow {
+    :never_ran => drop_sound()
+    :paused => break_off()
+    :running => {}
   }
 }
 
-// The old bus fades, and then its waves stop, since even silent ones take the browser's time.
-fn fade_out() {
-  if edit @built_rig is some(rig) {
-    now = rig.context.current_time
-    rig.bus.gain.set_target_at_time(0, now, 0.03)
-    for wave in rig.waves { wave.oscillator.stop(min(wave.end, now + fade_time)) }
-    rig.waves.clear()
-    rig.bus = new_bus(rig.context, rig.room)
-  }
-}
-
-// A fade or an echo would be paused too, and heard when the sound came back. So this leaves nothing
-// of the old rig.
-fn drop_sound() {
-  rig = @built_rig else return
-  rig.limiter.disconnect()
-  for wave in rig.waves {
-    wave.oscillator.stop(min(wave.end, rig.context.current_time))
-  }
-
-  @built_rig = build_rig(rig.context)
-}
-
-fn break_off() {
-  drop_sound()
-  @break_count += 1
-}
-
-// A phone suspends the sound for a call, or while the page is out of sight. The browser's event for
-// that comes a little later, so this is also called before anything that depends on the flow.
-fn note_flow() {
+// This brings `flow` up to date. A phone suspends the sound for a call, or while the page is out of
+// sight. The browser's event for that comes a little later, so the page doesn't only wait for it.
+fn break_off_if_paused() {
   state = @built_rig?.context.state
   if state == :running {
     @flow = :running
@@ -140,14 +89,23 @@ fn note_flow() {
   }
 }
 
+fn break_off() {
+  drop_sound()
+  @break_count += 1
+}
+
+fn drop_sound() {
+  if edit @built_rig is some(rig) { rig.cut_off() }
+}
+
 // A hidden tab has no frames in which to notice a pause.
-task watch_flow {
+task watch_for_pauses {
   run while @built_rig is not none
 
   context = @built_rig?.context else return
   loop {
     await context.next_statechange()
-    note_flow()
+    break_off_if_paused()
   }
 }
 
@@ -157,89 +115,3 @@ task watch_for_leaving {
     break_off()
   }
 }
-
-// If the sound doesn't start, the notes that are waiting for it mustn't come out later.
-action wake(context: AudioContext) {
-  restart if running
-
-  resume(context)
-  await sleep(wake_time)
-  note_flow()
-  match @flow {
-    :never_ran => drop_sound()
-    :paused => break_off()
-    :running => {}
-  }
-}
-
-action resume(context: AudioContext) {
-  overlap if running
-
-  await context.resume() catch _ { return }
-}
-
-fn build_rig(context: AudioContext) -> Rig {
-  limiter = DynamicsCompressorNode(context, threshold: -10, knee: 8, ratio: 8)
-  limiter.connect(context.destination)
-  room = GainNode(context, gain: 0.8)
-  room.connect(limiter)
-  room
-    .connect(ConvolverNode(context, buffer: echoes(context)))
-    .connect(GainNode(context, gain: 0.3))
-    .connect(limiter)
-  Rig { context, limiter, room, bus: new_bus(context, room) }
-}
-
-fn new_bus(context: AudioContext, room: GainNode) -> GainNode {
-  bus = GainNode(context)
-  bus.connect(room)
-  bus
-}
-
-// A second of fading noise stands in for the echoes of a small hall.
-fn echoes(context: AudioContext) -> AudioBuffer {
-  length = context.sample_rate.to_int_clamped(1, 200_000)
-  buffer = context.create_buffer(2, length, context.sample_rate)
-  var rng = random.new(1)
-  for channel in 0..2 {
-    samples =
-      List.filled_by(length, i => F32((rng.float() - 0.5) * (1.0 - F64(i) / F64(length)).powi(3)))
-    buffer.copy_to_channel(samples, channel)
-  }
-
-  buffer
-}
-
-// The original is an octave below the groove and off to the left, so the ear can tell them apart.
-fn Rig.sound(edit self, sound: Sound, time: F64) {
-  match sound {
-    :flute(note) => @ring(breath, pitch(note, octave: 4), -0.5, time)
-    :chime(note) => @ring(struck_bronze, pitch(note, octave: 5), 0.35, time)
-    :sparkle(note) => @ring(struck_bronze, pitch(note, octave: 6), 0.0, time)
-    :scratch => @ring(tick, 190.0, 0.35, time)
-  }
-}
-
-// In hertz, where the A of octave 4 is 440.
-fn pitch(note: Note, octave: Int = 4) -> F64 {
-  440.0 * (F64(octave - 4) + F64(note.semitones - Note.a.semitones) / 12.0).exp2()
-}
-
-fn Rig.ring(edit self, partials: [Partial], hertz: F64, pan: F64, time: F64) {
-  panner = StereoPannerNode(@context, pan: pan)
-  panner.connect(@bus)
-  for partial in partials {
-    volume = GainNode(@context, gain: 0)
-    volume.gain.set_value_at_time(0, time)
-    volume.gain.linear_ramp_to_value_at_time(partial.level, time + partial.attack)
-    volume.gain.exponential_ramp_to_value_at_time(0.0005, time + partial.decay)
-    oscillator = OscillatorNode(@context, frequency: hertz * partial.ratio)
-    oscillator.connect(volume).connect(panner)
-    oscillator.start(time)
-    oscillator.stop(time + partial.decay)
-    @waves.push(Wave { oscillator, end: time + partial.decay })
-  }
-}
-
-expect pitch(:c, octave: 5).is_near(523.25, 0.01)
-expect Note.all.map(note => pitch(note).round()) == [262.0, 294.0, 330.0, 349.0, 392.0, 440.0]
