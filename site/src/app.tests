@@ -1,5 +1,7 @@
 import test_tabs { css, open_blank_tab, open_tab }
-import ./helpers { answer, drag_through, letters, pinned_discs, place }
+import ./helpers/discs { answer, pinned_discs, place }
+import ./helpers/screen { letters }
+import ./helpers/steps { drag_through }
 
 with test_tabs
 

@@ -1,5 +1,5 @@
 import ./groove { Layout }
-import ./helpers { answer }
+import ./helpers/discs { answer }
 
 const lullaby = Layout { spokes: 12, rings: 6 }
 

@@ -1,7 +1,8 @@
 import test_tabs { css, open_blank_tab, open_tab }
-import ./helpers {
-  Listener, answer, cut_by_keys, drawn_rings, point_to, spin_through, start_dragging, status,
-}
+import ./helpers/discs { answer }
+import ./helpers/hearing { Listener }
+import ./helpers/screen { drawn_rings, status }
+import ./helpers/steps { cut_by_keys, point_to, spin_through, start_dragging }
 import ./speaker { Speaker }
 
 with test_tabs

@@ -1,6 +1,10 @@
 import json
 import test_tabs { css, open_blank_tab, open_tab, wait }
-import ./helpers { Listener, answer, cut_by_keys, drawn_rings, saved_record, spin_through, status }
+import ./helpers/discs { answer }
+import ./helpers/hearing { Listener }
+import ./helpers/saving { saved_record }
+import ./helpers/screen { drawn_rings, status }
+import ./helpers/steps { cut_by_keys, spin_through }
 import ./progress { Record }
 import ./speaker { Speaker }
 

@@ -1,10 +1,11 @@
 import test_tabs { BrowserTab, css, open_tab }
 import ./catalog { Grade }
 import ./geometry { Point }
-import ./helpers {
-  Dial, Listener, answer, drawn_rings, marks, open_with, pick_in_score, place, point_to, press_keys,
-  rings_of, spin_through, status,
-}
+import ./helpers/discs { Dial, answer, place, rings_of }
+import ./helpers/hearing { Listener }
+import ./helpers/saving { open_with }
+import ./helpers/screen { drawn_rings, marks, status }
+import ./helpers/steps { pick_in_score, point_to, press_keys, spin_through }
 import ./speaker { Speaker }
 
 with test_tabs, Speaker = Listener {}

@@ -1,6 +1,6 @@
 import codec
 import sha256
-import ./helpers { pinned_discs }
+import ./helpers/discs { pinned_discs }
 
 test "any disc can be cast, and its studs lie on its rings and keep to its scale" (id: DiscId) {
   puzzle = cast(id)

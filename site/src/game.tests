@@ -1,9 +1,10 @@
 import random
 import test_tabs { css, open_tab, wait }
-import ./helpers {
-  Listener, answer, cut_by_keys, drawn_rings, open_with, point_to, press_keys, rings_of,
-  spin_through, start_dragging, status,
-}
+import ./helpers/discs { answer, rings_of }
+import ./helpers/hearing { Listener }
+import ./helpers/saving { open_with }
+import ./helpers/screen { drawn_rings, status }
+import ./helpers/steps { cut_by_keys, point_to, press_keys, spin_through, start_dragging }
 
 with test_tabs, Speaker = Listener {}
 

@@ -1,5 +1,7 @@
 import test_tabs { css, open_tab, role }
-import ./helpers { answer, cut_by_keys, drawn_rings, spin_through }
+import ./helpers/discs { answer }
+import ./helpers/screen { drawn_rings }
+import ./helpers/steps { cut_by_keys, spin_through }
 
 with test_tabs
 

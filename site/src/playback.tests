@@ -1,8 +1,11 @@
 import json
 import test_tabs { BrowserTab, css, open_blank_tab, open_tab, wait }
-import ./helpers {
-  Dial, Listener, PinnedDisc, answer, cut_by_keys, disc, drag_through, drawn_rings, pinned_discs,
-  open_with, pick_in_score, point_to, rings_of, spin_through, status, tap_site, tune,
+import ./helpers/discs { Dial, PinnedDisc, answer, pinned_discs, rings_of, tune }
+import ./helpers/hearing { Listener }
+import ./helpers/saving { open_with }
+import ./helpers/screen { drawn_rings, status }
+import ./helpers/steps {
+  cut_by_keys, disc, drag_through, pick_in_score, point_to, spin_through, tap_site,
 }
 import ./speaker { Sound }
 

@@ -1,7 +1,10 @@
 import json
 import random
 import test_tabs { css, open_blank_tab, open_tab, wait }
-import ./helpers { Listener, answer, cut_by_keys, drawn_rings, letters, spin_through, status }
+import ./helpers/discs { answer }
+import ./helpers/hearing { Listener }
+import ./helpers/screen { drawn_rings, letters, status }
+import ./helpers/steps { cut_by_keys, spin_through }
 import ./speaker { Speaker }
 
 with test_tabs

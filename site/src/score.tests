@@ -1,8 +1,9 @@
 import test_tabs { css, open_tab }
-import ./helpers {
-  Listener, answer, drag_through, drawn_rings, letters, marks, open_with, pick_in_score, press_keys,
-  rings_of, spin_through, status, tap_site, tune,
-}
+import ./helpers/discs { answer, rings_of, tune }
+import ./helpers/hearing { Listener }
+import ./helpers/saving { open_with }
+import ./helpers/screen { drawn_rings, letters, marks, status }
+import ./helpers/steps { drag_through, pick_in_score, press_keys, spin_through, tap_site }
 import ./speaker { Cue, Speaker }
 
 with test_tabs

@@ -2,10 +2,11 @@
 // spins that start from the rim.
 import json
 import test_tabs { BrowserTab, css, open_tab, wait }
-import ./helpers {
-  Listener, answer, drawn_rings, open_with, pick_in_score, press_keys, ring_by_ring, rings_of,
-  saved_record, status, tap_site,
-}
+import ./helpers/discs { answer, ring_by_ring, rings_of }
+import ./helpers/hearing { Listener }
+import ./helpers/saving { open_with, saved_record }
+import ./helpers/screen { drawn_rings, status }
+import ./helpers/steps { pick_in_score, press_keys, tap_site }
 import ./progress { Record }
 import ./speaker { Speaker }
 

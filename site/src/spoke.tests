@@ -1,9 +1,10 @@
 import test_tabs { BrowserTab, css, open_tab }
 import ./catalog { Grade }
-import ./helpers {
-  Dial, Listener, answer, cut_by_keys, drawn_rings, open_with, pick_in_score, rings_of,
-  spin_through, status,
-}
+import ./helpers/discs { Dial, answer, rings_of }
+import ./helpers/hearing { Listener }
+import ./helpers/saving { open_with }
+import ./helpers/screen { drawn_rings, status }
+import ./helpers/steps { cut_by_keys, pick_in_score, spin_through }
 import ./speaker { Speaker }
 
 with test_tabs, Speaker = Listener {}

@@ -1,8 +1,9 @@
 import test_tabs { BrowserTab, css, open_tab, wait }
-import ./helpers {
-  Listener, answer, cut_by_keys, drag_through, drawn_rings, open_with, point_to, rings_of,
-  spin_through, status, tap_site,
-}
+import ./helpers/discs { answer, rings_of }
+import ./helpers/hearing { Listener }
+import ./helpers/saving { open_with }
+import ./helpers/screen { drawn_rings, status }
+import ./helpers/steps { cut_by_keys, drag_through, point_to, spin_through, tap_site }
 import ./speaker { Speaker }
 
 with test_tabs

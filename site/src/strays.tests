@@ -1,10 +1,11 @@
 // The second half of a double click, which lands on whatever the first half uncovered.
 import json
 import test_tabs { BrowserTab, css, open_blank_tab, wait }
-import ./helpers {
-  Listener, answer, drawn_rings, open_with, point_to, press_keys, ring_by_ring, saved_record,
-  status, tap_site, visit_with,
-}
+import ./helpers/discs { answer, ring_by_ring }
+import ./helpers/hearing { Listener }
+import ./helpers/saving { open_with, saved_record, visit_with }
+import ./helpers/screen { drawn_rings, status }
+import ./helpers/steps { point_to, press_keys, tap_site }
 import ./progress { Record }
 import ./speaker { Speaker }
 

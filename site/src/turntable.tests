@@ -1,10 +1,13 @@
 import math { tau }
 import random
 import test_tabs { BrowserTab, css, open_blank_tab, open_tab }
-import ./helpers {
-  Listener, letters, marks, open_with, pick_in_score, pinned_discs, rings_of, status, answer,
-  cut_by_keys, disc, drag_through, drawn_rings, place, point_to, press_keys, spin_through,
-  start_dragging, tap_site, visit_with,
+import ./helpers/discs { answer, pinned_discs, place, rings_of }
+import ./helpers/hearing { Listener }
+import ./helpers/saving { open_with, visit_with }
+import ./helpers/screen { drawn_rings, letters, marks, status }
+import ./helpers/steps {
+  cut_by_keys, disc, drag_through, pick_in_score, point_to, press_keys, spin_through,
+  start_dragging, tap_site,
 }
 import ./speaker { Sound, Speaker }
 

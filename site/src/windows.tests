@@ -1,10 +1,11 @@
 // Two windows that save at the same moment, so that neither has heard of the other's change.
 import json
 import test_tabs { BrowserTab, css, open_blank_tab, open_tab, wait }
-import ./helpers {
-  Listener, answer, cut_by_keys, drawn_rings, open_with, pick_in_score, press_keys, rings_of,
-  saved_record, spin_through,
-}
+import ./helpers/discs { answer, rings_of }
+import ./helpers/hearing { Listener }
+import ./helpers/saving { open_with, saved_record }
+import ./helpers/screen { drawn_rings }
+import ./helpers/steps { cut_by_keys, pick_in_score, press_keys, spin_through }
 import ./progress { Record }
 import ./speaker { Speaker }
 

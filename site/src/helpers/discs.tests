@@ -1,0 +1,57 @@
+// The discs that the tests play, and grooves for them.
+import math { tau }
+
+// The spokes and rings of a disc. Unless a step is given one, it's a lullaby's.
+pub data Dial { spokes: Int = 12, rings: Int = 6 }
+
+// These are worked out here from the picture's measurements. The rim has a radius of 428 and the
+// hub of 92, and the rings are evenly spaced between them.
+pub fn Dial.gap(self) -> F64 { (428.0 - 92.0) / F64(@rings + 1) }
+pub fn Dial.radius(self, ring: Int) -> F64 { 428.0 - @gap() * F64(ring + 1) }
+
+pub fn place(beat: F64, ring: Int, dial: Dial = Dial {}) -> (F64, F64) {
+  angle = beat / F64(dial.spokes) * tau
+  (dial.radius(ring) * angle.sin(), -dial.radius(ring) * angle.cos())
+}
+
+// `rows` has a row of studs for each ring, with a column for each spoke.
+pub data PinnedDisc { key: Text, title: Text, tune: Text, rows: List<Text> }
+
+pub fn PinnedDisc.dial(self) -> Dial { Dial { spokes: @rows[0].size, rings: @rows.size } }
+
+const pinned_text: [u8] = embed "pinned_discs.txt"
+
+// The first and the last disc of each grade, as they were first published.
+pub fn pinned_discs() -> List<PinnedDisc> {
+  pinned_text.utf8_lossy().trim().split_text("\n\n").list().map(block => {
+    lines = block.lines().map(line => Text(line))
+    PinnedDisc { key: lines[0], title: lines[1], tune: lines[2], rows: lines[3..] }
+  })
+}
+
+// Most tests play the first lullaby. Here are its studs, with a column for each spoke and a row for
+// each ring, and then its tune.
+//
+//     E C D G . . . D E . G E
+//     . . . . E . E . . . . .
+//     C . G . . E . C . G E G
+//     . G . E C . G . D G . .
+//     E . D . . E G E D . . .
+//     . . . G D . . E . C D C
+pub const tune = "ECDG––ECDG––E–DG–EGEDC"
+
+// The rings of a groove that wins it.
+pub const answer: List<Int> = [0, 0, 0, 0, 0, 0, 1, 2, 3, 3, 3, 4, 4, 5, 4, 5, 4, 4, 4, 4, 4, 5, 6]
+
+// Reads a groove as the page counts it, with rings from 1, as in "1 1 2 / 3 5 hub" on a lullaby.
+pub fn rings_of(text: Str) -> List<Int> {
+  text
+    .replace("/", "")
+    .replace("hub", "7")
+    .words()
+    .list()
+    .map(word => (word.to_int() else panic("not a ring")) - 1)
+}
+
+// A groove of so many beats that keeps to ring 1 for a lap, then to ring 2, and so on.
+pub fn ring_by_ring(beats: Size) -> List<Int> { List.filled_by(beats, beat => beat / 12) }

@@ -1,0 +1,60 @@
+// What a player does.
+import test_tabs { BrowserTab, css, wait }
+import ./discs { Dial, place }
+
+pub fn disc() -> Text { css(".turntable .overlay") }
+
+pub fn point_to(tab: BrowserTab, beat: Int, ring: Int, dial: Dial = Dial {}) {
+  (x, y) = place(F64(beat), ring, dial: dial)
+  tab.point_at(disc(), x, y)
+}
+
+pub fn tap_site(tab: BrowserTab, beat: Int, ring: Int) {
+  point_to(tab, beat, ring)
+  tab.pointer_down()
+  tab.pointer_up()
+}
+
+// Takes the cutter at the rim and drags it through a ring for each beat, without letting go.
+pub fn start_dragging(tab: BrowserTab, rings: [Int], dial: Dial = Dial {}) {
+  point_to(tab, -1, -1, dial: dial)
+  tab.pointer_down()
+  for beat, ring in rings {
+    (x, y) = place(F64(beat) + 0.05, ring, dial: dial)
+    tab.point_at(disc(), x, y)
+  }
+}
+
+pub fn drag_through(tab: BrowserTab, rings: [Int], dial: Dial = Dial {}) {
+  start_dragging(tab, rings, dial: dial)
+  tab.pointer_up()
+}
+
+// Presses each of these keys in turn, as in "b left up".
+pub fn press_keys(tab: BrowserTab, keys: Str) {
+  for key in keys.words() { tab.press(key) }
+}
+
+// Cuts a ring for each beat with the arrow keys, from an empty groove.
+pub fn cut_by_keys(tab: BrowserTab, rings: [Int]) {
+  for beat, ring in rings {
+    inside_last_lap = if beat < 12 { 0 } else { rings[beat - 12] + 1 }
+    straight_on = max(if beat == 0 { 0 } else { rings[beat - 1] }, inside_last_lap)
+    for _ in 0..(ring - straight_on).abs() {
+      tab.press(if ring < straight_on { "up" } else { "down" })
+    }
+
+    tab.press("right")
+  }
+}
+
+// Presses a beat in the score. The lap and the beat count from 1, as they do on the page.
+pub fn pick_in_score(tab: BrowserTab, lap: Int, beat: Int) {
+  tab.click(css(`.beat[aria-label^="` + "lap {lap}, beat {beat}:" + `"]`))
+}
+
+pub fn spin_through(tab: BrowserTab) {
+  tab.set_frame_rate(2)
+  tab.press("s")
+  wait(10s)
+}
