@@ -4,25 +4,16 @@ import ./geometry { Point }
 import ./helpers/discs { Dial, answer, place, rings_of }
 import ./helpers/hearing { Listener }
 import ./helpers/saving { open_with }
-import ./helpers/screen { drawn_rings, marks, status }
+import ./helpers/screen { drawn_corners, drawn_rings, marks, status }
 import ./helpers/steps { pick_in_score, point_to, press_keys, spin_through }
 import ./speaker { Speaker }
 
 with test_tabs, Speaker = Listener {}
 
-// The corners of the dotted line.
-fn plan(tab: BrowserTab) -> List<Point> {
-  line = tab.attribute(css(".plan"), "d") else panic("there's no dotted line")
-  line[1..].split('L').list().map(corner => {
-    [x, y] = corner.words().list().filter_map(number => number.to_float()) else panic("not a point")
-    Point { x, y }
-  })
-}
-
 // How far the dotted line ends from a ring on the first spoke.
 fn shortfall(tab: BrowserTab, ring: Int, dial: Dial) -> F64 {
   (x, y) = place(0.0, ring, dial: dial)
-  plan(tab).reversed()[0].distance_to(Point { x, y })
+  drawn_corners(tab, ".plan").reversed()[0].distance_to(Point { x, y })
 }
 
 test "on carillon-2, the dotted line leads to neither the C nor the E until one is aimed at" {
@@ -38,7 +29,7 @@ test "on any uncut disc, the dotted line goes clockwise, and ends as near one ma
   grade = each(Grade.all)
   dial = Dial { spokes: grade.spokes, rings: grade.rings }
   tab = open_tab("/?disc={grade.name}-1")
-  line = plan(tab)
+  line = drawn_corners(tab, ".plan")
   (x, y) = place(-1.0, -1, dial: dial)
   expect line[0].distance_to(Point { x, y }) < 0.1
   expect shortfall(tab, 0, dial).is_near(shortfall(tab, 1, dial), 4.0)
@@ -47,11 +38,11 @@ test "on any uncut disc, the dotted line goes clockwise, and ends as near one ma
   // It's the same whatever the studs are, and once a groove has been taken back.
   for number in 2..=4 {
     tab.visit("/?disc={grade.name}-{number}")
-    expect plan(tab) == line
+    expect drawn_corners(tab, ".plan") == line
   }
 
   for key in ["down", "right", "left"] { tab.press(key) }
-  expect plan(tab) == line
+  expect drawn_corners(tab, ".plan") == line
 }
 
 test "the disc marks each ring that the picked beat can reach, in place of the next spoke's" {

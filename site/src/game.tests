@@ -1,7 +1,7 @@
 import random
 import test_tabs { css, open_tab, wait }
 import ./helpers/discs { answer, rings_of }
-import ./helpers/hearing { Listener }
+import ./helpers/hearing { Listener, sounds_since }
 import ./helpers/saving { open_with }
 import ./helpers/screen { drawn_rings, status }
 import ./helpers/steps { cut_by_keys, point_to, press_keys, spin_through, start_dragging }
@@ -104,14 +104,6 @@ test "every tab shows a win just when its groove is the one that has won" {
   }
 }
 
-// The sounds that have been played, from the `first` on, with a dash for bare bronze.
-fn sounds_from(first: Size) -> Text {
-  Speaker.play.calls[first..]
-    .flat_map(call => call.args.cues)
-    .map(cue => if cue.sound is :chime(note) { note.letter } else { "–" })
-    .join("")
-}
-
 test "Bend picks the last beat short of the hub, and Left and Right stop at the ends" {
   expect open_tab("/").is_disabled("Bend")
   tab = open_with(answer)
@@ -123,7 +115,7 @@ test "Bend picks the last beat short of the hub, and Left and Right stop at the 
 
   press_keys(tab, "left ".repeat(22))
   expect status(tab) == "Bending lap 1, beat 1, at the E on ring 1."
-  expect drawn_rings(tab) == answer and tab.is_disabled("Undo") and sounds_from(0) == ""
+  expect drawn_rings(tab) == answer and tab.is_disabled("Undo") and sounds_since(0) == []
 }
 
 test "each key that bends sounds once and is a step to undo, and moving back puts the rest back" {
@@ -135,7 +127,9 @@ test "each key that bends sounds once and is a step to undo, and moving back put
   press_keys(tab, "down down ctrl+shift+z")
   expect status(tab) == "There’s no room to bend it that far."
   press_keys(tab, "up up up up")
-  expect drawn_rings(tab) == answer and sounds_from(0) == "–G–D–G–D"
+  expect drawn_rings(tab) == answer
+  expect sounds_since(0)
+    == [:scratch, :chime(:g), :scratch, :chime(:d), :scratch, :chime(:g), :scratch, :chime(:d)]
   press_keys(tab, "ctrl+z ".repeat(7))
   expect drawn_rings(tab) == [0, 0, 1] + answer[3..]
   tab.click("Undo")

@@ -1,4 +1,5 @@
 import ./catalog { Grade }
+import ./helpers/screen { corners_of }
 
 const six_rings = Layout { spokes: 8, rings: 6 }
 
@@ -12,14 +13,6 @@ test "a point's spot is the one that's drawn there" {
   spot = Spot { beat: each(0.25, 3.0, 7.5), ring: each(-1.0, 2.5, 6.0) }
   found = spot.point(six_rings).spot(six_rings)
   expect found.beat.is_near(spot.beat, 0.0001) and found.ring.is_near(spot.ring, 0.0001)
-}
-
-// The corners of a line, read back from its SVG path data.
-fn corners_of(path: Str) -> List<Point> {
-  path[1..].split('L').list().map(corner => {
-    [x, y] = corner.split(' ').list().filter_map(part => part.to_float()) else panic("not a point")
-    Point { x, y }
-  })
 }
 
 // From a point to the nearest part of the straight piece between `from` and `to`.

@@ -1,43 +1,19 @@
 import json
 import test_tabs { BrowserTab, css, open_blank_tab, open_tab, wait }
 import ./helpers/discs { Dial, PinnedDisc, answer, pinned_discs, rings_of, tune }
-import ./helpers/hearing { Listener }
+import ./helpers/hearing { Listener, last_tune }
 import ./helpers/saving { open_with }
 import ./helpers/screen { drawn_rings, status }
 import ./helpers/steps {
   cut_by_keys, disc, drag_through, pick_in_score, point_to, spin_through, tap_site,
 }
-import ./speaker { Sound }
 
 with test_tabs, Speaker = Listener {}
-
-// One voice of the latest thing to be played, as a letter or a dash for each beat.
-fn heard(voice: fn(Sound) -> Str?, after_ms: Int = 0, beat_ms: Int = 320) -> Text {
-  call = Speaker.play.calls.last() else panic("nothing was played")
-  var beats = List<Text>()
-  for cue in call.args.cues {
-    letter = voice(cue.sound) else continue
-    expect (cue.delay_ms - after_ms) % beat_ms == 0
-    expect beats.size <= (cue.delay_ms - after_ms) / beat_ms
-    while beats.size < (cue.delay_ms - after_ms) / beat_ms { beats.push("–") }
-    beats.push(letter)
-  }
-
-  beats.join("")
-}
-
-fn flute(sound: Sound) -> Str? {
-  if sound is :flute(note) { note.letter } else { none }
-}
-
-fn chime(sound: Sound) -> Str? {
-  if sound is :chime(note) { note.letter } else { none }
-}
 
 test "Listen plays the tune, and the score follows it" {
   tab = open_tab("/")
   tab.click("Listen")
-  expect heard(flute) == tune and heard(chime) == ""
+  expect last_tune(:flute) == tune and last_tune(:chime) == ""
   wait(1100ms)
   expect tab.name_of(css(".sounding")) == "lap 1, beat 4: tune G, yours not cut"
   wait(6s)
@@ -47,7 +23,7 @@ test "Listen plays the tune, and the score follows it" {
 test "one lap can be heard by itself, and Stop cuts it short" {
   tab = open_tab("/")
   tab.click("Listen to lap 2")
-  expect heard(flute) == "E–DG–EGEDC"
+  expect last_tune(:flute) == "E–DG–EGEDC"
   tab.click("Stop")
   expect Speaker.hush.calls.size == 1 and tab.count(css(".sounding")) == 0
 }
@@ -55,16 +31,16 @@ test "one lap can be heard by itself, and Stop cuts it short" {
 test "a stud rings when it's cut, and when it's tapped from afar" {
   tab = open_tab("/")
   tap_site(tab, 0, 0)
-  expect heard(chime) == "E"
+  expect last_tune(:chime) == "E"
   tap_site(tab, 4, 3)
-  expect heard(chime) == "C"
+  expect last_tune(:chime) == "C"
 }
 
 test "a stud that the groove already passes through rings when it's tapped" {
   tab = open_tab("/")
   drag_through(tab, answer[..4])
   tap_site(tab, 1, 0)
-  expect heard(chime) == "C"
+  expect last_tune(:chime) == "C"
 }
 
 test "every stud rings once when it's tapped, whatever that does to the groove" {
@@ -77,7 +53,7 @@ test "every stud rings once when it's tapped, whatever that does to the groove" 
       if row[spoke] == '.' { continue }
       sounds = Speaker.play.calls.size
       tap_site(tab, spoke, ring)
-      expect Speaker.play.calls.size == sounds + 1 and heard(chime) == row[spoke..spoke + 1]
+      expect Speaker.play.calls.size == sounds + 1 and last_tune(:chime) == row[spoke..spoke + 1]
       if drawn_rings(tab) != rings { tab.press("ctrl+z") }
     }
   }
@@ -89,22 +65,22 @@ test "a tap on the groove of a won disc only rings, and goes back once the disc 
   spin_through(tab)
   sounds = Speaker.play.calls.size
   tap_site(tab, 1, 0)
-  expect Speaker.play.calls.size == sounds + 1 and heard(chime) == "C"
+  expect Speaker.play.calls.size == sounds + 1 and last_tune(:chime) == "C"
   expect drawn_rings(tab) == answer and status(tab) == "It rings true! Every note is on its beat."
   tab.click("Back")
   tap_site(tab, 1, 0)
-  expect Speaker.play.calls.size == sounds + 2 and heard(chime) == "C"
+  expect Speaker.play.calls.size == sounds + 2 and last_tune(:chime) == "C"
   expect drawn_rings(tab) == [0, 0]
 }
 
 test "a tap on a far stud isn't refused, but one on a far gap or a stud that's out of reach is" {
   tab = open_tab("/")
   tap_site(tab, 4, 3)
-  expect heard(chime) == "C" and status(tab).starts_with("Listen to the tune.")
+  expect last_tune(:chime) == "C" and status(tab).starts_with("Listen to the tune.")
   tap_site(tab, 4, 0)
   expect status(tab).starts_with("The groove goes clockwise")
   tap_site(tab, 0, 4)
-  expect heard(chime) == "E" and status(tab).starts_with("That’s too far to swerve.")
+  expect last_tune(:chime) == "E" and status(tab).starts_with("That’s too far to swerve.")
   expect drawn_rings(tab) == []
 }
 
@@ -122,7 +98,8 @@ test "no tap changes a disc that shows as won, and each of its studs rings once"
       sounds = Speaker.play.calls.size
       tap_site(tab, spoke, ring)
       expect drawn_rings(tab) == answer and tab.screen() == screen
-      expect Speaker.play.calls.size == sounds + stud.size and (stud == "" or heard(chime) == stud)
+      expect Speaker.play.calls.size == sounds + stud.size
+        and (stud == "" or last_tune(:chime) == stud)
     }
   }
 }
@@ -169,7 +146,7 @@ test "a spin plays the groove beside the original, and wins only once it's over"
   drag_through(tab, answer)
   tab.set_frame_rate(5)
   tab.click("Spin")
-  expect heard(chime, after_ms: 960) == tune and heard(flute, after_ms: 960) == tune
+  expect last_tune(:chime, after_ms: 960) == tune and last_tune(:flute, after_ms: 960) == tune
   wait(7s)
   expect status(tab) == "Your groove is the chimes, and the original is the flute beside them."
   wait(2s)
@@ -181,7 +158,7 @@ test "a groove that dives for the hub is heard against the whole tune, and loses
   drag_through(tab, [0, 0, 2, 4, 6])
   tab.set_frame_rate(5)
   tab.click("Spin")
-  expect heard(chime, after_ms: 960) == "ECG" and heard(flute, after_ms: 960) == tune
+  expect last_tune(:chime, after_ms: 960) == "ECG" and last_tune(:flute, after_ms: 960) == tune
   wait(9s)
   expect status(tab)
     == "14 beats are off. On lap 1, beat 3, your groove has G where the tune has D."
@@ -191,7 +168,7 @@ test "an unfinished groove is heard as far as it goes" {
   tab = open_tab("/")
   drag_through(tab, answer[..3])
   tab.click("Spin")
-  expect heard(chime, after_ms: 960) == "ECD" and heard(flute, after_ms: 960) == "ECD"
+  expect last_tune(:chime, after_ms: 960) == "ECD" and last_tune(:flute, after_ms: 960) == "ECD"
   wait(2100ms)
   expect status(tab) == "So far it plays the tune. Carry on to the hub."
 }
@@ -366,8 +343,8 @@ test "a disc of each grade is cut, turns steadily at its own tempo, and is won a
   tab.set_frame_rate(5)
   tab.click("Spin")
   run_up_ms = 3 * sample.beat_ms
-  expect heard(chime, after_ms: run_up_ms, beat_ms: sample.beat_ms) == pinned.tune
-  expect heard(flute, after_ms: run_up_ms, beat_ms: sample.beat_ms) == pinned.tune
+  expect last_tune(:chime, after_ms: run_up_ms, beat_ms: sample.beat_ms) == pinned.tune
+  expect last_tune(:flute, after_ms: run_up_ms, beat_ms: sample.beat_ms) == pinned.tune
   for now_ms in 200..run_up_ms + sample.rings.size * sample.beat_ms by 200 {
     wait(200ms)
     expect tab.count(css(".won")) == 0
@@ -456,7 +433,7 @@ test "Listen plays each grade's tune at its own tempo, and the score keeps time"
   tab = open_tab("/?disc={sample.key}")
   tab.set_frame_rate(5)
   tab.press("l")
-  expect heard(flute, beat_ms: sample.beat_ms) == pinned.tune
+  expect last_tune(:flute, beat_ms: sample.beat_ms) == pinned.tune
   wait(5s)
   expect tab.name_of(css(".sounding"))
     .starts_with("lap 2, beat {5000 / sample.beat_ms - pinned.dial().spokes + 1}:")

@@ -3,7 +3,7 @@
 import json
 import test_tabs { BrowserTab, css, open_tab, wait }
 import ./helpers/discs { answer, ring_by_ring, rings_of }
-import ./helpers/hearing { Listener }
+import ./helpers/hearing { Listener, timed_notes }
 import ./helpers/saving { open_with, saved_record }
 import ./helpers/screen { drawn_rings, status }
 import ./helpers/steps { pick_in_score, press_keys, tap_site }
@@ -17,20 +17,6 @@ const one_slip = "1 1 3 1 1 1 2 3 4 4 4 5 / 5 6 5 6 5 5 5 5 5 6 hub"
 const slip_verdict = "1 beat is off. On lap 1, beat 3, your groove has G where the tune has D."
 const second_lap = "E 960, D 1600, G 1920, E 2560, G 2880, E 3200, D 3520, C 3840"
 const two_voices = "Your groove is the chimes, and the original is the flute beside them."
-
-// All that has been played, as the chimes and then the flute, with each note's time.
-fn heard() -> (Text, Text) {
-  var chimes = List<Text>(), flute = List<Text>()
-  for cue in Speaker.play.calls.flat_map(call => call.args.cues) {
-    match cue.sound {
-      :chime(note) => chimes.push("{note.letter} {cue.delay_ms}")
-      :flute(note) => flute.push("{note.letter} {cue.delay_ms}")
-      else => panic("there's a third voice")
-    }
-  }
-
-  (chimes.join(", "), flute.join(", "))
-}
 
 // Checks that a spin has just so long left to run.
 fn expect_end(tab: BrowserTab, left: Duration, advice: Str, verdict: Str) {
@@ -53,7 +39,7 @@ test "a spin starts at the picked beat's lap, judges the whole groove, and leave
   spin_from(tab, 2, 5)
   expect status(tab) == "From lap 2. {two_voices}"
   expect_end(tab, length, "From lap 2. {two_voices}", slip_verdict)
-  expect heard() == (second_lap, second_lap)
+  expect timed_notes(:chime) == second_lap and timed_notes(:flute) == second_lap
   expect tab.name_of(css(".beat.picked")).starts_with("lap 2, beat 5:")
 }
 
@@ -68,7 +54,7 @@ test "with a beat of lap 1 picked, or after Done, a spin starts from the rim" {
   }
 
   tab.click("Spin")
-  expect heard().0.starts_with("E 960, C 1280, G 1600, G 1920, E 2880,")
+  expect timed_notes(:chime).starts_with("E 960, C 1280, G 1600, G 1920, E 2880,")
   expect_end(tab, 8320ms, two_voices, slip_verdict)
 }
 
@@ -76,7 +62,8 @@ test "from a lap, an unfinished groove is heard as far as it goes" {
   tab = open_with(rings_of("1 1 1 1 1 1 2 3 4 4 4 5 / 5 6 5 6"))
   tab.set_frame_rate(25)
   press_keys(tab, "b s")
-  expect heard() == ("E 960, D 1600, G 1920", "E 960, D 1600, G 1920")
+  expect timed_notes(:chime) == "E 960, D 1600, G 1920"
+    and timed_notes(:flute) == "E 960, D 1600, G 1920"
   expect_end(
     tab,
     2240ms,
@@ -88,7 +75,7 @@ test "from a lap, an unfinished groove is heard as far as it goes" {
 test "from a lap, a groove that dives for the hub is heard against the rest of the tune" {
   tab = open_with(rings_of("1 1 1 1 1 1 2 3 4 4 4 5 / 5 6 hub"))
   spin_from(tab, 2, 1)
-  expect heard() == ("E 960", second_lap)
+  expect timed_notes(:chime) == "E 960" and timed_notes(:flute) == second_lap
   verdict = "7 beats are off. On lap 2, beat 3, your groove has a rest where the tune has D."
   expect_end(tab, 4160ms, "From lap 2. {two_voices}", verdict)
 }
@@ -96,7 +83,8 @@ test "from a lap, a groove that dives for the hub is heard against the rest of t
 test "a carillon's fourth lap is heard at its own tempo" {
   tab = open_with(ring_by_ring(40), key: "carillon-2")
   spin_from(tab, 4, 2, frame_rate: 20)
-  expect heard() == ("F 750, G 1000", "E 750, C 1000, D 1250, F 1500")
+  expect timed_notes(:chime) == "F 750, G 1000"
+    and timed_notes(:flute) == "E 750, C 1000, D 1250, F 1500"
   verdict = "24 beats are off. On lap 1, beat 1, your groove has C where the tune has E."
   expect_end(tab, 1750ms, "From lap 4. {two_voices}", verdict)
 }
@@ -106,7 +94,7 @@ test "in a lap after the tune is over, the flute is silent" {
   tab.set_frame_rate(25)
   tab.click("Bend")
   tab.click("Spin")
-  expect heard() == ("C 960, G 1600", "")
+  expect timed_notes(:chime) == "C 960, G 1600" and timed_notes(:flute) == ""
   verdict = "17 beats are off. On lap 1, beat 7, your groove has a rest where the tune has E."
   expect_end(tab, 1920ms, "From lap 3. {two_voices}", verdict)
 }
@@ -137,7 +125,9 @@ test "another pick, or Done, doesn't alter a spin that's under way" {
   expect status(tab) == "From lap 2. {two_voices}"
   tab.click("Done")
   expect_end(tab, 2480ms, "From lap 2. {two_voices}", slip_verdict)
-  expect heard() == (second_lap, second_lap) and Speaker.hush.calls.size == 0
+  expect timed_notes(:chime) == second_lap
+    and timed_notes(:flute) == second_lap
+    and Speaker.hush.calls.size == 0
 }
 
 test "a bend ends a spin from a lap, with no verdict" {
@@ -160,8 +150,9 @@ test "a new win is played from the rim, though the picked beat is in a lap with 
   if each(false, true) { tab.click("Play by ear") }
   tab.set_frame_rate(25)
   press_keys(tab, "b s")
-  (chimes, flute) = heard()
-  expect chimes == flute and chimes.starts_with("E 960,") and chimes.split(',').list().size == 15
+  chimes = timed_notes(:chime)
+  expect chimes == timed_notes(:flute)
+  expect chimes.starts_with("E 960,") and chimes.split(',').list().size == 15
   wait(9919ms)
   expect saved_record(tab, key: "lullaby-3") == Record { draft: rings }
   expect_end(tab, 1ms, two_voices, rings_true)
@@ -232,5 +223,5 @@ test "Listen and the laps' play buttons take no notice of the picked beat" {
   tab = open_with(answer)
   pick_in_score(tab, 2, 5)
   tab.click(button)
-  expect heard().0 == "" and heard().1.starts_with(opening)
+  expect timed_notes(:chime) == "" and timed_notes(:flute).starts_with(opening)
 }

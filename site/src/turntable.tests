@@ -2,13 +2,10 @@ import math { tau }
 import random
 import test_tabs { BrowserTab, css, open_blank_tab, open_tab }
 import ./helpers/discs { answer, pinned_discs, place, rings_of }
-import ./helpers/hearing { Listener }
+import ./helpers/hearing { Listener, sounds_since }
 import ./helpers/saving { open_with, visit_with }
 import ./helpers/screen { drawn_rings, letters, marks, status }
-import ./helpers/steps {
-  cut_by_keys, disc, drag_through, pick_in_score, point_to, press_keys, spin_through,
-  start_dragging, tap_site,
-}
+import ./helpers/steps { cut_by_keys, disc, drag_through, pick_in_score, point_to, press_keys, spin_through, start_dragging, tap_site }
 import ./speaker { Sound, Speaker }
 
 with test_tabs
@@ -261,7 +258,7 @@ fn slip_on(tab: BrowserTab, beat: Int, ring: Int, pixels: F64, turn: F64 = 0.0) 
   }
 
   tab.finger_up()
-  Speaker.play.calls[earlier..].flat_map(call => call.args.cues).map(cue => cue.sound)
+  sounds_since(earlier)
 }
 
 test "on a phone, a tap that slips only sounds a stud of a disc that shows as won"

@@ -1,6 +1,7 @@
 // Reading back what the page shows.
 import math { tau }
 import test_tabs { BrowserTab, css }
+import ../geometry { Point }
 import ./discs { Dial, place }
 
 pub fn status(tab: BrowserTab) -> Text { tab.texts(css(".advice")).join(" ") }
@@ -8,14 +9,27 @@ pub fn status(tab: BrowserTab) -> Text { tab.texts(css(".advice")).join(" ") }
 // The texts of all that a selector matches, run together.
 pub fn letters(tab: BrowserTab, selector: Str) -> Text { tab.texts(css(selector)).join("") }
 
+// Reads "x y".
+fn point_in(text: Str) -> Point {
+  [x, y] = text.split(' ').list().filter_map(number => number.to_float()) else panic("not a point")
+  Point { x, y }
+}
+
+// The corners of a line, read back from its SVG path data.
+pub fn corners_of(path: Str) -> List<Point> {
+  path[1..].split('L').list().map(corner => point_in(corner))
+}
+
+pub fn drawn_corners(tab: BrowserTab, selector: Str) -> List<Point> {
+  corners_of(tab.attribute(css(selector), "d") else panic("{selector} has no line"))
+}
+
 // The ring at which the drawn groove crosses each spoke, read back from the picture.
 pub fn drawn_rings(tab: BrowserTab, dial: Dial = Dial {}) -> List<Int> {
-  outline = tab.attribute(css(".groove .trench"), "d") else panic("the groove has no outline")
-  corners = outline.split('L').list()
+  corners = drawn_corners(tab, ".groove .trench")
   var rings = List<Int>()
   for i in 16..corners.size by 16 {
-    [x, y] =
-      corners[i].split(' ').list().filter_map(number => number.to_float()) else panic("not a point")
+    Point { x, y } = corners[i]
     ring = ((dial.radius(0) - x.hypot(y)) / dial.gap()).round().to_int_clamped()
     (true_x, true_y) = place(F64(rings.size), ring, dial: dial)
     expect (x - true_x).hypot(y - true_y) < 0.2
@@ -29,13 +43,7 @@ pub fn drawn_rings(tab: BrowserTab, dial: Dial = Dial {}) -> List<Int> {
 pub fn marks(tab: BrowserTab, kind: Str) -> List<(Int, Int)> {
   List.filled_by(tab.count(css(".platter .{kind}")), i => {
     moved = tab.attribute(css(".platter :nth-child({i + 1} of .{kind})"), "transform") else ""
-    [x, y] = moved
-        .replace("translate(", "")
-        .replace(")", "")
-        .words()
-        .list()
-        .filter_map(number => number.to_float())
-      else panic("not a point")
+    Point { x, y } = point_in(moved.replace("translate(", "").replace(")", ""))
     spoke = (x.atan2(-y) / tau * 12.0).round().to_int_clamped().floor_mod(12)
     (spoke + 1, ((428.0 - x.hypot(y)) / Dial {}.gap()).round().to_int_clamped())
   })
