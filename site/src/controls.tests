@@ -1,8 +1,7 @@
-import json
 import test_tabs { css, open_blank_tab, open_tab, wait }
 import ./helpers/discs { answer }
 import ./helpers/hearing { Listener }
-import ./helpers/saving { saved_record }
+import ./helpers/saving { saved_record, store_save, won }
 import ./helpers/screen { drawn_rings, status }
 import ./helpers/steps { cut_by_keys, spin_through }
 import ./progress { Record }
@@ -41,8 +40,7 @@ test "a false saved win is never offered, even while it still counts in the cabi
   // These stop short, reach the hub with the wrong tune, and go on past a real win.
   record = Record { winning: each([0, 0, 0], [0, 0, 2, 4, 6], answer + [6]) }
   tab = open_blank_tab()
-  text = json.fill(`{"records": {"lullaby-1": ?, "lullaby-2": ?}}`, record, record)
-  tab.store(:local, "spiral-groove", text)
+  store_save(tab, [("lullaby-1", record), ("lullaby-2", record)])
   tab.visit(each("/?disc=lullaby-1", "/?disc=lullaby-2"))
   always(
     () => not tab.is_visible("Restore win"),
@@ -54,23 +52,23 @@ test "a false saved win is never offered, even while it still counts in the cabi
 }
 
 test "restoring a win ends the spin of another winning groove, which isn't recorded" {
-  other_win = answer[..11] + [3] + answer[12..]
+  another_win = answer[..11] + [3] + answer[12..]
   tab = open_tab("/")
   cut_by_keys(tab, answer)
   spin_through(tab)
   tab.click("Clear")
-  cut_by_keys(tab, other_win)
+  cut_by_keys(tab, another_win)
   tab.press("s")
   wait(8s)
   tab.click("Restore win")
   expect tab.count(css(".needle")) == 0 and Speaker.hush.calls.size == 1
   wait(2s)
-  expect saved_record(tab) == Record { draft: answer, winning: answer }
+  expect saved_record(tab) == won(answer)
 
   // Once that groove has been spun to the end, it's the one to restore.
   tab.click("Undo")
   spin_through(tab)
   tab.click("Back")
   tab.click("Restore win")
-  expect drawn_rings(tab) == other_win
+  expect drawn_rings(tab) == another_win
 }

@@ -2,7 +2,7 @@ import random
 import test_tabs { css, open_tab, wait }
 import ./helpers/discs { answer, rings_of }
 import ./helpers/hearing { Listener, sounds_since }
-import ./helpers/saving { open_with }
+import ./helpers/saving { begun, open_with, store_save }
 import ./helpers/screen { drawn_rings, status }
 import ./helpers/steps { cut_by_keys, point_to, press_keys, spin_through, start_dragging }
 
@@ -194,7 +194,7 @@ test "an Undo that puts the picked beat in the hub picks the beat before" {
   tab = open_with(rings_of("2 4 6 hub"))
 
   // Another tab's change is a step to undo, and this one keeps the length.
-  tab.store(:local, "spiral-groove", `{"records": {"lullaby-1": {"draft": [1, 3, 5, 5]}}}`)
+  store_save(tab, [("lullaby-1", begun([1, 3, 5, 5]))])
   press_keys(tab, "b ctrl+z")
   expect drawn_rings(tab) == rings_of("2 4 6 hub")
   expect status(tab) == "Bending lap 1, beat 3, at the gap on ring 6."

@@ -1,8 +1,7 @@
-import json
 import test_tabs { BrowserTab, css, open_blank_tab, open_tab, wait }
 import ./helpers/discs { Dial, PinnedDisc, answer, pinned_discs, rings_of, tune }
 import ./helpers/hearing { Listener, last_tune }
-import ./helpers/saving { open_with }
+import ./helpers/saving { begun, open_with, store_save }
 import ./helpers/screen { drawn_rings, status }
 import ./helpers/steps {
   cut_by_keys, disc, drag_through, pick_in_score, point_to, spin_through, tap_site,
@@ -487,10 +486,9 @@ test "any lag holds the whole picture back by just that much, and none of the so
   (button, rings) =
     each(("Listen", dive), ("Listen to lap 2", dive), ("Spin", dive), ("Spin", answer))
   frames_behind = each(1, 3)
-  save = json.fill(`{"records": {"lullaby-1": {"draft": ?}}, "is_by_ear": true}`, rings)
   (prompt, late) = (open_blank_tab(browser: "prompt"), open_blank_tab(browser: "late"))
   for tab in [prompt, late] {
-    tab.store(:local, "spiral-groove", save)
+    store_save(tab, [("lullaby-1", begun(rings))], is_by_ear: true)
     tab.visit("/")
     tab.set_frame_rate(2)
   }

@@ -3,6 +3,7 @@ import random
 import test_tabs { css, open_blank_tab, open_tab, wait }
 import ./helpers/discs { answer }
 import ./helpers/hearing { Listener }
+import ./helpers/saving { save_key, saved_progress, saved_record, store_save, won }
 import ./helpers/screen { drawn_rings, letters, status }
 import ./helpers/steps { cut_by_keys, spin_through }
 import ./speaker { Speaker }
@@ -46,8 +47,7 @@ test "an address that names no disc brings the first" {
 
 test "a saved groove is kept only as far as it obeys the rules, and a saved win is checked" {
   tab = open_blank_tab()
-  text = `{"records": {"lullaby-1": {"draft": [0, 2, 9, 2], "winning": [0, 2]}}}`
-  tab.store(:local, "spiral-groove", text)
+  store_save(tab, [("lullaby-1", Record { draft: [0, 2, 9, 2], winning: [0, 2] })])
   tab.visit("/")
   expect drawn_rings(tab) == [0, 2] and status(tab).starts_with("On lap 1, beat 2")
   tab.click("Discs")
@@ -55,21 +55,15 @@ test "a saved groove is kept only as far as it obeys the rules, and a saved win 
   expect tab.count(css(".solved")) == 0 and tab.count(css(".star")) == 0
 }
 
-// The saved text for these discs, each left with the groove that's said to win it.
-fn with_wins(wins: [(Text, List<Int>)]) -> Text {
-  records = Map.of(wins, ((key, rings)) => (key, Record { draft: rings, winning: rings }))
-  `{"records": ` + json.encode(records) + "}"
-}
-
 test "of several saved wins, only the real one counts, and none is erased" {
   // These stop short, reach the hub with the wrong tune, win another disc and leave the disc.
-  text = with_wins([
-    ("lullaby-1", answer),
-    ("lullaby-2", each([0, 2], [0, 0, 2, 4, 6], answer, [-5, 99])),
-    ("polka-1", answer),
-  ])
+  false_win = each([0, 2], [0, 0, 2, 4, 6], answer, [-5, 99])
   tab = open_blank_tab()
-  tab.store(:local, "spiral-groove", text)
+  store_save(tab, [
+    ("lullaby-1", won(answer)),
+    ("lullaby-2", won(false_win)),
+    ("polka-1", won(answer)),
+  ])
   tab.visit("/")
   wait(100ms)
   expect tab.attribute("Next disc", "href") == "?disc=lullaby-2"
@@ -77,17 +71,15 @@ test "of several saved wins, only the real one counts, and none is erased" {
   expect tab.name_of(css("a.solved")) == "Lullaby No. 1, Herons at Dusk, solved without a hint"
   expect tab.name_of(css(`li > a[href="?disc=lullaby-2"]`))
     == "Lullaby No. 2, Lanterns in the Rain, begun"
-  expect json.decode<Progress>(tab.stored(:local, "spiral-groove") else "")
-    .record("lullaby-2")
-    .is_solved()
+  expect saved_record(tab, key: "lullaby-2").is_solved()
 }
 
 test "a win that another tab saves is checked too, and a real one can take its place" {
   tab = open_tab("/")
   tab.click("Discs")
-  tab.store(:local, "spiral-groove", with_wins([("lullaby-1", answer + [6])]))
+  store_save(tab, [("lullaby-1", won(answer + [6]))])
   expect tab.count(css(".solved")) == 0
-  tab.store(:local, "spiral-groove", with_wins([("lullaby-1", answer)]))
+  store_save(tab, [("lullaby-1", won(answer))])
   expect tab.count(css(".solved")) == 1
 }
 
@@ -156,24 +148,23 @@ test "a reload doesn't wipe out a hint" {
 
 test "a disc that's saved under two spellings is shelved once" {
   tab = open_blank_tab()
-  tab.store(:local, "spiral-groove", `{"records": {"reel-80": {}, "reel-080": {}, "reel-+81": {}}}`)
+  store_save(tab, [("reel-80", Record {}), ("reel-080", Record {}), ("reel-+81", Record {})])
   tab.visit("/")
   tab.click("Discs")
   expect tab.count(css("dialog li")) == 25
 }
 
 test "playing by ear, or opening another disc, changes nothing else that's saved" {
-  text = with_wins([("lullaby-1", answer), ("reel-2", [0, 2])])
   tab = open_blank_tab()
-  tab.store(:local, "spiral-groove", text)
+  store_save(tab, [("lullaby-1", won(answer)), ("reel-2", won([0, 2]))])
+  var expected = saved_progress(tab)
   tab.visit("/?disc=waltz-3")
-  var expected = json.decode<Progress>(text)
   expected.last_disc = "waltz-3"
   for is_by_ear in [true, false, true] {
     tab.click("Play by ear")
     tab.reload()
     expected.is_by_ear = is_by_ear
-    expect json.decode<Progress>(tab.stored(:local, "spiral-groove") else "") == expected
+    expect saved_progress(tab) == expected
   }
 }
 
@@ -182,10 +173,10 @@ const notice = "Some saved progress couldn’t be read."
 test "a damaged record costs no other disc its star, and the player is told once" {
   text = json.fill(
     `{"records": {"lullaby-1": ?, "lullaby-2": {"draft": "oops"}}, "is_by_ear": true}`,
-    Record { draft: answer, winning: answer },
+    won(answer),
   )
   tab = open_blank_tab()
-  tab.store(:local, "spiral-groove", text)
+  tab.store(:local, save_key, text)
   tab.visit("/")
   expect tab.is_checked("Play by ear") and tab.is_visible(notice)
   tab.click("Discs")
@@ -202,7 +193,7 @@ test "a damaged record costs no other disc its star, and the player is told once
 test "text that isn't a save at all is kept aside, and the player is told" {
   text = each(`{"records":`, "", "null", "[]", "7")
   tab = open_blank_tab()
-  tab.store(:local, "spiral-groove", text)
+  tab.store(:local, save_key, text)
   tab.visit("/")
   wait(1m)
   expect tab.is_visible(notice) and tab.stored(:local, "spiral-groove.unread") == text
@@ -212,7 +203,7 @@ test "text that isn't a save at all is kept aside, and the player is told" {
 
 test "there's no notice with no save, or a sound one" {
   tab = open_blank_tab()
-  tab.store(:local, "spiral-groove", each(none, `{}`, `{"records": {"reel-1": {"draft": [0]}}}`))
+  tab.store(:local, save_key, each(none, `{}`, `{"records": {"reel-1": {"draft": [0]}}}`))
   tab.visit("/")
   expect not tab.is_visible(notice) and tab.stored(:local, "spiral-groove.unread") is none
 }
@@ -256,7 +247,7 @@ test "whichever parts of a save are damaged, and whenever, just those start afre
   text = `{` + parts.join(", ") + "}"
 
   tab = if arrival == :before_the_visit { open_blank_tab() } else { open_tab("/") }
-  tab.store(:local, "spiral-groove", text, is_heard: arrival != :while_frozen)
+  tab.store(:local, save_key, text, is_heard: arrival != :while_frozen)
   if arrival == :before_the_visit { tab.visit("/") }
   is_damaged = bad_records > 0 or bad_disc or bad_ear
   if arrival != :while_frozen {
@@ -268,19 +259,14 @@ test "whichever parts of a save are damaged, and whenever, just those start afre
   last_disc = if bad_disc and arrival != :before_the_visit { "" } else { "lullaby-1" }
   expected =
     json.fill(`{"records": ?, "last_disc": ?, "is_by_ear": ?}`, kept, last_disc, not bad_ear)
-  expect json.decode<Progress>(tab.stored(:local, "spiral-groove") else "")
-    == json.decode<Progress>(expected)
+  expect saved_progress(tab) == json.decode<Progress>(expected)
   expect tab.is_visible(notice) == is_damaged
   expect tab.stored(:local, "spiral-groove.unread") == if is_damaged { text } else { none }
 }
 
 test "the last disc and Play by ear are kept when no record can be read" {
   tab = open_blank_tab()
-  tab.store(
-    :local,
-    "spiral-groove",
-    `{"records": "oops", "last_disc": "reel-3", "is_by_ear": true}`,
-  )
+  tab.store(:local, save_key, `{"records": "oops", "last_disc": "reel-3", "is_by_ear": true}`)
   tab.visit("/")
   expect tab.is_visible("Reel No. 3") and tab.is_checked("Play by ear") and tab.is_visible(notice)
 }
@@ -289,14 +275,14 @@ test "a damaged save is left alone while storage is full, and nothing that's pla
     with Speaker = Listener {} {
   text = `{"records": {"lullaby-1": {"draft": [1]}, "reel-1": {"draft": [0]}, "reel-2": null}}`
   tab = open_blank_tab()
-  tab.store(:local, "spiral-groove", text)
+  tab.store(:local, save_key, text)
   tab.set_storage_full(true)
   tab.visit("/")
   for key in ["h", "right"] { tab.press(key) }
-  expect tab.is_visible(notice) and tab.stored(:local, "spiral-groove") == text
+  expect tab.is_visible(notice) and tab.stored(:local, save_key) == text
   tab.set_storage_full(false)
   tab.press("right")
-  stored = json.decode<Progress>(tab.stored(:local, "spiral-groove") else "")
+  stored = saved_progress(tab)
   expect stored.record("lullaby-1") == Record { draft: [1, 1, 1], needed_hint: true }
   expect stored.record("reel-1").draft == [0] and tab.stored(:local, "spiral-groove.unread") == text
 }
@@ -305,12 +291,12 @@ test "a damaged record that's added to the save in use costs nothing, however of
     with Speaker = Listener {} {
   is_heard = each(false, true)
   tab = open_blank_tab()
-  tab.store(:local, "spiral-groove", with_wins([("lullaby-1", answer)]))
+  store_save(tab, [("lullaby-1", won(answer))])
   tab.visit("/?disc=lullaby-2")
-  sound = tab.stored(:local, "spiral-groove") else ""
+  sound = tab.stored(:local, save_key) else ""
   text = sound.replace(`"lullaby-1":`, `"reel-1": "oops", "lullaby-1":`)
   for _ in 0..2 {
-    tab.store(:local, "spiral-groove", text, is_heard: is_heard)
+    tab.store(:local, save_key, text, is_heard: is_heard)
     tab.press("right")
     expect tab.is_visible(notice) and tab.stored(:local, "spiral-groove.unread") == text
   }

@@ -1,10 +1,9 @@
 // Spinning from the picked beat's lap. playback.tests has the disc and the needle, and the
 // spins that start from the rim.
-import json
 import test_tabs { BrowserTab, css, open_tab, wait }
-import ./helpers/discs { answer, ring_by_ring, rings_of }
+import ./helpers/discs { answer, ring_by_ring, rings_of, second_answer, third_lullaby_answer }
 import ./helpers/hearing { Listener, timed_notes }
-import ./helpers/saving { open_with, saved_record }
+import ./helpers/saving { begun, open_with, saved_record, store_save, won }
 import ./helpers/screen { drawn_rings, status }
 import ./helpers/steps { pick_in_score, press_keys, tap_site }
 import ./progress { Record }
@@ -145,7 +144,7 @@ test "a bend ends a spin from a lap, with no verdict" {
 const rings_true = "It rings true! Every note is on its beat."
 
 test "a new win is played from the rim, though the picked beat is in a lap with no notes" {
-  rings = rings_of("1 3 3 3 5 4 4 4 4 2 2 4 / 4 4 4 6 6 5 5 5 5 5 5 5 / 6 6 6 hub")
+  rings = third_lullaby_answer
   tab = open_with(rings, key: "lullaby-3")
   if each(false, true) { tab.click("Play by ear") }
   tab.set_frame_rate(25)
@@ -156,12 +155,11 @@ test "a new win is played from the rim, though the picked beat is in a lap with 
   wait(9919ms)
   expect saved_record(tab, key: "lullaby-3") == Record { draft: rings }
   expect_end(tab, 1ms, two_voices, rings_true)
-  expect saved_record(tab, key: "lullaby-3") == Record { draft: rings, winning: rings }
+  expect saved_record(tab, key: "lullaby-3") == won(rings)
 }
 
 test "only a winning groove that isn't the saved win spins from the rim, and the beat stays picked" {
   set_time_limit(2m)
-  other_win = answer[..5] + [1] + answer[6..]
   tab = open_with(answer)
   spin_from(tab, 2, 5)
   expect_end(tab, 8320ms, two_voices, rings_true)
@@ -173,9 +171,9 @@ test "only a winning groove that isn't the saved win spins from the rim, and the
   tab.press("down")
   spin_from(tab, 2, 5)
   wait(8319ms)
-  expect saved_record(tab) == Record { draft: other_win, winning: answer }
+  expect saved_record(tab) == Record { draft: second_answer, winning: answer }
   expect_end(tab, 1ms, two_voices, rings_true)
-  expect saved_record(tab) == Record { draft: other_win, winning: other_win }
+  expect saved_record(tab) == won(second_answer)
 
   pick_in_score(tab, 1, 3)
   press_keys(tab, "down down")
@@ -189,7 +187,7 @@ test "only a winning groove that isn't the saved win spins from the rim, and the
 test "a spin from a lap saves no win, even if the saved one is erased while it runs" {
   tab = open_with(answer, has_won: true)
   spin_from(tab, 2, 5, frame_rate: 5)
-  tab.store(:local, "spiral-groove", json.fill(`{"records": {"lullaby-1": {"draft": ?}}}`, answer))
+  store_save(tab, [("lullaby-1", begun(answer))])
   expect status(tab) == "From lap 2. {two_voices}"
   wait(5s)
   expect status(tab) == rings_true and saved_record(tab) == Record { draft: answer }

@@ -1,12 +1,10 @@
 // The second half of a double click, which lands on whatever the first half uncovered.
-import json
 import test_tabs { BrowserTab, css, open_blank_tab, wait }
 import ./helpers/discs { answer, ring_by_ring }
 import ./helpers/hearing { Listener }
-import ./helpers/saving { open_with, saved_record, visit_with }
+import ./helpers/saving { begun, open_with, saved_record, store_save, won }
 import ./helpers/screen { drawn_rings, status }
 import ./helpers/steps { point_to, press_keys, tap_site }
-import ./progress { Record }
 import ./speaker { Speaker }
 
 with test_tabs, Speaker = Listener {}
@@ -35,7 +33,8 @@ fn press_at(tab: BrowserTab, at: Pixel, is_touch: Bool = false) {
 
 // Leaves 20 beats on a disc, goes to another, and finds the first one's picture in the cabinet.
 fn find_in_cabinet(tab: BrowserTab, key: Str) -> Pixel {
-  visit_with(tab, ring_by_ring(20), key: key)
+  store_save(tab, [(key, begun(ring_by_ring(20)))])
+  tab.visit("/?disc={key}")
   tab.visit("/?disc=reel-1")
   tab.click("Discs")
   middle = middle_of(tab, css(`a[href="` + "?disc={key}" + `"] > svg`))
@@ -81,19 +80,13 @@ type Uncovering = other_disc | same_disc | close_button | outside_dialog | next_
 
 // On a phone, which has the most controls, this makes such a press, and gives the disc that's open.
 fn uncover(tab: BrowserTab, way: Uncovering) -> Text {
-  begun = Record { draft: [0, 0, 0] }
   tab.add_touch_screen()
   tab.resize(390, 1400)
-  tab.store(
-    :local,
-    "spiral-groove",
-    json.fill(
-      `{"records": {"lullaby-1": ?, "lullaby-2": ?, "reel-1": ?}}`,
-      Record { draft: answer, winning: answer },
-      begun,
-      begun,
-    ),
-  )
+  store_save(tab, [
+    ("lullaby-1", won(answer)),
+    ("lullaby-2", begun([0, 0, 0])),
+    ("reel-1", begun([0, 0, 0])),
+  ])
   tab.visit("/?disc=lullaby-1")
 
   // A disc that stays open offers Undo, Redo, Restore win and Go back there too.

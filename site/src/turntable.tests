@@ -1,11 +1,14 @@
 import math { tau }
 import random
 import test_tabs { BrowserTab, css, open_blank_tab, open_tab }
-import ./helpers/discs { answer, pinned_discs, place, rings_of }
+import ./helpers/discs { answer, pinned_discs, place, rings_of, second_answer }
 import ./helpers/hearing { Listener, sounds_since }
-import ./helpers/saving { open_with, visit_with }
+import ./helpers/saving { begun, open_with, store_save, won }
 import ./helpers/screen { drawn_rings, letters, marks, status }
-import ./helpers/steps { cut_by_keys, disc, drag_through, pick_in_score, point_to, press_keys, spin_through, start_dragging, tap_site }
+import ./helpers/steps {
+  cut_by_keys, disc, drag_through, pick_in_score, point_to, press_keys, spin_through,
+  start_dragging, tap_site,
+}
 import ./speaker { Sound, Speaker }
 
 with test_tabs
@@ -181,7 +184,7 @@ test "a tap doesn't bend a disc that shows as won, but a key or a drag does, and
   expect drawn_rings(tab) == answer and tab.count(css(".turntable.won")) == 1
   expect status(tab) == "Bending lap 1, beat 6, at the gap on ring 1."
   if each(false, true) { tab.press("down") } else { drag_along(tab, 5, [0, 1]) }
-  expect drawn_rings(tab) == answer[..5] + [1] + answer[6..]
+  expect drawn_rings(tab) == second_answer
   for is_spun in [false, true] {
     if is_spun { spin_through(tab) }
     expect (tab.count(css(".turntable.won")) == 1) == is_spun
@@ -242,7 +245,8 @@ fn open_on_touch_screen(width: Int, height: Int, rings: [Int], browser: Str = "t
   tab = open_blank_tab(browser: browser)
   tab.add_touch_screen()
   tab.resize(width, height)
-  visit_with(tab, rings, has_won: rings == answer)
+  store_save(tab, [("lullaby-1", if rings == answer { won(rings) } else { begun(rings) })])
+  tab.visit("/?disc=lullaby-1")
   tab
 }
 

@@ -1,9 +1,8 @@
 // Two windows that save at the same moment, so that neither has heard of the other's change.
-import json
 import test_tabs { BrowserTab, css, open_blank_tab, open_tab, wait }
-import ./helpers/discs { answer, rings_of }
+import ./helpers/discs { answer, second_answer, third_lullaby_answer }
 import ./helpers/hearing { Listener }
-import ./helpers/saving { open_with, saved_record }
+import ./helpers/saving { begun, open_with, save_key, saved_record, store_save, won }
 import ./helpers/screen { drawn_rings }
 import ./helpers/steps { cut_by_keys, pick_in_score, press_keys, spin_through }
 import ./progress { Record }
@@ -13,8 +12,7 @@ with test_tabs, Speaker = Listener {}
 
 // Each disc has a winning groove cut. The first lullaby may have been played before.
 fn starting_records(past: Record) -> List<(Text, Record)> {
-  third = rings_of("1 3 3 3 5 4 4 4 4 2 2 4 / 4 4 4 6 6 5 5 5 5 5 5 5 / 6 6 6 hub")
-  [("lullaby-1", Record { ..past, draft: answer }), ("lullaby-3", Record { draft: third })]
+  [("lullaby-1", Record { ..past, draft: answer }), ("lullaby-3", begun(third_lullaby_answer))]
 }
 
 // Everything that makes the page save.
@@ -25,8 +23,7 @@ data Turn { deed: Deed, key: Text }
 // Each turn is taken in a browser of its own, where it can't hear of any other.
 fn take_turn(turn: Turn, records: [(Text, Record)], browser: Str) -> BrowserTab {
   tab = open_blank_tab(browser: browser)
-  save = json.fill(`{"records": ?}`, Map.of(records, ((key, record)) => (key, record)))
-  tab.store(:local, "spiral-groove", save)
+  store_save(tab, records)
   tab.visit("/?disc={turn.key}")
   match turn.deed {
     :win => spin_through(tab)
@@ -52,9 +49,9 @@ test "whatever two windows save at once, each win, star and hint's cost is kept,
   set_time_limit(4m)
   earlier = Turn { deed: each(Deed.win, Deed.hint), key: "lullaby-1" }
   later = Turn { deed: each(Deed.all), key: each("lullaby-1", "lullaby-3") }
-  other_win = answer[..5] + [1] + answer[6..]
-  records =
-    starting_records(each(Record {}, Record { needed_hint: true }, Record { winning: other_win }))
+  records = starting_records(
+    each(Record {}, Record { needed_hint: true }, Record { winning: second_answer })
+  )
   fate = each(Fate.all)
   (other, first) = (take_turn(later, records, "later"), take_turn(earlier, records, "earlier"))
   save_over(first, other, is_heard: fate == :stays_open)
@@ -78,35 +75,30 @@ test "whatever two windows save at once, each win, star and hint's cost is kept,
 }
 
 const win = Turn { deed: :win, key: "lullaby-1" }
-const won = Record { draft: answer, winning: answer }
 
 test "a window that hasn't heard of a hint still pays for it" {
   records = starting_records(Record {})
   hinted = take_turn(Turn { deed: :hint, key: "lullaby-1" }, records, "hinted")
   tab = take_turn(Turn { deed: :open_disc, key: "lullaby-1" }, records, "deaf")
-  stale = tab.stored(:local, "spiral-groove")
+  stale = tab.stored(:local, save_key)
   save_over(tab, hinted, is_heard: false)
-  tab.store(:local, "spiral-groove", stale, is_heard: false)
+  tab.store(:local, save_key, stale, is_heard: false)
   spin_through(tab)
-  expect saved_record(tab) == Record { ..won, needed_hint: true }
+  expect saved_record(tab) == Record { ..won(answer), needed_hint: true }
 }
 
 test "a win comes back as often as it's saved over, and a minute later only the save is left" {
   tab = take_turn(win, starting_records(Record {}), "tab")
   for _ in 0..3 {
     wait(40s)
-    tab.store(
-      :local,
-      "spiral-groove",
-      json.fill(`{"records": {"lullaby-1": {"draft": ?}}}`, answer),
-    )
+    store_save(tab, [("lullaby-1", begun(answer))])
     expect tab.is_visible("Next disc")
     wait(1s)
-    expect saved_record(tab) == won
+    expect saved_record(tab) == won(answer)
   }
 
   wait(1m)
-  expect tab.stored_keys(:local) == ["spiral-groove"] and saved_record(tab) == won
+  expect tab.stored_keys(:local) == [save_key] and saved_record(tab) == won(answer)
 }
 
 test "the window that saved over a win puts it back, once it hears of the receipt" {
@@ -116,19 +108,18 @@ test "the window that saved over a win puts it back, once it hears of the receip
   key = "spiral-groove.receipt/lullaby-1/win"
   tab.store(:local, key, winner.stored(:local, key))
   wait(1s)
-  expect saved_record(tab) == won and saved_record(tab, key: "lullaby-3").draft.size == 27
+  expect saved_record(tab) == won(answer) and saved_record(tab, key: "lullaby-3").draft.size == 27
 }
 
 test "a win outlasts a save that's made while the winner's tab is frozen" {
   tab = take_turn(win, starting_records(Record {}), "tab")
-  tab.store(:local, "spiral-groove", `{}`, is_heard: false)
+  store_save(tab, [], is_heard: false)
   wait(2m)
   expect saved_record(tab).winning == answer
 }
 
 test "a newer win isn't undone by the last one's receipt, even if storage is full" {
   is_full = each(false, true)
-  other_win = answer[..5] + [1] + answer[6..]
   tab = take_turn(win, starting_records(Record {}), "tab")
   pick_in_score(tab, 1, 6)
   tab.press("down")
@@ -139,7 +130,7 @@ test "a newer win isn't undone by the last one's receipt, even if storage is ful
   tab.press("up")
   tab.reload()
   tab.click("Restore win")
-  expect saved_record(tab) == Record { draft: other_win, winning: other_win }
+  expect saved_record(tab) == won(second_answer)
 }
 
 test "a receipt that can't be read, or whose win is false, solves nothing" {
@@ -165,9 +156,9 @@ test "a save that's cut short gets back a win that still has its receipt, and no
   winner.close()
 
   tab = open_blank_tab()
-  whole = tab.stored(:local, "spiral-groove") else panic("nothing was saved")
+  whole = tab.stored(:local, save_key) else panic("nothing was saved")
   damaged = whole[..whole.size - 1]
-  tab.store(:local, "spiral-groove", damaged)
+  tab.store(:local, save_key, damaged)
   tab.visit("/?disc=lullaby-1")
   expect tab.is_visible("Some saved progress couldn’t be read.")
   expect tab.stored(:local, "spiral-groove.unread") == damaged

@@ -43,6 +43,13 @@ pub const tune = "ECDG––ECDG––E–DG–EGEDC"
 // The rings of a groove that wins it.
 pub const answer: List<Int> = [0, 0, 0, 0, 0, 0, 1, 2, 3, 3, 3, 4, 4, 5, 4, 5, 4, 4, 4, 4, 4, 5, 6]
 
+// This wins it too, through another gap on the sixth beat.
+pub const second_answer: List<Int> = answer[..5] + [1] + answer[6..]
+
+// The third lullaby's tune is over before this groove's last lap.
+pub const third_lullaby_answer: List<Int> =
+  rings_of("1 3 3 3 5 4 4 4 4 2 2 4 / 4 4 4 6 6 5 5 5 5 5 5 5 / 6 6 6 hub")
+
 // Reads a groove as the page counts it, with rings from 1, as in "1 1 2 / 3 5 hub" on a lullaby.
 pub fn rings_of(text: Str) -> List<Int> {
   text

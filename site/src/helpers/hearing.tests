@@ -13,7 +13,9 @@ pub Listener is Speaker {
 }
 
 // The cues of each call to play, from the one numbered `first` on.
-fn cues_since(first: Size) -> List<Cue> { Speaker.play.calls[first..].flat_map(call => call.args.cues) }
+fn cues_since(first: Size) -> List<Cue> {
+  Speaker.play.calls[first..].flat_map(call => call.args.cues)
+}
 
 pub fn sounds_since(first: Size) -> List<Sound> { cues_since(first).map(cue => cue.sound) }
 
