@@ -1,7 +1,7 @@
 import test_tabs { css, open_blank_tab, open_tab }
 import ./helpers/discs { answer }
 import ./helpers/hearing { Listener }
-import ./helpers/screen { drawn_rings, status }
+import ./helpers/screen { drawn_rings, rings_true, status }
 import ./helpers/steps { cut_by_keys, point_to, spin_through, start_dragging }
 import ./speaker { Speaker }
 
@@ -12,7 +12,7 @@ test "a disc can be won with the keyboard alone" {
   cut_by_keys(tab, answer)
   expect drawn_rings(tab) == answer
   spin_through(tab)
-  expect status(tab) == "It rings true! Every note is on its beat."
+  expect status(tab) == rings_true
 }
 
 test "the aim stops at the cutter's reach, and is read out" {

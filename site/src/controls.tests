@@ -2,7 +2,7 @@ import test_tabs { css, open_blank_tab, open_tab, wait }
 import ./helpers/discs { answer }
 import ./helpers/hearing { Listener }
 import ./helpers/saving { saved_record, store_save, won }
-import ./helpers/screen { drawn_rings, status }
+import ./helpers/screen { drawn_rings, rings_true, status }
 import ./helpers/steps { cut_by_keys, spin_through }
 import ./progress { Record }
 import ./speaker { Speaker }
@@ -22,7 +22,7 @@ test "a win that was cleared can be restored after a reload, in every tab, as on
   tab.click("Restore win")
   for either in [tab, other] {
     expect drawn_rings(either) == answer and not either.is_visible("Restore win")
-    expect status(either) == "It rings true! Every note is on its beat."
+    expect status(either) == rings_true
   }
 
   expect saved_record(tab) == Record { draft: answer, winning: answer, needed_hint: takes_hint }

@@ -1,10 +1,10 @@
 import test_tabs { BrowserTab, css, open_tab }
 import ./catalog { Grade }
 import ./geometry { Point }
-import ./helpers/discs { Dial, answer, place, rings_of }
+import ./helpers/discs { Dial, answer, place, rings_from_1 }
 import ./helpers/hearing { Listener }
 import ./helpers/saving { open_with }
-import ./helpers/screen { drawn_corners, drawn_rings, marks, status }
+import ./helpers/screen { drawn_corners, drawn_rings, marks_from_1, status }
 import ./helpers/steps { pick_in_score, point_to, press_keys, spin_through }
 import ./speaker { Speaker }
 
@@ -48,27 +48,29 @@ test "on any uncut disc, the dotted line goes clockwise, and ends as near one ma
 test "the disc marks each ring that the picked beat can reach, in place of the next spoke's" {
   tab = open_with(answer)
   tab.click("Bend")
-  expect marks(tab, "picked") == [(10, 6)] and marks(tab, "opening") == [(10, 5), (10, 6)]
-  pick_in_score(tab, 1, 1)
-  expect marks(tab, "picked") == [(1, 1)] and marks(tab, "opening") == [(1, 1), (1, 2)]
+  expect marks_from_1(tab, "picked") == [(10, 6)]
+    and marks_from_1(tab, "opening") == [(10, 5), (10, 6)]
+  pick_in_score(tab, "lap 1, beat 1")
+  expect marks_from_1(tab, "picked") == [(1, 1)]
+    and marks_from_1(tab, "opening") == [(1, 1), (1, 2)]
   tab.click("Back")
-  expect drawn_rings(tab) == answer[..22] and marks(tab, "picked") == []
+  expect drawn_rings(tab) == answer[..22] and marks_from_1(tab, "picked") == []
   tab.click("Bend")
-  expect marks(tab, "opening") == [(10, 2), (10, 3), (10, 4), (10, 5), (10, 6)]
+  expect marks_from_1(tab, "opening") == [(10, 2), (10, 3), (10, 4), (10, 5), (10, 6)]
   press_keys(tab, "up up up up")
-  expect drawn_rings(tab) == rings_of("1 1 1 1 1 1 2 3 3 1 3 5 / 5 6 5 6 5 5 5 5 4 2")
-  expect marks(tab, "picked") == [(10, 2)]
-    and marks(tab, "gave-way") == [(9, 3), (10, 1), (11, 3), (9, 4)]
+  expect drawn_rings(tab) == rings_from_1("1 1 1 1 1 1 2 3 3 1 3 5 / 5 6 5 6 5 5 5 5 4 2")
+  expect marks_from_1(tab, "picked") == [(10, 2)]
+    and marks_from_1(tab, "gave-way") == [(9, 3), (10, 1), (11, 3), (9, 4)]
   tab.click("Done")
-  expect marks(tab, "gave-way") == [] and marks(tab, "opening") == [(11, 4)]
+  expect marks_from_1(tab, "gave-way") == [] and marks_from_1(tab, "opening") == [(11, 4)]
 }
 
 test "a hint is marked while bending, and a bend is marked on a disc that shows as won" {
   tab = open_with(answer)
   spin_through(tab)
   tab.click("Bend")
-  expect tab.count(css(".turntable.won")) == 1 and marks(tab, "picked") == [(10, 6)]
+  expect tab.count(css(".turntable.won")) == 1 and marks_from_1(tab, "picked") == [(10, 6)]
   press_keys(tab, "up h")
   expect status(tab) == "There’s no way to win once lap 2, beat 10 goes to the gap on ring 5."
-  expect marks(tab, "pointer") == [(10, 5)]
+  expect marks_from_1(tab, "pointer") == [(10, 5)]
 }

@@ -1,9 +1,9 @@
 import random
 import test_tabs { css, open_tab, wait }
-import ./helpers/discs { answer, rings_of }
+import ./helpers/discs { answer, rings_from_1 }
 import ./helpers/hearing { Listener, sounds_since }
 import ./helpers/saving { begun, open_with, store_save }
-import ./helpers/screen { drawn_rings, status }
+import ./helpers/screen { drawn_rings, rings_true, status }
 import ./helpers/steps { cut_by_keys, point_to, press_keys, spin_through, start_dragging }
 
 with test_tabs, Speaker = Listener {}
@@ -78,7 +78,7 @@ test "a groove that has won is still a win when it's brought back after another 
   tab.press("left")
   spin_through(tab)
   tab.press("ctrl+z")
-  expect status(tab) == "It rings true! Every note is on its beat."
+  expect status(tab) == rings_true
 }
 
 test "every tab shows a win just when its groove is the one that has won" {
@@ -187,16 +187,16 @@ test "Restore win ends bending, though the groove's length stays" {
   spin_through(tab)
   press_keys(tab, "b up")
   tab.click("Restore win")
-  expect tab.is_visible("Bend") and status(tab) == "It rings true! Every note is on its beat."
+  expect tab.is_visible("Bend") and status(tab) == rings_true
 }
 
 test "an Undo that puts the picked beat in the hub picks the beat before" {
-  tab = open_with(rings_of("2 4 6 hub"))
+  tab = open_with(rings_from_1("2 4 6 hub"))
 
   // Another tab's change is a step to undo, and this one keeps the length.
   store_save(tab, [("lullaby-1", begun([1, 3, 5, 5]))])
   press_keys(tab, "b ctrl+z")
-  expect drawn_rings(tab) == rings_of("2 4 6 hub")
+  expect drawn_rings(tab) == rings_from_1("2 4 6 hub")
   expect status(tab) == "Bending lap 1, beat 3, at the gap on ring 6."
 }
 

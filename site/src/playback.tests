@@ -1,11 +1,9 @@
 import test_tabs { BrowserTab, css, open_blank_tab, open_tab, wait }
-import ./helpers/discs { Dial, PinnedDisc, answer, pinned_discs, rings_of, tune }
+import ./helpers/discs { Dial, PinnedDisc, answer, pinned_discs, rings_from_1, tune }
 import ./helpers/hearing { Listener, last_tune }
 import ./helpers/saving { begun, open_with, store_save }
-import ./helpers/screen { drawn_rings, status }
-import ./helpers/steps {
-  cut_by_keys, disc, drag_through, pick_in_score, point_to, spin_through, tap_site,
-}
+import ./helpers/screen { drawn_rings, rings_true, status }
+import ./helpers/steps { cut_by_keys, disc, drag_through, pick_in_score, point_to, spin_through, tap_site }
 
 with test_tabs, Speaker = Listener {}
 
@@ -65,7 +63,7 @@ test "a tap on the groove of a won disc only rings, and goes back once the disc 
   sounds = Speaker.play.calls.size
   tap_site(tab, 1, 0)
   expect Speaker.play.calls.size == sounds + 1 and last_tune(:chime) == "C"
-  expect drawn_rings(tab) == answer and status(tab) == "It rings true! Every note is on its beat."
+  expect drawn_rings(tab) == answer and status(tab) == rings_true
   tab.click("Back")
   tap_site(tab, 1, 0)
   expect Speaker.play.calls.size == sounds + 2 and last_tune(:chime) == "C"
@@ -149,7 +147,7 @@ test "a spin plays the groove beside the original, and wins only once it's over"
   wait(7s)
   expect status(tab) == "Your groove is the chimes, and the original is the flute beside them."
   wait(2s)
-  expect status(tab) == "It rings true! Every note is on its beat."
+  expect status(tab) == rings_true
 }
 
 test "a groove that dives for the hub is heard against the whole tune, and loses" {
@@ -193,7 +191,7 @@ test "a spin that ends while the tab is hidden is judged when it's shown" {
   wait(20s)
   tab.show()
   wait(100ms)
-  expect status(tab) == "It rings true! Every note is on its beat."
+  expect status(tab) == rings_true
 }
 
 test "as a stud sounds, the disc has turned it to the top, and the needle is on it" {
@@ -358,7 +356,7 @@ test "a disc of each grade is cut, turns steadily at its own tempo, and is won a
   }
 
   wait(200ms)
-  expect tab.texts(css(".advice.won")) == ["It rings true! Every note is on its beat."]
+  expect tab.texts(css(".advice.won")) == [rings_true]
   tab.reload()
   tab.click("Discs")
   expect tab.name_of(css("a.solved")).ends_with("No. 1, {pinned.title}, solved without a hint")
@@ -388,7 +386,7 @@ test "from each grade's last lap, the disc turns steadily with the needle in the
 
 test "from a lap, the disc winds back as ever, while the needle comes in from the rim" {
   (from_rim, from_lap) = (open_with(answer, has_won: true), open_tab("/"))
-  pick_in_score(from_lap, 2, 5)
+  pick_in_score(from_lap, "lap 2, beat 5")
   for tab in [from_rim, from_lap] {
     tab.set_frame_rate(25)
     tab.click("Spin")
@@ -412,7 +410,7 @@ test "from a lap, no earlier beat ripples or is lit, even while the picture wait
   lag_ms = each(0, 400)
 
   // The last three beats of lap 1 are studs.
-  tab = open_with(rings_of("1 1 1 1 1 1 2 3 4 3 3 3 / 5 6 5 6"))
+  tab = open_with(rings_from_1("1 1 1 1 1 1 2 3 4 3 3 3 / 5 6 5 6"))
   tab.set_frame_rate(5)
   tab.click("Bend")
   Speaker.lag_ms.answer_next(u32(lag_ms))

@@ -4,7 +4,7 @@ import test_tabs { css, open_blank_tab, open_tab, wait }
 import ./helpers/discs { answer }
 import ./helpers/hearing { Listener }
 import ./helpers/saving { save_key, saved_progress, saved_record, store_save, won }
-import ./helpers/screen { drawn_rings, letters, status }
+import ./helpers/screen { drawn_rings, letters, rings_true, status }
 import ./helpers/steps { cut_by_keys, spin_through }
 import ./speaker { Speaker }
 
@@ -27,7 +27,7 @@ test "a win lasts, and leads on to the next disc or a harder one" {
   expect tab.address() == "/?disc=lullaby-2" and tab.is_visible("Lullaby No. 2")
   expect drawn_rings(tab) == [] and tab.is_disabled("Undo")
   tab.back()
-  expect drawn_rings(tab) == answer and status(tab) == "It rings true! Every note is on its beat."
+  expect drawn_rings(tab) == answer and status(tab) == rings_true
   tab.click("Try a reel")
   expect tab.is_visible("Reel No. 1")
 }

@@ -1,8 +1,8 @@
 import test_tabs { css, open_tab }
-import ./helpers/discs { answer, rings_of, tune }
+import ./helpers/discs { answer, rings_from_1, tune }
 import ./helpers/hearing { Listener }
 import ./helpers/saving { open_with }
-import ./helpers/screen { drawn_rings, letters, marks, status }
+import ./helpers/screen { drawn_rings, letters, marks_from_1, status }
 import ./helpers/steps { drag_through, pick_in_score, press_keys, spin_through, tap_site }
 import ./speaker { Cue, Speaker }
 
@@ -79,8 +79,8 @@ test "a stud that's touched after the tune is over gets a lap of the score to it
 
 test "a dead end is mended by bending its cause, and the disc still gets its star"
     with Speaker = Listener {} {
-  tab = open_with(rings_of("1 1 1 1 1 1 2 3 5 4 4 5 / 5 6 5 6 5 5 5 5"))
-  pick_in_score(tab, 1, 9)
+  tab = open_with(rings_from_1("1 1 1 1 1 1 2 3 5 4 4 5 / 5 6 5 6 5 5 5 5"))
+  pick_in_score(tab, "lap 1, beat 9")
   tab.press("up")
   expect Speaker.play.calls.map(call => call.args.cues) == [[Cue { sound: :chime(:d) }]]
   expect drawn_rings(tab) == answer[..20]
@@ -93,7 +93,7 @@ test "a dead end is mended by bending its cause, and the disc still gets its sta
 }
 
 test "any cut beat can be picked in the score, but not the hub's" {
-  tab = open_with(rings_of("2 4 6 hub"))
+  tab = open_with(rings_from_1("2 4 6 hub"))
   expect tab.count(css(".beat:enabled")) == 3
   expect tab.is_disabled("lap 1, beat 4: tune G, yours a rest")
 }
@@ -103,10 +103,10 @@ test "the score marks a bend, and by ear it still keeps quiet about mistakes"
   is_by_ear = each(false, true)
   tab = open_with(answer)
   if is_by_ear { tab.click("Play by ear") }
-  pick_in_score(tab, 1, 3)
+  pick_in_score(tab, "lap 1, beat 3")
   press_keys(tab, "down down")
   expect status(tab) == "Bending lap 1, beat 3, at the G on ring 3."
-  expect marks(tab, "opening") == [(3, 1), (3, 2), (3, 3), (3, 4), (3, 5)]
+  expect marks_from_1(tab, "opening") == [(3, 1), (3, 2), (3, 3), (3, 4), (3, 5)]
   expect tab.name_of(css(".beat.picked"))
     == "lap 1, beat 3: tune {if is_by_ear { "a note" } else { "D" }}, yours G"
   expect tab.count(css(".wrong")) == if is_by_ear { 0 } else { 1 }
@@ -114,7 +114,7 @@ test "the score marks a bend, and by ear it still keeps quiet about mistakes"
 
   // Pressing the picked beat again doesn't forget what has given way to it.
   tab.press("down")
-  pick_in_score(tab, 1, 3)
+  pick_in_score(tab, "lap 1, beat 3")
   expect tab.count(css(".beat.gave-way")) == 2
   for beat in [2, 4] {
     expect tab.name_of(css(".lap:first-child > :nth-child({beat + 1}).gave-way"))

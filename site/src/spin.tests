@@ -1,10 +1,10 @@
 // Spinning from the picked beat's lap. playback.tests has the disc and the needle, and the
 // spins that start from the rim.
 import test_tabs { BrowserTab, css, open_tab, wait }
-import ./helpers/discs { answer, ring_by_ring, rings_of, second_answer, third_lullaby_answer }
+import ./helpers/discs { answer, ring_by_ring, rings_from_1, second_answer, third_lullaby_answer }
 import ./helpers/hearing { Listener, timed_notes }
 import ./helpers/saving { begun, open_with, saved_record, store_save, won }
-import ./helpers/screen { drawn_rings, status }
+import ./helpers/screen { drawn_rings, rings_true, status }
 import ./helpers/steps { pick_in_score, press_keys, tap_site }
 import ./progress { Record }
 import ./speaker { Speaker }
@@ -25,17 +25,17 @@ fn expect_end(tab: BrowserTab, left: Duration, advice: Str, verdict: Str) {
   expect status(tab) == verdict and tab.count(css(".needle")) == 0
 }
 
-fn spin_from(tab: BrowserTab, lap: Int, beat: Int, frame_rate: Int = 25) {
+fn spin_from(tab: BrowserTab, beat_name: Str, frame_rate: Int = 25) {
   tab.set_frame_rate(frame_rate)
-  pick_in_score(tab, lap, beat)
+  pick_in_score(tab, beat_name)
   tab.click("Spin")
 }
 
 test "a spin starts at the picked beat's lap, judges the whole groove, and leaves the beat picked" {
   (lag_ms, length) = each((u32(0), 4480ms), (u32(200), 4680ms))
-  tab = open_with(rings_of(one_slip))
+  tab = open_with(rings_from_1(one_slip))
   Speaker.lag_ms.answer_next(lag_ms)
-  spin_from(tab, 2, 5)
+  spin_from(tab, "lap 2, beat 5")
   expect status(tab) == "From lap 2. {two_voices}"
   expect_end(tab, length, "From lap 2. {two_voices}", slip_verdict)
   expect timed_notes(:chime) == second_lap and timed_notes(:flute) == second_lap
@@ -43,12 +43,12 @@ test "a spin starts at the picked beat's lap, judges the whole groove, and leave
 }
 
 test "with a beat of lap 1 picked, or after Done, a spin starts from the rim" {
-  tab = open_with(rings_of(one_slip))
+  tab = open_with(rings_from_1(one_slip))
   tab.set_frame_rate(25)
   if each(false, true) {
-    pick_in_score(tab, 1, 12)
+    pick_in_score(tab, "lap 1, beat 12")
   } else {
-    pick_in_score(tab, 2, 5)
+    pick_in_score(tab, "lap 2, beat 5")
     tab.click("Done")
   }
 
@@ -58,7 +58,7 @@ test "with a beat of lap 1 picked, or after Done, a spin starts from the rim" {
 }
 
 test "from a lap, an unfinished groove is heard as far as it goes" {
-  tab = open_with(rings_of("1 1 1 1 1 1 2 3 4 4 4 5 / 5 6 5 6"))
+  tab = open_with(rings_from_1("1 1 1 1 1 1 2 3 4 4 4 5 / 5 6 5 6"))
   tab.set_frame_rate(25)
   press_keys(tab, "b s")
   expect timed_notes(:chime) == "E 960, D 1600, G 1920"
@@ -72,8 +72,8 @@ test "from a lap, an unfinished groove is heard as far as it goes" {
 }
 
 test "from a lap, a groove that dives for the hub is heard against the rest of the tune" {
-  tab = open_with(rings_of("1 1 1 1 1 1 2 3 4 4 4 5 / 5 6 hub"))
-  spin_from(tab, 2, 1)
+  tab = open_with(rings_from_1("1 1 1 1 1 1 2 3 4 4 4 5 / 5 6 hub"))
+  spin_from(tab, "lap 2, beat 1")
   expect timed_notes(:chime) == "E 960" and timed_notes(:flute) == second_lap
   verdict = "7 beats are off. On lap 2, beat 3, your groove has a rest where the tune has D."
   expect_end(tab, 4160ms, "From lap 2. {two_voices}", verdict)
@@ -81,7 +81,7 @@ test "from a lap, a groove that dives for the hub is heard against the rest of t
 
 test "a carillon's fourth lap is heard at its own tempo" {
   tab = open_with(ring_by_ring(40), key: "carillon-2")
-  spin_from(tab, 4, 2, frame_rate: 20)
+  spin_from(tab, "lap 4, beat 2", frame_rate: 20)
   expect timed_notes(:chime) == "F 750, G 1000"
     and timed_notes(:flute) == "E 750, C 1000, D 1250, F 1500"
   verdict = "24 beats are off. On lap 1, beat 1, your groove has C where the tune has E."
@@ -99,9 +99,9 @@ test "in a lap after the tune is over, the flute is silent" {
 }
 
 test "by ear, a wrong beat is marked as it's reached, and an earlier lap's waits for the verdict" {
-  tab = open_with(rings_of("1 1 3 1 1 1 2 3 4 4 4 5 / 5 6 5 6 6 5 5 5 5 6 hub"))
+  tab = open_with(rings_from_1("1 1 3 1 1 1 2 3 4 4 4 5 / 5 6 5 6 6 5 5 5 5 6 hub"))
   tab.click("Play by ear")
-  spin_from(tab, 2, 1)
+  spin_from(tab, "lap 2, beat 1")
   wait(2000ms)
   expect tab.count(css(".wrong")) == 0
   for pause in [500ms, 1979ms] {
@@ -117,10 +117,10 @@ test "by ear, a wrong beat is marked as it's reached, and an earlier lap's waits
 }
 
 test "another pick, or Done, doesn't alter a spin that's under way" {
-  tab = open_with(rings_of(one_slip))
-  spin_from(tab, 2, 5)
+  tab = open_with(rings_from_1(one_slip))
+  spin_from(tab, "lap 2, beat 5")
   wait(2s)
-  pick_in_score(tab, 1, 1)
+  pick_in_score(tab, "lap 1, beat 1")
   expect status(tab) == "From lap 2. {two_voices}"
   tab.click("Done")
   expect_end(tab, 2480ms, "From lap 2. {two_voices}", slip_verdict)
@@ -130,8 +130,8 @@ test "another pick, or Done, doesn't alter a spin that's under way" {
 }
 
 test "a bend ends a spin from a lap, with no verdict" {
-  tab = open_with(rings_of(one_slip))
-  spin_from(tab, 2, 5)
+  tab = open_with(rings_from_1(one_slip))
+  spin_from(tab, "lap 2, beat 5")
   wait(2s)
   tab.press("up")
   expect drawn_rings(tab)[16] == 3 and Speaker.hush.calls.size == 1
@@ -140,8 +140,6 @@ test "a bend ends a spin from a lap, with no verdict" {
   tab.click("Done")
   expect status(tab) == "On lap 1, beat 3, your groove has G where the tune has D."
 }
-
-const rings_true = "It rings true! Every note is on its beat."
 
 test "a new win is played from the rim, though the picked beat is in a lap with no notes" {
   rings = third_lullaby_answer
@@ -161,23 +159,23 @@ test "a new win is played from the rim, though the picked beat is in a lap with 
 test "only a winning groove that isn't the saved win spins from the rim, and the beat stays picked" {
   set_time_limit(2m)
   tab = open_with(answer)
-  spin_from(tab, 2, 5)
+  spin_from(tab, "lap 2, beat 5")
   expect_end(tab, 8320ms, two_voices, rings_true)
   expect tab.name_of(css(".beat.picked")).starts_with("lap 2, beat 5:")
   tab.click("Spin")
   expect_end(tab, 4480ms, "From lap 2. {two_voices}", rings_true)
 
-  pick_in_score(tab, 1, 6)
+  pick_in_score(tab, "lap 1, beat 6")
   tab.press("down")
-  spin_from(tab, 2, 5)
+  spin_from(tab, "lap 2, beat 5")
   wait(8319ms)
   expect saved_record(tab) == Record { draft: second_answer, winning: answer }
   expect_end(tab, 1ms, two_voices, rings_true)
   expect saved_record(tab) == won(second_answer)
 
-  pick_in_score(tab, 1, 3)
+  pick_in_score(tab, "lap 1, beat 3")
   press_keys(tab, "down down")
-  spin_from(tab, 2, 5)
+  spin_from(tab, "lap 2, beat 5")
   expect_end(tab, 4480ms, "From lap 2. {two_voices}", slip_verdict)
   tab.reload()
   tab.click("Discs")
@@ -186,7 +184,7 @@ test "only a winning groove that isn't the saved win spins from the rim, and the
 
 test "a spin from a lap saves no win, even if the saved one is erased while it runs" {
   tab = open_with(answer, has_won: true)
-  spin_from(tab, 2, 5, frame_rate: 5)
+  spin_from(tab, "lap 2, beat 5", frame_rate: 5)
   store_save(tab, [("lullaby-1", begun(answer))])
   expect status(tab) == "From lap 2. {two_voices}"
   wait(5s)
@@ -195,9 +193,9 @@ test "a spin from a lap saves no win, even if the saved one is erased while it r
 
 test "whatever stops another spin stops one with a beat picked, which then has no verdict" {
   set_time_limit(2m)
-  (rings, last_moment) = each((rings_of(one_slip), 4400ms), (answer, 8200ms))
+  (rings, last_moment) = each((rings_from_1(one_slip), 4400ms), (answer, 8200ms))
   (tab, other) = (open_with(rings), open_tab("/"))
-  spin_from(tab, 2, 5, frame_rate: 5)
+  spin_from(tab, "lap 2, beat 5", frame_rate: 5)
   wait(last_moment)
   match each("Stop", "Listen", "Listen to lap 1", "Hint", "Back", "hand", "other tab") {
     "hand" => tap_site(tab, 3, 0)
@@ -219,7 +217,7 @@ test "Listen and the laps' play buttons take no notice of the picked beat" {
     ("Listen to lap 2", "E 0, D 640,"),
   )
   tab = open_with(answer)
-  pick_in_score(tab, 2, 5)
+  pick_in_score(tab, "lap 2, beat 5")
   tab.click(button)
   expect timed_notes(:chime) == "" and timed_notes(:flute).starts_with(opening)
 }

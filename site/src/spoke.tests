@@ -1,6 +1,6 @@
 import test_tabs { BrowserTab, css, open_tab }
 import ./catalog { Grade }
-import ./helpers/discs { Dial, answer, rings_of }
+import ./helpers/discs { Dial, answer, rings_from_1 }
 import ./helpers/hearing { Listener }
 import ./helpers/saving { open_with }
 import ./helpers/screen { drawn_rings, status }
@@ -10,7 +10,7 @@ import ./speaker { Speaker }
 with test_tabs, Speaker = Listener {}
 
 // The rings whose buttons can be pressed, counting from 1.
-fn enabled_rings(tab: BrowserTab) -> List<Int> {
+fn enabled_rings_from_1(tab: BrowserTab) -> List<Int> {
   List
     .filled_by(tab.count(css(".spoke button")), i => i + 1)
     .filter(ring => not tab.is_disabled(css(".spoke button:nth-child({ring})")))
@@ -21,16 +21,16 @@ test "on a phone, the buttons under the disc cut the next beat, or bend the pick
   tab = open_tab("/?disc=carillon-2")
   tab.resize(390, 800)
   expect tab.texts(css(".spoke button")) == ["C", "E", "A", "F", "", "D", "", "", "E", ""]
-  expect enabled_rings(tab) == [1, 2]
+  expect enabled_rings_from_1(tab) == [1, 2]
   expect tab.is_disabled("Cut to the gap on ring 5") and tab.is_disabled("Cut to the hub")
   tab.click("Cut to the E on ring 2")
-  expect drawn_rings(tab, dial: dial) == [1] and enabled_rings(tab) == [1, 2, 3, 4]
+  expect drawn_rings(tab, dial: dial) == [1] and enabled_rings_from_1(tab) == [1, 2, 3, 4]
   tab.click("Clear")
   cut_by_keys(tab, List.filled_by(40, beat => beat / 12))
-  pick_in_score(tab, 1, 3)
-  expect enabled_rings(tab) == [1, 2, 3, 4, 5, 6]
+  pick_in_score(tab, "lap 1, beat 3")
+  expect enabled_rings_from_1(tab) == [1, 2, 3, 4, 5, 6]
   tab.click(css(".spoke button:nth-child(6)"))
-  expect drawn_rings(tab, dial: dial) == rings_of(
+  expect drawn_rings(tab, dial: dial) == rings_from_1(
     "2 4 6 4 2 1 1 1 1 1 1 1 / 3 5 7 5 3 2 2 2 2 2 2 2 / 4 6 8 6 4 3 3 3 3 3 3 3 / 5 7 9 7"
   )
   expect status(tab).ends_with("on ring 6. 18 other beats gave way.")
@@ -44,7 +44,7 @@ test "a finished groove has no spoke to show until it's bent, and a button bends
   expect drawn_rings(tab) == answer and tab.count(css(".spoke button")) == 0
   spin_through(tab)
   tab.click("Bend")
-  expect enabled_rings(tab) == [5, 6]
+  expect enabled_rings_from_1(tab) == [5, 6]
     and tab.name_of(css(".spoke .picked")) == "Bend to the C on ring 6"
   tab.click("Bend to the gap on ring 5")
   expect drawn_rings(tab) == answer[..21] + [4, 6]

@@ -1,8 +1,8 @@
 import test_tabs { BrowserTab, css, open_tab, wait }
-import ./helpers/discs { answer, rings_of }
+import ./helpers/discs { answer, rings_from_1 }
 import ./helpers/hearing { Listener }
 import ./helpers/saving { open_with }
-import ./helpers/screen { drawn_rings, status }
+import ./helpers/screen { drawn_rings, rings_true, status }
 import ./helpers/steps { cut_by_keys, drag_through, point_to, spin_through, tap_site }
 import ./speaker { Speaker }
 
@@ -65,7 +65,7 @@ test "a hint on a groove that already wins stops its spin, and is free" with Spe
 test "at a dead end, the advice, the verdict and the hint each have their say"
     with Speaker = Listener {} {
   tab = open_tab("/")
-  cut_by_keys(tab, rings_of("1 1 1 1 1 1 2 3 5 4 4 5 / 5 6 5 6 5 5 5 5"))
+  cut_by_keys(tab, rings_from_1("1 1 1 1 1 1 2 3 5 4 4 5 / 5 6 5 6 5 5 5 5"))
   expect status(tab)
     == "The tune needs D on lap 2, beat 9, and the cutter can’t reach one. Go back, and try another way."
   spin_through(tab)
@@ -87,12 +87,11 @@ fn status_line(tab: BrowserTab) -> (Text, List<Text>, List<Text>) {
 test "on a won disc, each message has its own style, and only a spin hides the links onward"
     with Speaker = Listener {} {
   onward: List<Text> = ["Next disc", "Try a reel"]
-  win = "It rings true! Every note is on its beat."
   refusal = "There’s no room to bend it that far."
   spinning = "From lap 2. Your groove is the chimes, and the original is the flute beside them."
   tab = open_with(answer)
   spin_through(tab)
-  expect status_line(tab) == (win, ["won"], onward)
+  expect status_line(tab) == (rings_true, ["won"], onward)
   tab.press("b")
   expect status_line(tab) == ("Bending lap 2, beat 10, at the C on ring 6.", [], onward)
   tab.press("down")
@@ -104,7 +103,7 @@ test "on a won disc, each message has its own style, and only a spin hides the l
   tab.press("s")
   expect status_line(tab) == (spinning, [], [])
   wait(5s)
-  expect status_line(tab) == (win, ["won"], onward)
+  expect status_line(tab) == (rings_true, ["won"], onward)
 }
 
 test "a press that changes nothing takes a refusal away, unless the player is bending"

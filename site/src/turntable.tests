@@ -1,14 +1,11 @@
 import math { tau }
 import random
 import test_tabs { BrowserTab, css, open_blank_tab, open_tab }
-import ./helpers/discs { answer, pinned_discs, place, rings_of, second_answer }
+import ./helpers/discs { answer, pinned_discs, place, rings_from_1, second_answer }
 import ./helpers/hearing { Listener, sounds_since }
 import ./helpers/saving { begun, open_with, store_save, won }
-import ./helpers/screen { drawn_rings, letters, marks, status }
-import ./helpers/steps {
-  cut_by_keys, disc, drag_through, pick_in_score, point_to, press_keys, spin_through,
-  start_dragging, tap_site,
-}
+import ./helpers/screen { drawn_rings, letters, marks_from_1, rings_true, status }
+import ./helpers/steps { cut_by_keys, disc, drag_through, pick_in_score, point_to, press_keys, spin_through, start_dragging, tap_site }
 import ./speaker { Sound, Speaker }
 
 with test_tabs
@@ -130,7 +127,7 @@ fn drag_along(tab: BrowserTab, beat: Int, rings: [Int]) {
 }
 
 test "a drag bends a beat as far as it can go, and is one step to undo" {
-  dragged = rings_of("1 3 5 3 1 1 2 3 4 4 4 5 / 5 6 6 6 5 5 5 5 5 6 hub")
+  dragged = rings_from_1("1 3 5 3 1 1 2 3 4 4 4 5 / 5 6 6 6 5 5 5 5 5 6 hub")
   tab = open_with(answer)
   tab.click("Bend")
   drag_along(tab, 2, [0, 1, 2, 3, 4, 5, 6, 7])
@@ -139,7 +136,7 @@ test "a drag bends a beat as far as it can go, and is one step to undo" {
   tab.press("down")
   expect drawn_rings(tab) == dragged and status(tab) == "There’s no room to bend it that far."
   tab.press("up")
-  expect drawn_rings(tab) == rings_of("1 2 4 2 1 1 2 3 4 4 4 5") + answer[12..]
+  expect drawn_rings(tab) == rings_from_1("1 2 4 2 1 1 2 3 4 4 4 5") + answer[12..]
   for _ in 0..3 { tab.press("up") }
   expect drawn_rings(tab) == answer
   for _ in 0..4 { tab.click("Undo") }
@@ -160,11 +157,11 @@ test "a drag sounds each new place once, and a second drag back puts the other b
 }
 
 test "a tap on the picked beat's spoke moves it, and one on the groove picks" {
-  bent = rings_of("1 1 1 1 1 1 2 1 3 4 4 5 / 5 6 5 6 5 5 4 2 4 6 hub")
+  bent = rings_from_1("1 1 1 1 1 1 2 1 3 4 4 5 / 5 6 5 6 5 5 4 2 4 6 hub")
   tab = open_with(answer)
-  pick_in_score(tab, 2, 8)
+  pick_in_score(tab, "lap 2, beat 8")
   tap_site(tab, 7, 1)
-  expect drawn_rings(tab) == bent and marks(tab, "gave-way") == [(8, 1), (9, 3), (7, 4), (9, 4)]
+  expect drawn_rings(tab) == bent and marks_from_1(tab, "gave-way") == [(8, 1), (9, 3), (7, 4), (9, 4)]
   tab.press("up")
   tap_site(tab, 4, 3)
   expect status(tab) == "There’s no room to bend it that far."
@@ -179,7 +176,7 @@ test "a tap doesn't bend a disc that shows as won, but a key or a drag does, and
     with Speaker = Listener {} {
   tab = open_with(answer)
   spin_through(tab)
-  pick_in_score(tab, 1, 6)
+  pick_in_score(tab, "lap 1, beat 6")
   tap_site(tab, 5, 1)
   expect drawn_rings(tab) == answer and tab.count(css(".turntable.won")) == 1
   expect status(tab) == "Bending lap 1, beat 6, at the gap on ring 1."
@@ -196,7 +193,7 @@ test "a tap doesn't bend a disc that shows as won, but a key or a drag does, and
     tab.press("escape")
   }
 
-  expect status(tab) == "It rings true! Every note is on its beat." and tab.is_visible("Done")
+  expect status(tab) == rings_true and tab.is_visible("Done")
 }
 
 test "while bending, every stud rings once when it's tapped, and no tap cuts or goes back"
@@ -206,7 +203,7 @@ test "while bending, every stud rings once when it's tapped, and no tap cuts or 
   tab = open_with(answer[..16])
   for ring in -1..=6 {
     for spoke in [2, 3, 4] {
-      pick_in_score(tab, 1, 3)
+      pick_in_score(tab, "lap 1, beat 3")
       sounds = Speaker.play.calls.size
       tap_site(tab, spoke, ring)
       moves = spoke == 2 and ring is 1..=3
@@ -281,7 +278,7 @@ test "on a phone, a tap that slips only sounds a stud of a disc that shows as wo
 test "on a phone, a tap that slips sounds a far stud, or moves the last beat, and a drag bends it"
     with Speaker = Listener {} {
   set_time_limit(2m)
-  moved = rings_of("1 1 1 1 1 1 2 4")
+  moved = rings_from_1("1 1 1 1 1 1 2 4")
   tab = open_on_touch_screen(390, 844, answer[..8])
   expect slip_on(tab, 4, 3, 9.0) == [:chime(:c)] and tab.count(css(".refused")) == 0
   for key in ["escape", "b"] {

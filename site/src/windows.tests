@@ -121,7 +121,7 @@ test "a win outlasts a save that's made while the winner's tab is frozen" {
 test "a newer win isn't undone by the last one's receipt, even if storage is full" {
   is_full = each(false, true)
   tab = take_turn(win, starting_records(Record {}), "tab")
-  pick_in_score(tab, 1, 6)
+  pick_in_score(tab, "lap 1, beat 6")
   tab.press("down")
   tab.set_storage_full(is_full)
   spin_through(tab)

@@ -1,4 +1,7 @@
 // The discs that the tests play, and grooves for them.
+//
+// In all of the helpers, rings, spokes and beats count from 0, as they do in the code. Those that
+// count as the page does have `from_1` in their names.
 import math { tau }
 
 // The spokes and rings of a disc. Unless a step is given one, it's a lullaby's.
@@ -48,10 +51,10 @@ pub const second_answer: List<Int> = answer[..5] + [1] + answer[6..]
 
 // The third lullaby's tune is over before this groove's last lap.
 pub const third_lullaby_answer: List<Int> =
-  rings_of("1 3 3 3 5 4 4 4 4 2 2 4 / 4 4 4 6 6 5 5 5 5 5 5 5 / 6 6 6 hub")
+  rings_from_1("1 3 3 3 5 4 4 4 4 2 2 4 / 4 4 4 6 6 5 5 5 5 5 5 5 / 6 6 6 hub")
 
 // Reads a groove as the page counts it, with rings from 1, as in "1 1 2 / 3 5 hub" on a lullaby.
-pub fn rings_of(text: Str) -> List<Int> {
+pub fn rings_from_1(text: Str) -> List<Int> {
   text
     .replace("/", "")
     .replace("hub", "7")

@@ -4,6 +4,8 @@ import test_tabs { BrowserTab, css }
 import ../geometry { Point }
 import ./discs { Dial, place }
 
+pub const rings_true = "It rings true! Every note is on its beat."
+
 pub fn status(tab: BrowserTab) -> Text { tab.texts(css(".advice")).join(" ") }
 
 // The texts of all that a selector matches, run together.
@@ -40,7 +42,7 @@ pub fn drawn_rings(tab: BrowserTab, dial: Dial = Dial {}) -> List<Int> {
 }
 
 // Where the disc has marks of a kind, each as a spoke and a ring that count from 1.
-pub fn marks(tab: BrowserTab, kind: Str) -> List<(Int, Int)> {
+pub fn marks_from_1(tab: BrowserTab, kind: Str) -> List<(Int, Int)> {
   List.filled_by(tab.count(css(".platter .{kind}")), i => {
     moved = tab.attribute(css(".platter :nth-child({i + 1} of .{kind})"), "transform") else ""
     Point { x, y } = point_in(moved.replace("translate(", "").replace(")", ""))

@@ -48,9 +48,9 @@ pub fn cut_by_keys(tab: BrowserTab, rings: [Int]) {
   }
 }
 
-// Presses a beat in the score. The lap and the beat count from 1, as they do on the page.
-pub fn pick_in_score(tab: BrowserTab, lap: Int, beat: Int) {
-  tab.click(css(`.beat[aria-label^="` + "lap {lap}, beat {beat}:" + `"]`))
+// Presses a beat in the score, by the name that the page gives it, as in "lap 2, beat 5".
+pub fn pick_in_score(tab: BrowserTab, name: Str) {
+  tab.click(css(`.beat[aria-label^="` + name + `:"]`))
 }
 
 pub fn spin_through(tab: BrowserTab) {
