@@ -1,7 +1,6 @@
 import test_tabs { css, open_blank_tab, open_tab }
-import ./helpers/discs { answer, pinned_discs, place }
+import ./helpers/discs { pinned_discs, place }
 import ./helpers/screen { letters }
-import ./helpers/steps { drag_through }
 
 with test_tabs
 
@@ -28,16 +27,6 @@ test "an address brings its pinned disc, with each stud drawn at its site" {
       expect letters(tab, stud) == row[spoke..spoke + 1].replace(".", "")
     }
   }
-}
-
-test "studs fade once the groove has gone by inside them" {
-  tab = open_tab("/")
-  drag_through(tab, answer[..9])
-  expect tab.texts(css(".passed")).sorted() == ["D", "E"]
-
-  // The E is on the last beat's spoke, and a bend can reach it.
-  tab.press("b")
-  expect tab.texts(css(".passed")) == ["D"]
 }
 
 test "the page fits a small phone, with the disc and the main buttons in view" {

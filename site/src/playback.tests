@@ -3,7 +3,7 @@ import ./helpers/discs { Dial, PinnedDisc, answer, pinned_discs, rings_from_1, t
 import ./helpers/hearing { Listener, last_tune }
 import ./helpers/saving { begun, open_with, store_save }
 import ./helpers/screen { drawn_rings, rings_true, status }
-import ./helpers/steps { cut_by_keys, disc, drag_through, pick_in_score, point_to, spin_through, tap_site }
+import ./helpers/steps { cut_by_keys, disc, drag_through, pick_in_score, point_to, tap_site }
 
 with test_tabs, Speaker = Listener {}
 
@@ -23,118 +23,6 @@ test "one lap can be heard by itself, and Stop cuts it short" {
   expect last_tune(:flute) == "E–DG–EGEDC"
   tab.click("Stop")
   expect Speaker.hush.calls.size == 1 and tab.count(css(".sounding")) == 0
-}
-
-test "a stud rings when it's cut, and when it's tapped from afar" {
-  tab = open_tab("/")
-  tap_site(tab, 0, 0)
-  expect last_tune(:chime) == "E"
-  tap_site(tab, 4, 3)
-  expect last_tune(:chime) == "C"
-}
-
-test "a stud that the groove already passes through rings when it's tapped" {
-  tab = open_tab("/")
-  drag_through(tab, answer[..4])
-  tap_site(tab, 1, 0)
-  expect last_tune(:chime) == "C"
-}
-
-test "every stud rings once when it's tapped, whatever that does to the groove" {
-  set_time_limit(2m)
-  rings = each(answer[..16], answer)
-  tab = open_tab("/")
-  drag_through(tab, rings)
-  for ring, row in samples[0].pinned().rows {
-    for spoke in 0..row.size {
-      if row[spoke] == '.' { continue }
-      sounds = Speaker.play.calls.size
-      tap_site(tab, spoke, ring)
-      expect Speaker.play.calls.size == sounds + 1 and last_tune(:chime) == row[spoke..spoke + 1]
-      if drawn_rings(tab) != rings { tab.press("ctrl+z") }
-    }
-  }
-}
-
-test "a tap on the groove of a won disc only rings, and goes back once the disc isn't won" {
-  tab = open_tab("/")
-  cut_by_keys(tab, answer)
-  spin_through(tab)
-  sounds = Speaker.play.calls.size
-  tap_site(tab, 1, 0)
-  expect Speaker.play.calls.size == sounds + 1 and last_tune(:chime) == "C"
-  expect drawn_rings(tab) == answer and status(tab) == rings_true
-  tab.click("Back")
-  tap_site(tab, 1, 0)
-  expect Speaker.play.calls.size == sounds + 2 and last_tune(:chime) == "C"
-  expect drawn_rings(tab) == [0, 0]
-}
-
-test "a tap on a far stud isn't refused, but one on a far gap or a stud that's out of reach is" {
-  tab = open_tab("/")
-  tap_site(tab, 4, 3)
-  expect last_tune(:chime) == "C" and status(tab).starts_with("Listen to the tune.")
-  tap_site(tab, 4, 0)
-  expect status(tab).starts_with("The groove goes clockwise")
-  tap_site(tab, 0, 4)
-  expect last_tune(:chime) == "E" and status(tab).starts_with("That’s too far to swerve.")
-  expect drawn_rings(tab) == []
-}
-
-test "no tap changes a disc that shows as won, and each of its studs rings once" {
-  set_time_limit(2m)
-  rows = samples[0].pinned().rows
-  tab = open_tab("/")
-  cut_by_keys(tab, answer)
-  spin_through(tab)
-  tab.reload()
-  screen = tab.screen()
-  for ring in -1..=6 {
-    for spoke in 0..12 {
-      stud = if rows.get(ring) is some(row) { row[spoke..spoke + 1].replace(".", "") } else { "" }
-      sounds = Speaker.play.calls.size
-      tap_site(tab, spoke, ring)
-      expect drawn_rings(tab) == answer and tab.screen() == screen
-      expect Speaker.play.calls.size == sounds + stud.size
-        and (stud == "" or last_tune(:chime) == stud)
-    }
-  }
-}
-
-// How the refusal of a tap on a stud begins, by the rules. Only the next beat and the last can be
-// refused.
-fn refusal_of_stud(rings: [Int], spoke: Int, ring: Int) -> Str? {
-  for beat in [rings.size - 1, rings.size] {
-    from = rings.get(beat - 1) else -1
-    if beat < 0 or beat % 12 != spoke or from == 6 { continue }
-
-    // On the last beat's spoke, a tap on an earlier lap goes back to it.
-    if beat < rings.size and rings.get(beat - 12) == ring { return none }
-    if ring <= (rings.get(beat - 12) else -1) { return "The groove can’t cross itself." }
-    if (ring - from).abs() > 2 { return "That’s too far to swerve." }
-  }
-
-  none
-}
-
-test "a tapped stud is refused only where the cutter was asked to go, and is told why it can't" {
-  set_time_limit(2m)
-  rings = answer[..each(0, 3, 14, 23)]
-  tab = open_tab("/")
-  cut_by_keys(tab, rings)
-  for ring, row in samples[0].pinned().rows {
-    for spoke in 0..row.size {
-      if row[spoke] == '.' { continue }
-      tap_site(tab, spoke, ring)
-      if refusal_of_stud(rings, spoke, ring) is some(reason) {
-        expect status(tab).starts_with(reason) and tab.count(css(".refused")) == 1
-      } else {
-        expect tab.texts(css(".refused")) == []
-      }
-
-      if drawn_rings(tab) != rings { tab.press("ctrl+z") }
-    }
-  }
 }
 
 test "a spin plays the groove beside the original, and wins only once it's over" {

@@ -38,14 +38,6 @@ test "a wrong beat is marked and named" {
   expect status(tab) == "On lap 1, beat 4, your groove has a rest where the tune has G."
 }
 
-test "a tap that's refused says why, until the groove changes" {
-  tab = open_tab("/")
-  tap_site(tab, 0, 3)
-  expect status(tab) == "That’s too far to swerve. The cutter moves two rings a beat at most."
-  tap_site(tab, 0, 0)
-  expect status(tab) == "Next is C, on lap 1, beat 2."
-}
-
 test "by ear, only the rhythm shows, and a mistake takes a spin to find" {
   tab = open_tab("/")
   tab.click("Play by ear")

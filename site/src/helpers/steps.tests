@@ -58,3 +58,11 @@ pub fn spin_through(tab: BrowserTab) {
   tab.press("s")
   wait(10s)
 }
+
+// Drags from a ring through some others, all on one beat's spoke.
+pub fn drag_along(tab: BrowserTab, beat: Int, rings: [Int]) {
+  point_to(tab, beat, rings[0])
+  tab.pointer_down()
+  for ring in rings[1..] { point_to(tab, beat, ring) }
+  tab.pointer_up()
+}
