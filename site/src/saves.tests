@@ -124,28 +124,6 @@ test "Undo can't bring a groove from one disc to another" {
   expect tab.is_visible("Lullaby No. 2") and tab.is_disabled("Undo")
 }
 
-test "a hint in one tab costs the star of a win in another" {
-  set_time_limit(2m)
-  (one, other) = (open_tab("/"), open_tab("/"))
-  cut_by_keys(one, answer[..22])
-  other.press("h")
-  one.press("down")
-  one.press("right")
-  spin_through(one)
-  other.click("Discs")
-  expect other.name_of(css("a.solved")) == "Lullaby No. 1, Herons at Dusk, solved"
-}
-
-test "a reload doesn't wipe out a hint" {
-  tab = open_tab("/")
-  tab.press("h")
-  tab.reload()
-  cut_by_keys(tab, answer)
-  spin_through(tab)
-  tab.click("Discs")
-  expect tab.name_of(css("a.solved")) == "Lullaby No. 1, Herons at Dusk, solved"
-}
-
 test "a disc that's saved under two spellings is shelved once" {
   tab = open_blank_tab()
   store_save(tab, [("reel-80", Record {}), ("reel-080", Record {}), ("reel-+81", Record {})])

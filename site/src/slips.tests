@@ -86,7 +86,7 @@ test "on any screen, a press that stays within 10 px does just what a still one 
   }
 }
 
-// The largest disc is 1000 px wide, and a tap on it has always been allowed 14.
+// The largest disc is 1000 px wide, and a tap on it is allowed 14.
 test "a press that goes any further is a drag" {
   set_time_limit(2m)
   (width, height, tap, drag) = each((320, 640, 10.0, 10.5), (1920, 1080, 13.5, 14.5))

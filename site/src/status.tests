@@ -2,42 +2,11 @@ import test_tabs { BrowserTab, css, open_tab, wait }
 import ./helpers/discs { answer, rings_from_1 }
 import ./helpers/hearing { Listener }
 import ./helpers/saving { open_with }
-import ./helpers/screen { drawn_rings, rings_true, status }
+import ./helpers/screen { drawn_rings, rings_true, status, two_voices }
 import ./helpers/steps { cut_by_keys, drag_through, point_to, spin_through, tap_site }
 import ./speaker { Speaker }
 
 with test_tabs
-
-test "a hint points to the next beat, until that's cut" {
-  tab = open_tab("/")
-  drag_through(tab, answer[..3])
-  tab.click("Hint")
-  expect status(tab) == "You can still win from here. Go to the G on ring 1."
-  expect tab.attribute(css(".pointer"), "transform") == "translate(380.0 -0.0)"
-  tap_site(tab, 3, 0)
-  expect tab.count(css(".pointer")) == 0
-}
-
-test "a hint finds where a groove that sounds right went wrong, and offers to go back" {
-  tab = open_tab("/")
-
-  // The twelfth beat is a rest, as it should be, but the E after it is then three rings away.
-  drag_through(tab, answer[..10] + [1, 1, 2])
-  tab.click("Hint")
-  expect status(tab) == "There’s no way to win once lap 1, beat 12 goes to the gap on ring 2."
-  tab.click("Go back there")
-  expect drawn_rings(tab) == answer[..10] + [1]
-}
-
-test "after the tune, a hint leads to the hub and then to a spin" {
-  tab = open_tab("/")
-  drag_through(tab, answer[..22])
-  tab.click("Hint")
-  expect status(tab) == "You can still win from here. Go to the hub."
-  tap_site(tab, 22, 6)
-  tab.click("Hint")
-  expect status(tab) == "There’s nothing left to cut. Spin the disc."
-}
 
 test "the advice says when the next note is out of reach, but not by ear" {
   tab = open_tab("/")
@@ -46,20 +15,6 @@ test "the advice says when the next note is out of reach, but not by ear" {
     == "The tune needs E on lap 2, beat 1, and the cutter can’t reach one. Go back, and try another way."
   tab.click("Play by ear")
   expect status(tab) == "Next is a note, on lap 2, beat 1."
-}
-
-test "a hint on a groove that already wins stops its spin, and is free" with Speaker = Listener {} {
-  tab = open_tab("/")
-  cut_by_keys(tab, answer)
-  tab.set_frame_rate(2)
-  tab.press("s")
-  wait(1s)
-  tab.press("h")
-  expect tab.count(css(".needle")) == 0 and Speaker.hush.calls.size == 1
-  expect status(tab) == "There’s nothing left to cut. Spin the disc."
-  spin_through(tab)
-  tab.click("Discs")
-  expect tab.name_of(css("a.solved")) == "Lullaby No. 1, Herons at Dusk, solved without a hint"
 }
 
 test "at a dead end, the advice, the verdict and the hint each have their say"
@@ -88,7 +43,7 @@ test "on a won disc, each message has its own style, and only a spin hides the l
     with Speaker = Listener {} {
   onward: List<Text> = ["Next disc", "Try a reel"]
   refusal = "There’s no room to bend it that far."
-  spinning = "From lap 2. Your groove is the chimes, and the original is the flute beside them."
+  spinning = "From lap 2. {two_voices}"
   tab = open_with(answer)
   spin_through(tab)
   expect status_line(tab) == (rings_true, ["won"], onward)

@@ -49,6 +49,10 @@ pub const answer: List<Int> = [0, 0, 0, 0, 0, 0, 1, 2, 3, 3, 3, 4, 4, 5, 4, 5, 4
 // This wins it too, through another gap on the sixth beat.
 pub const second_answer: List<Int> = answer[..5] + [1] + answer[6..]
 
+// This is wrong only on lap 1, beat 3.
+pub const one_wrong_beat: List<Int> = rings_from_1("1 1 3 1 1 1 2 3 4 4 4 5 / 5 6 5 6 5 5 5 5 5 6 hub")
+pub const one_wrong_verdict = "1 beat is off. On lap 1, beat 3, your groove has G where the tune has D."
+
 // The third lullaby's tune is over before this groove's last lap.
 pub const third_lullaby_answer: List<Int> =
   rings_from_1("1 3 3 3 5 4 4 4 4 2 2 4 / 4 4 4 6 6 5 5 5 5 5 5 5 / 6 6 6 hub")
@@ -65,3 +69,38 @@ pub fn rings_from_1(text: Str) -> List<Int> {
 
 // A groove of so many beats that keeps to ring 1 for a lap, then to ring 2, and so on.
 pub fn ring_by_ring(beats: Size) -> List<Int> { List.filled_by(beats, beat => beat / 12) }
+
+// The first disc of a grade, how long its beats are, and a groove that wins it.
+pub data Sample { key: Text, beat_ms: Int, rings: List<Int> }
+
+pub const samples: List<Sample> = [
+  Sample { key: "lullaby-1", beat_ms: 320, rings: answer },
+  Sample {
+    key: "reel-1",
+    beat_ms: 240,
+    rings: [
+      0, 1, 1, 2, 2, 2, 2, 2, 2, 1, 2, 3, 4, 3, 4, 4, 5, 4, 4, 4, 6, 5, 4, 3, 3, 5, 6, 6, 6, 6, 6,
+      7,
+    ],
+  },
+  Sample {
+    key: "waltz-1",
+    beat_ms: 280,
+    rings: [
+      0, 0, 0, 0, 0, 0, 0, 0, 1, 2, 3, 4, 3, 4, 4, 5, 5, 5, 5, 5, 5, 6, 6, 5, 7, 6, 6, 7, 7, 7, 7,
+      7, 7, 7, 8,
+    ],
+  },
+  Sample {
+    key: "carillon-1",
+    beat_ms: 250,
+    rings: [
+      0, 1, 0, 1, 0, 1, 2, 1, 1, 0, 1, 2, 3, 4, 4, 3, 3, 2, 3, 4, 3, 3, 4, 4, 5, 5, 6, 6, 6, 6, 6,
+      7, 7, 7, 8, 8, 8, 7, 7, 8, 8, 8, 8, 8, 8, 8, 9,
+    ],
+  },
+]
+
+pub fn Sample.pinned(self) -> PinnedDisc {
+  pinned_discs().first_where(disc => disc.key == @key) else panic("it isn't pinned")
+}

@@ -1,9 +1,10 @@
 // Reading back what the page shows.
 import math { tau }
-import test_tabs { BrowserTab, css }
+import test_tabs { BrowserTab, css, wait }
 import ../geometry { Point }
 import ./discs { Dial, place }
 
+pub const two_voices = "Your groove is the chimes, and the original is the flute beside them."
 pub const rings_true = "It rings true! Every note is on its beat."
 
 pub fn status(tab: BrowserTab) -> Text { tab.texts(css(".advice")).join(" ") }
@@ -49,4 +50,12 @@ pub fn marks_from_1(tab: BrowserTab, kind: Str) -> List<(Int, Int)> {
     spoke = (x.atan2(-y) / tau * 12.0).round().to_int_clamped().floor_mod(12)
     (spoke + 1, ((428.0 - x.hypot(y)) / Dial {}.gap()).round().to_int_clamped())
   })
+}
+
+// Checks that a spin has just so long left to run.
+pub fn expect_end(tab: BrowserTab, left: Duration, advice: Str, verdict: Str) {
+  wait(left - 1ms)
+  expect status(tab) == advice
+  wait(1ms)
+  expect status(tab) == verdict and tab.count(css(".needle")) == 0
 }

@@ -66,3 +66,9 @@ pub fn drag_along(tab: BrowserTab, beat: Int, rings: [Int]) {
   for ring in rings[1..] { point_to(tab, beat, ring) }
   tab.pointer_up()
 }
+
+pub fn spin_from(tab: BrowserTab, beat_name: Str, frame_rate: Int = 25) {
+  tab.set_frame_rate(frame_rate)
+  pick_in_score(tab, beat_name)
+  tab.click("Spin")
+}
