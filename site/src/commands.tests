@@ -1,4 +1,4 @@
-import test_tabs { css, open_blank_tab, open_tab }
+import test_tabs { css, open_tab }
 import ./helpers/discs { answer }
 import ./helpers/hearing { Listener }
 import ./helpers/screen { drawn_rings, rings_true, status }
@@ -45,27 +45,6 @@ test "Undo in the middle of a drag takes back the drag, and ends it" {
   expect drawn_rings(tab) == []
   tab.click("Redo")
   expect drawn_rings(tab) == [0, 1]
-}
-
-test "a touch screen has buttons to steer by" {
-  tab = open_blank_tab()
-  tab.add_touch_screen()
-  tab.visit("/")
-  for label in ["Cut", "Inward", "Inward", "Cut", "Outward", "Cut"] { tab.tap(label) }
-  expect drawn_rings(tab) == [0, 2, 1]
-}
-
-test "Outward and Inward bend even a finished groove, and Cut is disabled while bending" {
-  tab = open_blank_tab()
-  tab.add_touch_screen()
-  tab.visit("/")
-  cut_by_keys(tab, [1, 3, 4])
-  tab.tap("Bend")
-  expect tab.is_disabled("Cut")
-  for label in ["Done", "Inward", "Inward", "Cut", "Bend", "Inward"] { tab.tap(label) }
-  expect drawn_rings(tab) == [1, 3, 5, 6] and tab.is_disabled("Cut")
-  for label in ["Outward", "Outward"] { tab.tap(label) }
-  expect drawn_rings(tab) == [1, 3, 4, 6] and status(tab) == "There’s no room to bend it that far."
 }
 
 test "a spin goes on if its key is held down a little too long" {

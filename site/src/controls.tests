@@ -7,9 +7,10 @@ import ./helpers/steps { cut_by_keys, spin_through }
 import ./progress { Record }
 import ./speaker { Speaker }
 
-with test_tabs, Speaker = Listener {}
+with test_tabs
 
-test "a win that was cleared can be restored after a reload, in every tab, as one step to undo" {
+test "a win that was cleared can be restored after a reload, in every tab, as one step to undo"
+    with Speaker = Listener {} {
   takes_hint = each(false, true)
   (tab, other) = (open_tab("/"), open_tab("/"))
   if takes_hint { tab.click("Hint") }
@@ -36,7 +37,8 @@ test "a win that was cleared can be restored after a reload, in every tab, as on
   expect saved_record(tab) == Record { winning: answer, needed_hint: takes_hint }
 }
 
-test "a false saved win is never offered, even while it still counts in the cabinet" {
+test "a false saved win is never offered, even while it still counts in the cabinet"
+    with Speaker = Listener {} {
   // These stop short, reach the hub with the wrong tune, and go on past a real win.
   record = Record { winning: each([0, 0, 0], [0, 0, 2, 4, 6], answer + [6]) }
   tab = open_blank_tab()
@@ -51,7 +53,8 @@ test "a false saved win is never offered, even while it still counts in the cabi
   )
 }
 
-test "restoring a win ends the spin of another winning groove, which isn't recorded" {
+test "restoring a win ends the spin of another winning groove, which isn't recorded"
+    with Speaker = Listener {} {
   another_win = answer[..11] + [3] + answer[12..]
   tab = open_tab("/")
   cut_by_keys(tab, answer)
@@ -71,4 +74,25 @@ test "restoring a win ends the spin of another winning groove, which isn't recor
   tab.click("Back")
   tab.click("Restore win")
   expect drawn_rings(tab) == another_win
+}
+
+test "a touch screen has buttons to steer by" {
+  tab = open_blank_tab()
+  tab.add_touch_screen()
+  tab.visit("/")
+  for label in ["Cut", "Inward", "Inward", "Cut", "Outward", "Cut"] { tab.tap(label) }
+  expect drawn_rings(tab) == [0, 2, 1]
+}
+
+test "Outward and Inward bend even a finished groove, and Cut is disabled while bending" {
+  tab = open_blank_tab()
+  tab.add_touch_screen()
+  tab.visit("/")
+  cut_by_keys(tab, [1, 3, 4])
+  tab.tap("Bend")
+  expect tab.is_disabled("Cut")
+  for label in ["Done", "Inward", "Inward", "Cut", "Bend", "Inward"] { tab.tap(label) }
+  expect drawn_rings(tab) == [1, 3, 5, 6] and tab.is_disabled("Cut")
+  for label in ["Outward", "Outward"] { tab.tap(label) }
+  expect drawn_rings(tab) == [1, 3, 4, 6] and status(tab) == "There’s no room to bend it that far."
 }

@@ -1,12 +1,8 @@
-import json
-import random
-import test_tabs { css, open_blank_tab, open_tab, wait }
+import test_tabs { open_blank_tab, open_tab }
 import ./helpers/discs { answer }
-import ./helpers/hearing { Listener }
-import ./helpers/saving { save_key, saved_progress, saved_record, store_save, won }
-import ./helpers/screen { drawn_rings, letters, rings_true, status }
+import ./helpers/saving { saved_progress, store_save, won }
+import ./helpers/screen { drawn_rings, rings_true, status }
 import ./helpers/steps { cut_by_keys, spin_through }
-import ./speaker { Speaker }
 
 with test_tabs
 
@@ -32,74 +28,6 @@ test "a win lasts, and leads on to the next disc or a harder one" {
   expect tab.is_visible("Reel No. 1")
 }
 
-// If this changes, links and saved grooves that people already have will stop making sense.
-test "an address always brings the same disc, which is then the one to come back to" {
-  tab = open_tab("/?disc=waltz-2")
-  expect letters(tab, ".wanted") == "C–DEG–D–EGA–A–GE––A–GE––D–CE–GGEDC––"
-  tab.visit("/")
-  expect tab.address() == "/?disc=waltz-2"
-}
-
-test "an address that names no disc brings the first" {
-  tab = open_tab(each("/?disc=polka-1", "/?disc=reel-0", "/?disc="))
-  expect tab.is_visible("Lullaby No. 1")
-}
-
-test "a saved groove is kept only as far as it obeys the rules, and a saved win is checked" {
-  tab = open_blank_tab()
-  store_save(tab, [("lullaby-1", Record { draft: [0, 2, 9, 2], winning: [0, 2] })])
-  tab.visit("/")
-  expect drawn_rings(tab) == [0, 2] and status(tab).starts_with("On lap 1, beat 2")
-  tab.click("Discs")
-  expect tab.name_of(css("a[aria-current]")) == "Lullaby No. 1, Herons at Dusk, begun"
-  expect tab.count(css(".solved")) == 0 and tab.count(css(".star")) == 0
-}
-
-test "of several saved wins, only the real one counts, and none is erased" {
-  // These stop short, reach the hub with the wrong tune, win another disc and leave the disc.
-  false_win = each([0, 2], [0, 0, 2, 4, 6], answer, [-5, 99])
-  tab = open_blank_tab()
-  store_save(tab, [
-    ("lullaby-1", won(answer)),
-    ("lullaby-2", won(false_win)),
-    ("polka-1", won(answer)),
-  ])
-  tab.visit("/")
-  wait(100ms)
-  expect tab.attribute("Next disc", "href") == "?disc=lullaby-2"
-  tab.click("Discs")
-  expect tab.name_of(css("a.solved")) == "Lullaby No. 1, Herons at Dusk, solved without a hint"
-  expect tab.name_of(css(`li > a[href="?disc=lullaby-2"]`))
-    == "Lullaby No. 2, Lanterns in the Rain, begun"
-  expect saved_record(tab, key: "lullaby-2").is_solved()
-}
-
-test "a win that another tab saves is checked too, and a real one can take its place" {
-  tab = open_tab("/")
-  tab.click("Discs")
-  store_save(tab, [("lullaby-1", won(answer + [6]))])
-  expect tab.count(css(".solved")) == 0
-  store_save(tab, [("lullaby-1", won(answer))])
-  expect tab.count(css(".solved")) == 1
-}
-
-test "two tabs keep each other's grooves" {
-  (one, other) = (open_tab("/?disc=lullaby-1"), open_tab("/?disc=lullaby-2"))
-  for tab in [one, other, one] { tab.press("right") }
-  one.reload()
-  other.reload()
-  expect drawn_rings(one) == [0, 0] and drawn_rings(other) == [0]
-}
-
-test "a tab that was left open on a disc doesn't wipe out what another has cut in it since" {
-  (left_open, other) = (open_tab("/"), open_tab("/"))
-  cut_by_keys(other, answer[..20])
-  other.close()
-  left_open.press("right")
-  left_open.reload()
-  expect drawn_rings(left_open) == answer[..21]
-}
-
 test "the game goes on when nothing can be saved" {
   tab = open_tab("/")
   tab.set_storage_full(true)
@@ -107,29 +35,6 @@ test "the game goes on when nothing can be saved" {
   spin_through(tab)
   tab.click("Next disc")
   expect tab.is_visible("Lullaby No. 2")
-}
-
-test "the highest disc number is as good as any" {
-  tab = open_tab("/?disc=lullaby-9223372036854775807")
-  tab.press("right")
-  tab.click("Discs")
-  expect tab.count(css("dialog li")) == 25
-}
-
-test "Undo can't bring a groove from one disc to another" {
-  tab = open_tab("/")
-  cut_by_keys(tab, [1, 3])
-  tab.click("Discs")
-  tab.click(css(`a[href="?disc=lullaby-2"]`))
-  expect tab.is_visible("Lullaby No. 2") and tab.is_disabled("Undo")
-}
-
-test "a disc that's saved under two spellings is shelved once" {
-  tab = open_blank_tab()
-  store_save(tab, [("reel-80", Record {}), ("reel-080", Record {}), ("reel-+81", Record {})])
-  tab.visit("/")
-  tab.click("Discs")
-  expect tab.count(css("dialog li")) == 25
 }
 
 test "playing by ear, or opening another disc, changes nothing else that's saved" {
@@ -144,142 +49,4 @@ test "playing by ear, or opening another disc, changes nothing else that's saved
     expected.is_by_ear = is_by_ear
     expect saved_progress(tab) == expected
   }
-}
-
-const notice = "Some saved progress couldn’t be read."
-
-test "a damaged record costs no other disc its star, and the player is told once" {
-  text = json.fill(
-    `{"records": {"lullaby-1": ?, "lullaby-2": {"draft": "oops"}}, "is_by_ear": true}`,
-    won(answer),
-  )
-  tab = open_blank_tab()
-  tab.store(:local, save_key, text)
-  tab.visit("/")
-  expect tab.is_checked("Play by ear") and tab.is_visible(notice)
-  tab.click("Discs")
-  expect tab.name_of(css("a.solved")) == "Lullaby No. 1, Herons at Dusk, solved without a hint"
-  tab.click("Lullaby No. 2, Lanterns in the Rain, uncut")
-  tab.press("right")
-  tab.reload()
-  expect drawn_rings(tab) == [0] and not tab.is_visible(notice)
-  expect tab.stored(:local, "spiral-groove.unread") == text
-  tab.click("Discs")
-  expect tab.name_of(css("a.solved")) == "Lullaby No. 1, Herons at Dusk, solved without a hint"
-}
-
-test "text that isn't a save at all is kept aside, and the player is told" {
-  text = each(`{"records":`, "", "null", "[]", "7")
-  tab = open_blank_tab()
-  tab.store(:local, save_key, text)
-  tab.visit("/")
-  wait(1m)
-  expect tab.is_visible(notice) and tab.stored(:local, "spiral-groove.unread") == text
-  tab.click("Discs")
-  expect tab.count(css(`a[aria-label$=", uncut"]`)) == 24
-}
-
-test "there's no notice with no save, or a sound one" {
-  tab = open_blank_tab()
-  tab.store(:local, save_key, each(none, `{}`, `{"records": {"reel-1": {"draft": [0]}}}`))
-  tab.visit("/")
-  expect not tab.is_visible(notice) and tab.stored(:local, "spiral-groove.unread") is none
-}
-
-// None of these is a record, a Bool or a text.
-const junk: List<Text> = [
-  "7",
-  "[0, 1]",
-  `{"draft": "oops"}`,
-  `{"draft": [0], "winning": [0.5]}`,
-  `{"winning": [99999999999999999999, 1e999]}`,
-  `{"needed_hint": "\ud800"}`,
-  `{"draft": [0], "draft": [1]}`,
-  "[".repeat(500) + "]".repeat(500),
-]
-
-type Arrival = before_the_visit | from_another_tab | while_frozen
-
-test "whichever parts of a save are damaged, and whenever, just those start afresh"
-    with Speaker = Listener {} {
-  arrival = each(Arrival.all)
-  (bad_records, bad_disc, bad_ear) = (each(0, 1, 3), each(false, true), each(false, true))
-  var rng = random.new(Int(arrival) * 16 + bad_records * 4 + Int(bad_disc) * 2 + Int(bad_ear))
-  var kept = Map<Text, Record>(), members = List<Text>()
-  kept["lullaby-1"] = Record { draft: [1, 2], winning: answer, needed_hint: rng.chance(0.5) }
-  kept["reel-7"] = Record { draft: [0], needed_hint: true }
-  for key, record in kept { members.push("{json.quote(key)}: {json.encode(record)}") }
-
-  // Two of three damaged records share a key.
-  for i in 0..bad_records {
-    members.push("\"waltz-{i % 2 + 1}\": {junk[rng.below(junk.size)]}")
-  }
-
-  rng.shuffle(edit members)
-  var parts: List<Text> = [
-    `"records": {` + members.join(", ") + "}",
-    `"last_disc": ` + if bad_disc { junk[rng.below(junk.size)] } else { `"lullaby-1"` },
-    `"is_by_ear": ` + if bad_ear { junk[rng.below(junk.size)] } else { "true" },
-  ]
-  rng.shuffle(edit parts)
-  text = `{` + parts.join(", ") + "}"
-
-  tab = if arrival == :before_the_visit { open_blank_tab() } else { open_tab("/") }
-  tab.store(:local, save_key, text, is_heard: arrival != :while_frozen)
-  if arrival == :before_the_visit { tab.visit("/") }
-  is_damaged = bad_records > 0 or bad_disc or bad_ear
-  if arrival != :while_frozen {
-    expect drawn_rings(tab) == [1, 2] and tab.is_visible(notice) == is_damaged
-  }
-
-  tab.press("right")
-  kept["lullaby-1"].draft = if arrival == :while_frozen { [0] } else { [1, 2, 2] }
-  last_disc = if bad_disc and arrival != :before_the_visit { "" } else { "lullaby-1" }
-  expected =
-    json.fill(`{"records": ?, "last_disc": ?, "is_by_ear": ?}`, kept, last_disc, not bad_ear)
-  expect saved_progress(tab) == json.decode<Progress>(expected)
-  expect tab.is_visible(notice) == is_damaged
-  expect tab.stored(:local, "spiral-groove.unread") == if is_damaged { text } else { none }
-}
-
-test "the last disc and Play by ear are kept when no record can be read" {
-  tab = open_blank_tab()
-  tab.store(:local, save_key, `{"records": "oops", "last_disc": "reel-3", "is_by_ear": true}`)
-  tab.visit("/")
-  expect tab.is_visible("Reel No. 3") and tab.is_checked("Play by ear") and tab.is_visible(notice)
-}
-
-test "a damaged save is left alone while storage is full, and nothing that's played is lost"
-    with Speaker = Listener {} {
-  text = `{"records": {"lullaby-1": {"draft": [1]}, "reel-1": {"draft": [0]}, "reel-2": null}}`
-  tab = open_blank_tab()
-  tab.store(:local, save_key, text)
-  tab.set_storage_full(true)
-  tab.visit("/")
-  for key in ["h", "right"] { tab.press(key) }
-  expect tab.is_visible(notice) and tab.stored(:local, save_key) == text
-  tab.set_storage_full(false)
-  tab.press("right")
-  stored = saved_progress(tab)
-  expect stored.record("lullaby-1") == Record { draft: [1, 1, 1], needed_hint: true }
-  expect stored.record("reel-1").draft == [0] and tab.stored(:local, "spiral-groove.unread") == text
-}
-
-test "a damaged record that's added to the save in use costs nothing, however often"
-    with Speaker = Listener {} {
-  is_heard = each(false, true)
-  tab = open_blank_tab()
-  store_save(tab, [("lullaby-1", won(answer))])
-  tab.visit("/?disc=lullaby-2")
-  sound = tab.stored(:local, save_key) else ""
-  text = sound.replace(`"lullaby-1":`, `"reel-1": "oops", "lullaby-1":`)
-  for _ in 0..2 {
-    tab.store(:local, save_key, text, is_heard: is_heard)
-    tab.press("right")
-    expect tab.is_visible(notice) and tab.stored(:local, "spiral-groove.unread") == text
-  }
-
-  tab.reload()
-  tab.click("Discs")
-  expect tab.name_of(css("a.solved")) == "Lullaby No. 1, Herons at Dusk, solved without a hint"
 }

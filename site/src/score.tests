@@ -2,9 +2,9 @@ import test_tabs { css, open_tab }
 import ./helpers/discs { answer, rings_from_1, tune }
 import ./helpers/hearing { Listener }
 import ./helpers/saving { open_with }
-import ./helpers/screen { drawn_rings, letters, marks_from_1, status }
+import ./helpers/screen { letters, marks_from_1, status }
 import ./helpers/steps { drag_through, pick_in_score, press_keys, spin_through, tap_site }
-import ./speaker { Cue, Speaker }
+import ./speaker { Speaker }
 
 with test_tabs
 
@@ -67,21 +67,6 @@ test "a stud that's touched after the tune is over gets a lap of the score to it
   tab.click("Clear")
   drag_through(tab, [0, 0, 0, 0, 0, 0, 0, 0, 0, 0, 0, 0, 1, 1, 1, 1, 1, 1, 1, 1, 1, 1, 1, 1, 2])
   expect letters(tab, ".lap:nth-child(3) .played") == "C"
-}
-
-test "a dead end is mended by bending its cause, and the disc still gets its star"
-    with Speaker = Listener {} {
-  tab = open_with(rings_from_1("1 1 1 1 1 1 2 3 5 4 4 5 / 5 6 5 6 5 5 5 5"))
-  pick_in_score(tab, "lap 1, beat 9")
-  tab.press("up")
-  expect Speaker.play.calls.map(call => call.args.cues) == [[Cue { sound: :chime(:d) }]]
-  expect drawn_rings(tab) == answer[..20]
-    and status(tab) == "Bending lap 1, beat 9, at the D on ring 4."
-  tab.click("Done")
-  press_keys(tab, "right down right down right")
-  spin_through(tab)
-  tab.click("Discs")
-  expect tab.name_of(css("a.solved")) == "Lullaby No. 1, Herons at Dusk, solved without a hint"
 }
 
 test "any cut beat can be picked in the score, but not the hub's" {

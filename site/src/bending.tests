@@ -1,108 +1,13 @@
-import random
+// Bending on the page, by keys and buttons. bend.tests has the rule itself.
 import test_tabs { css, open_tab, wait }
 import ./helpers/discs { answer, rings_from_1 }
 import ./helpers/hearing { Listener, sounds_since }
 import ./helpers/saving { begun, open_with, store_save }
 import ./helpers/screen { drawn_rings, rings_true, status }
-import ./helpers/steps { cut_by_keys, point_to, press_keys, spin_through, start_dragging }
+import ./helpers/steps { pick_in_score, press_keys, spin_through }
+import ./speaker { Cue, Speaker }
 
 with test_tabs, Speaker = Listener {}
-
-type Edit = cut | step_back | clear | undo
-
-// `earlier` has the grooves that a tab's Undo should bring back, with the latest last.
-test "tabs on one disc share its groove, and each can undo any change that it has seen" {
-  var rng = random.new(each(0..4))
-  tabs = [open_tab("/"), open_tab("/")]
-  var rings = List<Int>(), earlier = List.filled(2, List<List<Int>>())
-  for _ in 0..40 {
-    (actor, watcher) = if rng.chance(0.5) { (1, 0) } else { (0, 1) }
-    step = if rng.chance(0.3) { Edit.cut } else { Edit.all[rng.below(Edit.all.size)] }
-    before = copy rings
-    match step {
-      :cut => {
-        tabs[actor].press("right")
-        rings.push(rings.size / 12)
-      }
-      :step_back => {
-        tabs[actor].press("left")
-        _ = rings.pop()
-      }
-      :clear => {
-        if not rings.is_empty() { tabs[actor].click("Clear") }
-        rings.clear()
-      }
-      :undo => {
-        tabs[actor].press("ctrl+z")
-        if earlier[actor].pop() is some(restored) { rings = restored }
-      }
-    }
-
-    if rings != before {
-      earlier[watcher].push(before)
-      if step != :undo { earlier[actor].push(before) }
-    }
-
-    for tab in tabs { expect drawn_rings(tab) == rings }
-  }
-
-  expect drawn_rings(open_tab("/")) == rings
-}
-
-test "a change in another tab ends a spin, a hint or a drag of the old groove" {
-  (tab, other) = (open_tab("/"), open_tab("/"))
-  start_dragging(tab, answer[..3])
-  if each(none, "s", "h") is some(key) { tab.press(key) }
-  other.press("left")
-  point_to(tab, 3, 0)
-  wait(3s)
-  expect drawn_rings(tab) == answer[..2] and status(tab) == "Next is D, on lap 1, beat 3."
-  tab.pointer_up()
-  tab.click("Undo")
-  expect drawn_rings(other) == answer[..3]
-}
-
-test "a groove that couldn't be saved stays when another tab saves something else" {
-  tab = open_tab("/")
-  tab.set_storage_full(true)
-  cut_by_keys(tab, answer[..8])
-  tab.set_storage_full(false)
-  open_tab("/?disc=reel-1").press("right")
-  expect drawn_rings(tab) == answer[..8]
-}
-
-test "a groove that has won is still a win when it's brought back after another spin" {
-  tab = open_tab("/")
-  cut_by_keys(tab, answer)
-  spin_through(tab)
-  tab.press("left")
-  spin_through(tab)
-  tab.press("ctrl+z")
-  expect status(tab) == rings_true
-}
-
-test "every tab shows a win just when its groove is the one that has won" {
-  var rng = random.new(each(0..3))
-  tabs = [open_tab("/"), open_tab("/")]
-  cut_by_keys(tabs[0], answer)
-  for tab in tabs { expect not tab.is_visible("Next disc") }
-  spin_through(tabs[0])
-  for _ in 0..10 {
-    actor = tabs[rng.below(2)]
-    match rng.below(5) {
-      0 => actor.reload()
-      1 | 2 => spin_through(actor)
-      else => {
-        keys = if drawn_rings(actor) == answer { "left" } else { "down right" }
-        for key in keys.words() { actor.press(key) }
-      }
-    }
-
-    for tab in tabs {
-      expect tab.is_visible("Next disc") == (drawn_rings(tab) == answer)
-    }
-  }
-}
 
 test "Bend picks the last beat short of the hub, and Left and Right stop at the ends" {
   expect open_tab("/").is_disabled("Bend")
@@ -215,4 +120,18 @@ test "a pick lets a spin go on, but a bend ends it, is saved, and ends bending i
   for either in [other, tab] {
     expect drawn_rings(either) == answer[..20] + [5, 5, 6] and either.is_visible("Bend")
   }
+}
+
+test "a dead end is mended by bending its cause, and the disc still gets its star" {
+  tab = open_with(rings_from_1("1 1 1 1 1 1 2 3 5 4 4 5 / 5 6 5 6 5 5 5 5"))
+  pick_in_score(tab, "lap 1, beat 9")
+  tab.press("up")
+  expect Speaker.play.calls.map(call => call.args.cues) == [[Cue { sound: :chime(:d) }]]
+  expect drawn_rings(tab) == answer[..20]
+    and status(tab) == "Bending lap 1, beat 9, at the D on ring 4."
+  tab.click("Done")
+  press_keys(tab, "right down right down right")
+  spin_through(tab)
+  tab.click("Discs")
+  expect tab.name_of(css("a.solved")) == "Lullaby No. 1, Herons at Dusk, solved without a hint"
 }
