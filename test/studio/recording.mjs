@@ -1,12 +1,9 @@
 // Opens the built page with a tape in place of its loudspeakers, and checks what's recorded.
 import assert from "node:assert/strict"
 import { readFileSync } from "node:fs"
-import { after } from "node:test"
-import { startBrowser } from "./chromium.mjs"
+import { openPage } from "./page.mjs"
 
 const tapeScript = readFileSync(new URL("tape.js", import.meta.url), "utf8")
-const browser = await startBrowser(process.env.SITE)
-after(browser.stop)
 
 // In hertz, from a table of equal temperament. The flute plays these, and the chimes an octave up.
 const pitches = { C: 261.63, D: 293.66, E: 329.63, F: 349.23, G: 392.0, A: 440.0 }
@@ -16,20 +13,15 @@ export const [flute, chime, sparkle] = [1, 2, 4]
 export const latency = 0.01
 export const silence = 0.0001
 
-export const lullaby = "ECDG––ECDG––E–DG–EGEDC"
-export const lullabyAnswer = [0, 0, 0, 0, 0, 0, 1, 2, 3, 3, 3, 4, 4, 5, 4, 5, 4, 4, 4, 4, 4, 5, 6]
-
 export function notes(voice, tune, from, beatSeconds = 0.32) {
   return [...tune].flatMap((letter, beat) =>
     letter in pitches ? [{ time: from + latency + beat * beatSeconds, hertz: voice * pitches[letter] }] : [])
 }
 
 // Opens a disc that has `draft` cut in it, and `winning` as its saved win.
-export async function openDisc(t, disc, draft, winning = []) {
-  const saved = JSON.stringify({ records: { [disc]: { draft, winning } } })
-  const tab = await browser.openTab(`/?disc=${disc}`, `${tapeScript}; localStorage["spiral-groove"] = '${saved}'`)
-  t.after(tab.close)
-  await tab.evaluate("tape.untilDrawn()")
+export async function openOnTape(t, disc, draft, winning = []) {
+  const tab = await openPage(t, `/?disc=${disc}`, { [disc]: { draft, winning } }, { before: tapeScript })
+  await tab.evaluate("tape.settle()")
   return tab
 }
 

@@ -70,10 +70,7 @@
     recording.getChannelData(channel).subarray(Math.round(from * rate), Math.round(to * rate))
 
   window.tape = {
-    async untilDrawn() {
-      while (!document.querySelector(".stud")) await nextFrame()
-      await settle()
-    },
+    settle,
 
     // Until this is called, it's like a browser that has no such property.
     reportDelay(seconds) { AudioContext.prototype.outputLatency = seconds },

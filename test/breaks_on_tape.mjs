@@ -1,23 +1,17 @@
 #!/usr/bin/env node
 // Records the built page while its sound is paused, slow to come back or missing, or the page is left.
+// The breaks are staged, so each comes at an exact moment. breaks_in_real_time.mjs has real ones.
 import assert from "node:assert/strict"
 import { describe, test } from "node:test"
 import { setTimeout as sleep } from "node:timers/promises"
 import { until } from "./studio/chromium.mjs"
+import { lullabyAnswer, lullabyTune } from "./studio/discs.mjs"
+import { assertUnspun, assertWon, ringsTrue, savedRecords } from "./studio/page.mjs"
 import {
-  assertHeard, assertQuiet, chime, finish, flute, lullaby, lullabyAnswer, notes, openDisc, shownAt,
-  silence,
+  assertHeard, assertQuiet, chime, finish, flute, notes, openOnTape, shownAt, silence,
 } from "./studio/recording.mjs"
 
-const verdict = "It rings true! Every note is on its beat."
-const advice = `document.querySelector(".advice").textContent`
 const isPlaying = `document.querySelector(".transport").textContent.includes("Stop")`
-const savedWin = `JSON.parse(localStorage["spiral-groove"]).records["lullaby-1"].winning`
-
-async function assertEndedUnjudged(tab) {
-  const unspun = "The groove has reached the hub. Spin the disc to hear it."
-  assert.deepEqual(await tab.evaluate(`[${advice}, ${isPlaying}, ${savedWin}]`), [unspun, false, []])
-}
 
 // Each of these breaks off the sound, and gives it back.
 const breaks = {
@@ -32,20 +26,20 @@ describe("a break in the sound", { concurrency: 3 }, () => {
   for (const [key, time] of [["s", 0.5], ["s", 0.96], ["s", 2], ["s", 8.3], ["l", 0.3], ["l", 6.9]]) {
     for (const [name, script] of Object.entries(breaks)) {
       test(`after ${name}, ${time} s into ${key}, there's no verdict or sound until the next spin`, async t => {
-        const tab = await openDisc(t, "lullaby-1", lullabyAnswer)
+        const tab = await openOnTape(t, "lullaby-1", lullabyAnswer)
         await tab.press(key)
         await tab.evaluate(`tape.windTo(${time})`)
         await tab.evaluate(script)
-        await assertEndedUnjudged(tab)
+        await assertUnspun(tab)
         await tab.evaluate("tape.windTo(10)")
-        await assertEndedUnjudged(tab)
+        await assertUnspun(tab)
 
         await tab.press("s")
         assert.deepEqual(await shownAt(tab, 18.31, ".advice.won"), [])
-        assert.deepEqual(await shownAt(tab, 18.33, ".advice.won"), [verdict])
+        assert.deepEqual(await shownAt(tab, 18.33, ".advice.won"), [ringsTrue])
         const recording = await finish(tab)
         await assertQuiet(recording, silence, time + 0.01, 10.96)
-        await assertHeard(recording, [...notes(chime, lullaby, 10.96), ...notes(flute, lullaby, 10.96)])
+        await assertHeard(recording, [...notes(chime, lullabyTune, 10.96), ...notes(flute, lullabyTune, 10.96)])
       })
     }
   }
@@ -53,20 +47,20 @@ describe("a break in the sound", { concurrency: 3 }, () => {
 
 for (const isPaused of [true, false]) {
   test(`a spin that has played out in a hidden tab ${isPaused ? "is ended by a pause" : "wins"}`, async t => {
-    const tab = await openDisc(t, "lullaby-1", lullabyAnswer)
+    const tab = await openOnTape(t, "lullaby-1", lullabyAnswer)
     await tab.press("s")
     await tab.evaluate("tape.windTo(0.5).then(tape.hide).then(() => tape.windTo(10))")
     if (isPaused) await tab.evaluate("tape.hold().then(tape.release)")
     await tab.evaluate("tape.show()")
-    if (isPaused) await assertEndedUnjudged(tab)
-    else assert.deepEqual(await tab.evaluate(`[${advice}, ${savedWin}]`), [verdict, lullabyAnswer])
-    assert.deepEqual(await tab.evaluate(`JSON.parse(localStorage["spiral-groove"]).records["lullaby-1"].draft`), lullabyAnswer)
+    if (isPaused) await assertUnspun(tab)
+    else await assertWon(tab)
+    assert.deepEqual(await tab.evaluate(`${savedRecords}["lullaby-1"].draft`), lullabyAnswer)
   })
 }
 
 // Plays a moment of the tune, and has the browser pause the sound.
 async function openPaused(t) {
-  const tab = await openDisc(t, "lullaby-1", lullabyAnswer)
+  const tab = await openOnTape(t, "lullaby-1", lullabyAnswer)
   await tab.press("l")
   await tab.evaluate("tape.windTo(1).then(() => tape.hold())")
   return tab
@@ -79,17 +73,17 @@ for (const key of ["s", "l"]) {
     await tab.evaluate("tape.idle(9)")
     await until(tab, `!${isPlaying}`)
     await tab.evaluate("tape.release()")
-    await assertEndedUnjudged(tab)
+    await assertUnspun(tab)
     await assertQuiet(await finish(tab), silence, 1.01)
   })
 }
 
 test("a visit's first spin doesn't win in silence during a phone call", async t => {
-  const tab = await openDisc(t, "lullaby-1", lullabyAnswer)
+  const tab = await openOnTape(t, "lullaby-1", lullabyAnswer)
   await tab.evaluate("tape.hold()")
   await tab.press("s")
   await tab.evaluate(breaks["a phone call"])
-  await assertEndedUnjudged(tab)
+  await assertUnspun(tab)
 })
 
 test("a spin waits for paused sound that's slow to come back", async t => {
@@ -97,28 +91,28 @@ test("a spin waits for paused sound that's slow to come back", async t => {
   await tab.press("s")
   await tab.evaluate("tape.idle(1.5).then(tape.release)")
   assert.deepEqual(await shownAt(tab, 9.31, ".advice.won"), [])
-  assert.deepEqual(await shownAt(tab, 9.33, ".advice.won"), [verdict])
-  await assertHeard(await finish(tab), notes(chime, lullaby, 1.96))
+  assert.deepEqual(await shownAt(tab, 9.33, ".advice.won"), [ringsTrue])
+  await assertHeard(await finish(tab), notes(chime, lullabyTune, 1.96))
 })
 
 for (const [name, script] of [["has no Web Audio", "delete window.AudioContext"], ["never starts its sound", "tape.hold()"]]) {
   test(`a browser that ${name} can still win, unless the page is left`, async t => {
-    const tab = await openDisc(t, "lullaby-1", lullabyAnswer)
+    const tab = await openOnTape(t, "lullaby-1", lullabyAnswer)
     await tab.evaluate(script)
     await tab.press("s")
     await tab.evaluate(breaks["leaving the page"])
-    await assertEndedUnjudged(tab)
+    await assertUnspun(tab)
 
     // This outlasts the page's wait for the sound.
     await tab.press("s")
     await sleep(2500)
     await tab.evaluate("tape.idle(8.33)")
-    assert.deepEqual(await tab.evaluate(`[${advice}, ${savedWin}]`), [verdict, lullabyAnswer])
+    await assertWon(tab)
   })
 }
 
 test("sound that first starts long after it was asked for doesn't play the old notes", async t => {
-  const tab = await openDisc(t, "lullaby-1", lullabyAnswer)
+  const tab = await openOnTape(t, "lullaby-1", lullabyAnswer)
   await tab.evaluate("tape.hold()")
   await tab.press("l")
   await until(tab, "tape.ends().every(end => end === 0)")
