@@ -123,7 +123,7 @@ fn unbroken_frame(breaks: Int) -> F64? {
   }
 }
 
-// How a show's sound was getting on as its picture began. `start` is the time of its first frame.
+// The speaker's lag and its count of breaks as a show began, and the time of its first frame.
 data Timing { lag_ms: u32, breaks: Int, start: F64 }
 
 // Plays a show's cues, and waits for its first frame. It's none if the sound breaks off first.
