@@ -1,6 +1,7 @@
 import test_tabs { css, open_blank_tab, open_tab }
 import ./helpers/discs { pinned_discs, place }
-import ./helpers/screen { letters }
+import ./helpers/screen { letters, rings_true, status }
+import ./helpers/steps { press_keys, spin_through }
 
 with test_tabs
 
@@ -42,4 +43,26 @@ test "the page fits a small phone, with the disc and the main buttons in view" {
 test "nothing that's done at random breaks the page" {
   set_time_limit(120s)
   open_tab("/").run_random_steps(80)
+}
+
+// Keep these keys and README.md's the same.
+test "README.md's example wins the first disc, with a star" {
+  tab = open_tab("/?disc=lullaby-1")
+  tab.press("l")
+  for (arrows, notes) in [
+    ("→ → → → → →", "ECDG––"),
+    ("↓→ ↓→ ↓→ → → ↓→", "ECDG––"),
+    ("→ ↓→ ↑→ ↓→ ↑→ →", "E–DG–E"),
+    ("→ → → ↓→ ↓→", "GEDC–"),
+  ] {
+    before = letters(tab, ".played")
+    press_keys(tab, arrows.replace("→", "right ").replace("↓", "down ").replace("↑", "up "))
+    expect letters(tab, ".played") == before + notes
+  }
+
+  expect status(tab) == "The groove has reached the hub. Spin the disc to hear it."
+  spin_through(tab)
+  expect status(tab) == rings_true and tab.is_visible("Next disc")
+  tab.click("Discs")
+  expect tab.count(css(".star")) == 1
 }
