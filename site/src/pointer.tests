@@ -4,7 +4,9 @@ import ./helpers/discs { answer, place, rings_from_1 }
 import ./helpers/hearing { Listener }
 import ./helpers/saving { open_with }
 import ./helpers/screen { drawn_rings, letters, status }
-import ./helpers/steps { cut_by_keys, disc, drag_along, drag_through, point_to, spin_through, start_dragging, tap_site }
+import ./helpers/steps {
+  cut_by_keys, disc, drag_along, drag_through, point_to, spin_through, start_dragging, tap_site,
+}
 import ./speaker { Speaker }
 
 with test_tabs

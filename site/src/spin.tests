@@ -1,7 +1,9 @@
 // What a spin from the rim plays, how it's judged, and when a spin starts there although a beat is
 // picked.
 import test_tabs { css, open_tab, wait }
-import ./helpers/discs { answer, one_wrong_beat, one_wrong_verdict, second_answer, third_lullaby_answer, tune }
+import ./helpers/discs {
+  answer, one_wrong_beat, one_wrong_verdict, second_answer, third_lullaby_answer, tune,
+}
 import ./helpers/hearing { Listener, last_tune, timed_notes }
 import ./helpers/saving { open_with, saved_record, won }
 import ./helpers/screen { expect_end, rings_true, status, two_voices }

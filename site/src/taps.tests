@@ -4,7 +4,9 @@ import ./helpers/discs { answer, pinned_discs, rings_from_1, second_answer }
 import ./helpers/hearing { Listener, last_tune }
 import ./helpers/saving { open_with }
 import ./helpers/screen { drawn_rings, marks_from_1, rings_true, status }
-import ./helpers/steps { cut_by_keys, drag_along, drag_through, pick_in_score, point_to, spin_through, tap_site }
+import ./helpers/steps {
+  cut_by_keys, drag_along, drag_through, pick_in_score, point_to, spin_through, tap_site,
+}
 import ./speaker { Speaker }
 
 with test_tabs

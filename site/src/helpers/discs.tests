@@ -50,8 +50,11 @@ pub const answer: List<Int> = [0, 0, 0, 0, 0, 0, 1, 2, 3, 3, 3, 4, 4, 5, 4, 5, 4
 pub const second_answer: List<Int> = answer[..5] + [1] + answer[6..]
 
 // This is wrong only on lap 1, beat 3.
-pub const one_wrong_beat: List<Int> = rings_from_1("1 1 3 1 1 1 2 3 4 4 4 5 / 5 6 5 6 5 5 5 5 5 6 hub")
-pub const one_wrong_verdict = "1 beat is off. On lap 1, beat 3, your groove has G where the tune has D."
+pub const one_wrong_beat: List<Int> =
+  rings_from_1("1 1 3 1 1 1 2 3 4 4 4 5 / 5 6 5 6 5 5 5 5 5 6 hub")
+
+pub const one_wrong_verdict =
+  "1 beat is off. On lap 1, beat 3, your groove has G where the tune has D."
 
 // The third lullaby's tune is over before this groove's last lap.
 pub const third_lullaby_answer: List<Int> =
